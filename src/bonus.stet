@@ -1,0 +1,52 @@
+// Spreads a bonus over the workweeks in which it was earned.
+import time { Date }
+import ./overtime { RatedDay }
+import ./units { Amount, Money }
+
+pub type Method =
+  | hours  // in proportion to the hours worked in the bonus's period
+  | weeks  // equally among the weeks with any work in that period
+
+pub type BonusAmount = Amount where it >= 0, "can't be negative"
+
+// It was earned from `from` to `to`, including both.
+pub data Bonus { name: Text, from: Date, to: Date, amount: BonusAmount, method: Method }
+
+pub spec fn was_earned_in(bonus: Bonus, days: [RatedDay]) -> Bool {
+  any day in days { bonus.from <= day.date <= bonus.to and day.hours > 0 }
+}
+
+// The hours that count toward this bonus, in the units of Hours.
+fn earning_hours(bonus: Bonus, days: [RatedDay]) -> Int {
+  claim result >= 0 and (result > 0) == was_earned_in(bonus, days)
+
+  days.sum(day => if bonus.from <= day.date <= bonus.to { day.hours.units } else { 0 })
+}
+
+fn weight(bonus: Bonus, days: [RatedDay]) -> Int {
+  claim result >= 0 and (result > 0) == was_earned_in(bonus, days)
+
+  hours = earning_hours(bonus, days)
+  match bonus.method {
+    :hours => hours
+    :weeks => min(hours, 1)
+  }
+}
+
+// Returns each week's share, or none if no week earned the bonus. Odd cents go to the weeks that
+// lost most by rounding down, and to the earlier of two that lost the same.
+pub fn spread(bonus: Bonus, weeks: [List<RatedDay>]) -> List<Money>? {
+  claim (result is not none) == any days in weeks { was_earned_in(bonus, days) }
+  claim if result is some(shares) {
+    shares.size == weeks.size and shares.sum(share => share.units) == bonus.amount.units
+  }
+
+  claim if result is some(shares) {
+    every at in 0..weeks.size {
+      shares[at] >= 0 and (shares[at] == 0 or was_earned_in(bonus, weeks[at]))
+    }
+  }
+
+  amount: Money = bonus.amount
+  amount.split_by_weights(weeks.map(days => weight(bonus, days)))
+}
