@@ -1,0 +1,79 @@
+// Decides what one employee is still owed, from what each week is due and what has been paid.
+//
+// What payroll paid counts only toward its own week. The ledger's adjustments count toward all of
+// the employee's weeks, so that correcting a bonus's dates doesn't pay its overtime again.
+import ./units { Money }
+
+pub type Unsigned = Money where it >= 0
+
+// One week's overtime premium. `adjusted` is what the ledger has paid for that week.
+pub data Account { due: Unsigned, payroll_paid: Money, adjusted: Unsigned }
+
+// What the ledger has yet to pay for this week. It's negative if the ledger has paid too much.
+fn Account.gap(self) -> Money { max(@due - @payroll_paid, 0) - @adjusted }
+
+pub fn Account.payroll_overpaid(self) -> Money { max(@payroll_paid - @due, 0) }
+
+// What the ledger has paid beyond what all of the weeks together now need.
+pub fn ledger_overpaid(accounts: [Account]) -> Money {
+  max(-accounts.sum(account => account.gap()), 0)
+}
+
+// In cents: what payroll left unpaid, less the adjustments.
+spec fn gap_of(a: Account) -> Int {
+  max(a.due.units - a.payroll_paid.units, 0) - a.adjusted.units
+}
+
+spec fn outstanding(accounts: [Account]) -> Int { accounts.sum(a => gap_of(a)) }
+
+// Returns what to pay for each week. If earlier adjustments cover some of the gaps, it's the
+// earliest weeks that are paid.
+pub fn owed(accounts: [Account]) -> List<Money> {
+  claim result.size == accounts.size
+  claim result.sum(amount => amount.units) == max(outstanding(accounts), 0)
+
+  // No money is taken back, and no payment takes a week above what it's due.
+  claim every at, a in accounts {
+    result[at] == 0 or 0 < result[at] <= a.due - a.payroll_paid - a.adjusted
+  }
+
+  // Nobody is left short.
+  claim result.sum(amount => amount.units)
+    >= accounts.sum(a => a.due.units - a.payroll_paid.units - a.adjusted.units)
+
+  var left = Money.units(max(accounts.sum(account => account.gap().units), 0))
+  var amounts = List<Money>()
+  for at, account in accounts {
+    invariant amounts.size == at and 0 <= left.units <= accounts[at..].sum(a => max(gap_of(a), 0))
+    invariant amounts.sum(amount => amount.units) + left.units == max(outstanding(accounts), 0)
+
+    amount = min(max(account.gap(), 0), left)
+    amounts.push(amount)
+    left -= amount
+  }
+
+  amounts
+}
+
+// Once the ledger holds what was owed, the same records owe nothing more.
+pub proof fn nothing_is_paid_twice(before: [Account], paid: [Money], after: [Account]) {
+  require paid.size == before.size, after.size == before.size
+  require every at, was in before {
+    after[at].due == was.due
+      and after[at].payroll_paid == was.payroll_paid
+      and after[at].adjusted == was.adjusted + paid[at]
+  }
+
+  claim if paid == owed(before) { owed(after).all(amount => amount == 0) }
+
+  payments_close_gaps(before, paid, after)
+}
+
+proof fn payments_close_gaps(before: [Account], paid: [Money], after: [Account]) {
+  require paid.size == before.size, after.size == before.size
+  require every at, was in before { gap_of(after[at]) == gap_of(was) - paid[at].units }
+
+  claim outstanding(after) == outstanding(before) - paid.sum(amount => amount.units)
+
+  if before.size > 0 { payments_close_gaps(before[1..], paid[1..], after[1..]) }
+}
