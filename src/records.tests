@@ -1,0 +1,75 @@
+import ./helpers { date, files_of }
+
+const rate = "Ann,2026-01-01,20\n"
+const day = "Ann,2026-01-05,8\n"
+
+fn complaint(files: Files, first_day: Weekday = :monday) -> Text {
+  _ = read(files, first_day) catch problem { return problem.describe() }
+  "accepted"
+}
+
+test "rows in any order are gathered into sorted weeks, at each day's rate" {
+  files = files_of(
+    hours: "Bo,2026-01-05,1\nAnn,2026-01-12,9\nAnn,2026-01-11,7\nAnn,2026-01-05,8\n",
+    rates: "Bo,2026-01-01,15\nAnn,2026-01-11,22\n" + rate,
+    bonuses: "Ann,Q1,2026-01-01,2026-03-31,100,\nBo,Q1,2026-01-01,2026-03-31,100,weeks\n",
+    payments: "Ann,2026-01-05,30\nAnn,2026-01-05,-5\nAnn,2026-06-01,0\n",
+    ledger: "1,then,Ann,2026-01-05,2,0,40,0.5\n2,then,Ann,2026-01-05,3,0,40,0.5\n",
+  )
+  employees = read(files, :monday)
+
+  expect employees.map(employee => "{employee.name} {employee.bonuses[0].method.name}")
+    == ["Ann hours", "Bo weeks"]
+  expect employees[0].weeks.map(week => week.start) == [date("2026-01-05"), date("2026-01-12")]
+  expect employees[0].weeks[0] == Week {
+    start: date("2026-01-05"),
+    days: [
+      RatedDay { date: date("2026-01-05"), hours: 8, rate: 20 },
+      RatedDay { date: date("2026-01-11"), hours: 7, rate: 22 },
+    ],
+    payroll_paid: 25,
+    adjusted: 5,
+  }
+}
+
+test "a repeated day, rate or bonus is refused" {
+  expect complaint(files_of(day + day, rate))
+    == "hours.csv, line 3: Ann already has hours on 2026-01-05; give each day one row, with its total"
+  expect complaint(files_of(day, rate + "Ann,2026-01-01,21\n"))
+    == "rates.csv, line 3: Ann already has a rate from 2026-01-01"
+  expect complaint(files_of(day, rate, "Ann,Q1,2026-01-01,2026-03-31,100,\n".repeat(2)))
+    == "bonuses.csv, line 3: Ann already has a bonus named Q1; to revise it, change its row"
+}
+
+test "hours need a rate and a week" {
+  expect complaint(files_of(day, "Ann,2026-01-06,20\n"))
+    == "hours.csv, line 2: Ann has no pay rate on 2026-01-05"
+  expect complaint(files_of("Ann,0000-01-01,8\n"))
+    == "hours.csv, line 2: the week of 0000-01-01 starts before the year 0"
+}
+
+test "a bonus needs a period, an amount and a known method" {
+  expect complaint(files_of(bonuses: "Ann,Q1,2026-01-02,2026-01-01,1,\n"))
+    == "bonuses.csv, line 2: the period ends before it starts"
+  expect complaint(files_of(bonuses: "Ann,Q1,2026-01-01,2026-01-01,-1,\n"))
+    == "bonuses.csv, line 2: amount can't be negative"
+  expect complaint(files_of(bonuses: "Ann,Q1,2026-01-01,2026-01-01,1,days\n"))
+    .starts_with("bonuses.csv, line 2: method ")
+}
+
+test "a payment that matches no week is refused, and not dropped" {
+  expect complaint(files_of(day, rate, payments: "ann,2026-01-05,5\n"))
+    == "payments.csv, line 2: ann has no hours in the week of 2026-01-05; if that's right, add a row of 0 hours"
+  expect complaint(files_of(day, rate, ledger: "1,then,Ann,2026-01-12,2,2,40,0.5\n"))
+    == "ledger.csv, line 2: Ann has no hours in the week of 2026-01-12; if that's right, add a row of 0 hours"
+  expect complaint(files_of(day, rate, ledger: "1,then,Ann,2026-01-05,2,2,40,0.5\n"), :sunday)
+    == "ledger.csv, line 2: 2026-01-05 doesn't start a workweek, since those start on sunday (see --week-start)"
+}
+
+test "no more can be taken back than was paid" {
+  adjustment = "1,then,Ann,2026-01-05,2,2,40,0.5\n"
+  expect complaint(files_of(day, rate, payments: "Ann,2026-01-05,-2\n", ledger: adjustment))
+    == "accepted"
+  expect complaint(files_of(day, rate, payments: "Ann,2026-01-05,-2.01\n", ledger: adjustment))
+    == "payments.csv: more was taken back from Ann than was paid for the week of 2026-01-05"
+}
