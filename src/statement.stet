@@ -1,0 +1,139 @@
+// Recalculates one employee's overtime from scratch, and sets it against what has been paid.
+import ./bonus { Bonus }
+import ./overtime { Policy }
+import ./records { Employee, Week }
+import ./settle { Account, Unsigned }
+import ./sheet { Problem }
+import ./units { Money }
+
+// The part of one bonus that a week earned.
+pub data Share { bonus: Text, amount: Unsigned }
+
+// One workweek of a statement.
+pub data Line { week: Week, shares: List<Share>, account: Account, owed: Money }
+
+pub data Statement { employee: Text, lines: List<Line> }
+
+pub fn total_of(shares: [Share]) -> Money {
+  claim result.units == cents_in(shares)
+
+  shares.sum(share => Money(share.amount))
+}
+
+spec fn cents_in(shares: [Share]) -> Int { shares.sum(share => share.amount.units) }
+
+spec fn is_earned(share: Share, week: Week, bonuses: [Bonus]) -> Bool {
+  any source in bonuses {
+    source.name == share.bonus and bonus.was_earned_in(source, week.days)
+  }
+}
+
+// Returns the shares that each of the employee's weeks earned.
+fn shares_by_week(employee: Employee) -> List<List<Share>> {
+  claim if succeeds { result.size == employee.weeks.size }
+  claim if succeeds {
+    result.sum(shares => cents_in(shares)) == employee.bonuses.sum(earned => earned.amount.units)
+  }
+
+  claim if succeeds {
+    every at, shares in result {
+      every share in shares { is_earned(share, employee.weeks[at], employee.bonuses) }
+    }
+  }
+
+  days = employee.weeks.map(week => week.days)
+  var by_week = List.filled(days.size, List<Share>())
+  for done, earned in employee.bonuses {
+    invariant by_week.size == days.size
+    invariant by_week.sum(shares => cents_in(shares))
+      == employee.bonuses[..done].sum(b => b.amount.units)
+    invariant every at, shares in by_week {
+      every share in shares { is_earned(share, employee.weeks[at], employee.bonuses) }
+    }
+
+    if earned.amount == 0 { continue }  // A canceled bonus needs no weeks.
+    amounts = bonus.spread(earned, days) else {
+      message = "{employee.name} has no hours from {earned.from} to {earned.to} to spread {earned.name} over"
+      fail Problem { sheet: :bonuses, message }
+    }
+
+    add_shares(edit by_week, earned.name, amounts)
+  }
+
+  by_week
+}
+
+fn add_shares(edit by_week: List<List<Share>>, name: Str, amounts: [Money]) {
+  proved require amounts.size == by_week.size and every amount in amounts { amount >= 0 }
+
+  claim by_week.size == amounts.size
+  claim by_week.sum(shares => cents_in(shares))
+    == (old by_week).sum(shares => cents_in(shares)) + amounts.sum(amount => amount.units)
+  claim every at, shares in by_week {
+    every share in shares {
+      (old by_week)[at].has(share) or (share.bonus == name and amounts[at] > 0)
+    }
+  }
+
+  for at, amount in amounts {
+    invariant by_week.size == amounts.size
+    invariant by_week.sum(shares => cents_in(shares))
+      == (old by_week).sum(shares => cents_in(shares)) + amounts[..at].sum(each => each.units)
+
+    if amount > 0 { by_week[at].push(Share { bonus: name, amount }) }
+  }
+}
+
+pub fn recalculate(employee: Employee, policy: Policy) -> Statement {
+  // Every week is there, with its premium and all that has been paid for it.
+  claim if succeeds {
+    result.lines.size == employee.weeks.size and every at, line in result.lines {
+      line.week == employee.weeks[at]
+        and line.account.due == overtime.premium(line.week.days, total_of(line.shares), policy)
+        and line.account.payroll_paid == line.week.payroll_paid
+        and line.account.adjusted == line.week.adjusted
+    }
+  }
+
+  claim if succeeds {
+    result.lines.map(line => line.owed) == settle.owed(result.lines.map(line => line.account))
+  }
+
+  // The bonuses are all there, to the cent, and only in weeks that earned them.
+  claim if succeeds {
+    result.lines.sum(line => cents_in(line.shares))
+      == employee.bonuses.sum(earned => earned.amount.units)
+  }
+
+  claim if succeeds {
+    every line in result.lines {
+      every share in line.shares { is_earned(share, line.week, employee.bonuses) }
+    }
+  }
+
+  shares = shares_by_week(employee)
+  accounts = List.filled_by(shares.size, at => {
+    week = employee.weeks[at]
+    due = overtime.premium(week.days, total_of(shares[at]), policy)
+    Account { due, payroll_paid: week.payroll_paid, adjusted: week.adjusted }
+  })
+
+  owed = settle.owed(accounts)
+  lines = List.filled_by(shares.size, at => {
+    Line { week: employee.weeks[at], shares: shares[at], account: accounts[at], owed: owed[at] }
+  })
+
+  prove lines.map(line => line.shares) == shares
+  prove lines.map(line => line.account) == accounts
+  Statement { employee: employee.name, lines }
+}
+
+pub fn Statement.owed(self) -> Money { @lines.sum(line => line.owed) }
+
+pub fn Statement.payroll_overpaid(self) -> Money {
+  @lines.sum(line => line.account.payroll_overpaid())
+}
+
+pub fn Statement.ledger_overpaid(self) -> Money {
+  settle.ledger_overpaid(@lines.map(line => line.account))
+}
