@@ -1,0 +1,1 @@
+approval,approved_at,employee,week,amount,due,threshold,extra

@@ -1,0 +1,59 @@
+// Lays out statements as text for the clerk.
+import unicode { Align }
+import ./overtime { Policy }
+import ./settle { Account }
+import ./statement { Statement }
+import ./units { Money }
+import ./workweek { Weekday }
+
+pub fn heading(policy: Policy, first_day: Weekday) -> Text {
+  threshold = policy.threshold.text().without_trailing_zeros()
+  extra = policy.extra.text().without_trailing_zeros()
+  "Hours beyond {threshold} earn an extra {extra} of the regular rate. Workweeks start on {first_day.name}.\n"
+}
+
+// A row for each employee, and then a sentence for each overpayment.
+pub fn summary(statements: [Statement]) -> Text {
+  var rows: List<List<Text>> = [
+    ["Employee", "Premium due", "Payroll paid", "Adjusted", "Overpaid", "Owed"],
+  ]
+  for at, statement in statements {
+    rows.push(totals_row(statement.employee, statements[at..at + 1]))
+  }
+
+  rows.push(totals_row("Total", statements))
+
+  table = unicode.format_table(rows, [:left, :right, :right, :right, :right, :right])
+  notes = statements.map(statement => overpayments(statement)).join("")
+  if notes.is_empty() { table } else { "{table}\n{notes}" }
+}
+
+fn totals_row(title: Str, statements: [Statement]) -> List<Text> {
+  [
+    title,
+    "{account_total(statements, account => account.due)}",
+    "{account_total(statements, account => account.payroll_paid)}",
+    "{account_total(statements, account => account.adjusted)}",
+    "{statements.sum(each => each.payroll_overpaid() + each.ledger_overpaid())}",
+    "{statements.sum(each => each.owed())}",
+  ]
+}
+
+fn account_total(statements: [Statement], column: fn(Account) -> Money) -> Money {
+  statements.sum(each => each.lines.sum(line => column(line.account)))
+}
+
+fn overpayments(statement: Statement) -> Text {
+  var notes = ""
+  if statement.payroll_overpaid() > 0 {
+    notes.add("{statement.employee}: payroll overpaid {statement.payroll_overpaid()}, ")
+    notes.add("which isn't deducted from other weeks.\n")
+  }
+
+  if statement.ledger_overpaid() > 0 {
+    notes.add("{statement.employee}: earlier adjustments overpaid {statement.ledger_overpaid()}, ")
+    notes.add("which will count toward later ones.\n")
+  }
+
+  notes
+}
