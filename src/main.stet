@@ -2,6 +2,7 @@
 import cli
 import io
 import system
+import ./explanation
 import ./overtime { ExtraFraction, Policy }
 import ./records { Files }
 import ./report
@@ -14,6 +15,7 @@ import ./workweek { Weekday }
 // bonuses.csv, payments.csv and ledger.csv.
 type Command =
   | preview(folder: cli.File, Options)  // show what each employee is owed
+  | explain(folder: cli.File, Options)  // show the same, week by week
 
 data Options {
   threshold: WeekHours,  // the hours in a workweek beyond which work is overtime, such as 40
@@ -60,15 +62,21 @@ fn chosen_statements(files: Files, options: Options) -> List<Statement> {
   employees.map(employee => statement.recalculate(employee, options.policy()))
 }
 
-fn preview(folder: Path, options: Options) -> Text {
+fn preview(folder: Path, options: Options, by_week: Bool) -> Text {
   statements = chosen_statements(read_files(folder), options)
-  "{report.heading(options.policy(), options.week_start)}\n{report.summary(statements)}"
+  var output = "{report.heading(options.policy(), options.week_start)}\n"
+  if by_week {
+    for each in statements { output.add(explanation.explain(each, options.policy())) }
+  }
+
+  output + report.summary(statements)
 }
 
 // Returns what to print.
 fn run(command: Command) -> Text {
   match command {
-    :preview(folder, options) => preview(folder.path(), options)
+    :preview(folder, options) => preview(folder.path(), options, by_week: false)
+    :explain(folder, options) => preview(folder.path(), options, by_week: true)
   }
 }
 

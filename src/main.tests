@@ -48,6 +48,21 @@ test "preview shows what each employee is owed" with scenarios {
   })
 }
 
+test "explain shows a midweek raise and a bonus's share" with scenarios {
+  with_example(() => {
+    expect run_command("explain {usual}").stdout.contains("""
+      Ann, week of 2026-01-05
+        20 hours at 20.00, from 2026-01-05       400.00
+        30 hours at 22.00, from 2026-01-07       660.00
+        Share of bonus January                   185.18
+        Regular rate, over 50 hours             24.9036
+        Premium due, an extra 0.5 for 10 hours   124.52
+        Payroll paid                             100.00
+        Owed                                      24.52
+      """)
+  })
+}
+
 test "--employee picks employees by name" with scenarios {
   with_example(() => {
     expect not run_command("preview {usual} --employee Bo").stdout.contains("Ann")

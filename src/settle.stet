@@ -10,7 +10,7 @@ pub type Unsigned = Money where it >= 0
 pub data Account { due: Unsigned, payroll_paid: Money, adjusted: Unsigned }
 
 // What the ledger has yet to pay for this week. It's negative if the ledger has paid too much.
-fn Account.gap(self) -> Money { max(@due - @payroll_paid, 0) - @adjusted }
+pub fn Account.gap(self) -> Money { max(@due - @payroll_paid, 0) - @adjusted }
 
 pub fn Account.payroll_overpaid(self) -> Money { max(@payroll_paid - @due, 0) }
 

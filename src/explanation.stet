@@ -1,0 +1,75 @@
+// Shows the arithmetic behind a statement, week by week.
+import unicode
+import ./overtime { Earnings, Policy }
+import ./statement { Line, Statement }
+import ./units { Hours }
+
+type Row = List<Text>
+
+pub fn explain(statement: Statement, policy: Policy) -> Text {
+  var rows = List<Row>()
+  for line in statement.lines {
+    rows.push(["{statement.employee}, week of {line.week.start}"])
+    rows.append(earning_rows(line) + premium_rows(line, policy) + payment_rows(line))
+    rows.push([])
+  }
+
+  unicode.format_table(rows, [:left, :right])
+}
+
+fn earning_rows(line: Line) -> List<Row> {
+  var rows = List<Row>()
+  for days in line.week.days.chunks_by(day => day.rate) {
+    worked = hours_text(overtime.hours_worked(days))
+    label = "{worked} at {exact_text(days[0].rate.text())}, from {days[0].date}"
+    rows.push(row(label, overtime.base_earnings(days).text()))
+  }
+
+  for share in line.shares {
+    rows.push(row("Share of bonus {share.bonus}", share.amount.text()))
+  }
+
+  rows
+}
+
+fn premium_rows(line: Line, policy: Policy) -> List<Row> {
+  days = line.week.days
+  var rows = List<Row>()
+  if overtime.regular_rate(days, statement.total_of(line.shares)) is some(rate) {
+    rows.push(row("Regular rate, over {hours_text(overtime.hours_worked(days))}", rate.text()))
+  }
+
+  beyond = hours_text(overtime.overtime_hours(days, policy))
+  extra = policy.extra.text().without_trailing_zeros()
+  rows.push(row("Premium due, an extra {extra} for {beyond}", line.account.due.text()))
+  rows
+}
+
+fn payment_rows(line: Line) -> List<Row> {
+  account = line.account
+  var rows = List<Row>()
+  for (label, amount) in [
+    ("Payroll paid", account.payroll_paid),
+    ("Overpaid by payroll", account.payroll_overpaid()),
+    ("Earlier adjustments paid", account.adjusted),
+    ("Adjustments that this week doesn't need", max(-account.gap(), 0)),
+    ("Covered by other weeks' adjustments", max(account.gap(), 0) - line.owed),
+  ] {
+    if amount != 0 { rows.push(row(label, amount.text())) }
+  }
+
+  rows.push(row("Owed", line.owed.text()))
+  rows
+}
+
+fn row(label: Str, figure: Str) -> Row { ["  {label}", exact_text(figure)] }
+
+fn hours_text(hours: Hours) -> Text {
+  if hours == 1 { "1 hour" } else { "{hours.text().without_trailing_zeros()} hours" }
+}
+
+// Drops the zeros at the end of a decimal, but keeps two places, as money has.
+fn exact_text(decimal: Str) -> Text {
+  (whole, places) = decimal.cut('.')
+  "{whole}.{(places else "").trim_end_chars("0").pad_end(2, '0')}"
+}

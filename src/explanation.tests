@@ -1,0 +1,32 @@
+import ./helpers { files_of }
+import ./records
+
+test "a week says when it's covered by an adjustment that another no longer needs" {
+  policy = Policy { threshold: 0, extra: 0.5 }
+  files = files_of(
+    hours: "Ann,2026-01-05,0\nAnn,2026-01-12,1\n",
+    rates: "Ann,2026-01-01,20.125\n",
+    payments: "Ann,2026-01-05,1\n",
+    ledger: "1,then,Ann,2026-01-05,4,4,0,0.5\n",
+  )
+
+  expect explain(statement.recalculate(records.read(files, :monday)[0], policy), policy) == """
+    Ann, week of 2026-01-05
+      0 hours at 20.125, from 2026-01-05         0.00
+      Premium due, an extra 0.5 for 0 hours      0.00
+      Payroll paid                               1.00
+      Overpaid by payroll                        1.00
+      Earlier adjustments paid                   4.00
+      Adjustments that this week doesn't need    4.00
+      Owed                                       0.00
+
+    Ann, week of 2026-01-12
+      1 hour at 20.125, from 2026-01-12        20.125
+      Regular rate, over 1 hour                20.125
+      Premium due, an extra 0.5 for 1 hour      10.06
+      Covered by other weeks' adjustments        4.00
+      Owed                                       6.06
+
+
+    """
+}
