@@ -2,7 +2,7 @@
 import csv
 import time { Date }
 import ./overtime { ExtraFraction }
-import ./sheet { Name }
+import ./sheet { Name, Problem }
 import ./units { Amount, Money, WeekHours }
 
 pub type Adjustment = Amount where it > 0, "must be above 0"
@@ -22,3 +22,27 @@ pub data Entry {
 }
 
 pub Entry is csv.Csv { is_saved = true }
+
+pub fn next_approval(ledger: Str) -> ApprovalNumber {
+  var last = 0
+  sheet.each_row<Entry>(:ledger, ledger, (entry, _) => last = max(last, entry.approval))
+  last.checked_add(1) else fail Problem { sheet: :ledger, message: "no approval numbers are left" }
+}
+
+// Returns the ledger with these rows at its end. They follow its own columns and line endings,
+// since a spreadsheet may have saved it. The ledger has to be one that `sheet.each_row` can read.
+pub fn with_entries(ledger: Str, entries: [Entry]) -> Text {
+  claim result.starts_with(ledger)
+
+  line_ending: csv.LineEnding = if ledger.contains("\r\n") { :crlf } else { :lf }
+  var writer = csv.Writer.for_programs(',', line_ending)
+  {
+    writer.use_header(sheet.open(ledger).names)
+    for entry in entries { writer.write_record(entry) }
+  } catch _ {
+    panic("a ledger that has been read has a column for each field")
+  }
+
+  separator = if ledger.ends_with("\n") { "" } else { line_ending.text() }
+  "{ledger}{separator}{writer.take_text()}"
+}

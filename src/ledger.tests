@@ -1,0 +1,47 @@
+import ./helpers { date, files_of }
+
+fn entry_for(employee: Name) -> Entry {
+  Entry {
+    approval: 8,
+    approved_at: "now",
+    employee,
+    week: date("2026-01-05"),
+    amount: 1.5,
+    due: 9,
+    threshold: 40,
+    extra: 0.5,
+  }
+}
+
+test "approvals are numbered on from the highest" {
+  expect next_approval(files_of().ledger) == 1
+  expect next_approval(
+    files_of(ledger: "7,then,A,2026-01-05,1,1,40,0.5\n2,then,A,2026-01-05,1,1,40,0.5").ledger
+  ) == 8
+}
+
+test "new rows follow a ledger that a spreadsheet has saved" {
+  saved = "\u{feff}Employee,Week,Amount,Note,approval,approved_at,due,threshold,extra\r\nBo,2026-01-05,2,sent,7,then,2,40,0.5"
+  expect with_entries(saved, [entry_for("Lee, Ann")])
+    == "{saved}\r\n\"Lee, Ann\",2026-01-05,1.50,,8,now,9.00,40.0000,0.5000\r\n"
+}
+
+test "an entry reads back as it was written" (entry: Entry) {
+  var read = List<Entry>()
+  sheet.each_row<Entry>(
+    :ledger,
+    with_entries(files_of().ledger, [entry]),
+    (row, _) => read.push(row),
+  )
+
+  // Cells lose the spaces around them as they're read.
+  expect read == [
+    Entry {
+      ..entry,
+      employee: entry.employee.trim_chars(blanks),
+      approved_at: entry.approved_at.trim_chars(blanks),
+    },
+  ]
+}
+
+const blanks = ascii_set(" \t")
