@@ -2,7 +2,9 @@
 import cli
 import io
 import system
+import ./approval
 import ./explanation
+import ./ledger
 import ./overtime { ExtraFraction, Policy }
 import ./records { Files }
 import ./report
@@ -14,8 +16,9 @@ import ./workweek { Weekday }
 // Recalculates past overtime after backdated raises and bonuses. FOLDER holds hours.csv, rates.csv,
 // bonuses.csv, payments.csv and ledger.csv.
 type Command =
-  | preview(folder: cli.File, Options)  // show what each employee is owed
-  | explain(folder: cli.File, Options)  // show the same, week by week
+  | preview(folder: cli.File, Options)           // show what each employee is owed
+  | explain(folder: cli.File, Options)           // show the same, week by week
+  | approve(folder: cli.File, Options, Consent)  // record in the ledger what a preview showed
 
 data Options {
   threshold: WeekHours,  // the hours in a workweek beyond which work is overtime, such as 40
@@ -24,7 +27,12 @@ data Options {
   employees: List<Text>,  // only this employee, or each of these if it's repeated
 }
 
+data Consent {
+  code: Text,  // the code that the preview printed
+}
+
 Command is cli.Cli
+Consent is cli.Cli { code as "--code CODE" }
 
 Options is cli.Cli {
   threshold as "--threshold HOURS",
@@ -63,13 +71,55 @@ fn chosen_statements(files: Files, options: Options) -> List<Statement> {
 }
 
 fn preview(folder: Path, options: Options, by_week: Bool) -> Text {
+  claim never uses files except [files.read]
+
   statements = chosen_statements(read_files(folder), options)
   var output = "{report.heading(options.policy(), options.week_start)}\n"
   if by_week {
     for each in statements { output.add(explanation.explain(each, options.policy())) }
   }
 
-  output + report.summary(statements)
+  "{output}{report.summary(statements)}\n{report.next_step(approval.pending(statements))}"
+}
+
+fn approve(folder: Path, options: Options, code: Str) -> Text {
+  var files = read_files(folder), output = ""
+  now = Clock.now()
+  path = path_of(folder, :ledger)
+
+  // What's owed is worked out during the update, so that two approvals can't both pay it.
+  io.update(path, saved => {
+    bytes = saved else fail io.error(path, :missing)
+    files.ledger = bytes.utf8() else fail io.error(path, :not_utf8)
+    output = record_owed(edit files, options, code, now)
+    copy files.ledger.bytes
+  })
+
+  output
+}
+
+// Adds what's owed to `files.ledger`, and returns what to tell the clerk.
+fn record_owed(edit files: Files, options: Options, code: Str, now: Moment) -> Text {
+  claim files.ledger.starts_with(old files.ledger)
+
+  adjustments = approval.pending(chosen_statements(files, options))
+  if adjustments.is_empty() { return "Nothing is owed, so nothing was recorded.\n" }
+  if code != approval.code_for(adjustments) {
+    fail Refusal {
+      message: "the code doesn't match what's owed now, so nothing was recorded; preview again",
+    }
+  }
+
+  number = ledger.next_approval(files.ledger)
+  entries = approval.entries_for(adjustments, number, now, options.policy())
+  files.ledger = ledger.with_entries(files.ledger, entries)
+
+  // A ledger that didn't read back as paid would have the next run pay again.
+  if not approval.pending(chosen_statements(files, options)).is_empty() {
+    panic("the new ledger doesn't settle what's owed")
+  }
+
+  report.receipt(number, adjustments)
 }
 
 // Returns what to print.
@@ -77,6 +127,7 @@ fn run(command: Command) -> Text {
   match command {
     :preview(folder, options) => preview(folder.path(), options, by_week: false)
     :explain(folder, options) => preview(folder.path(), options, by_week: true)
+    :approve(folder, options, consent) => approve(folder.path(), options, consent.code)
   }
 }
 

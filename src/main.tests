@@ -1,5 +1,8 @@
 // These tests run the real main on a simulated machine, whose folder `pay` starts as example/.
-import server/scenarios { CommandResult, read_file, run_command, start_command, write_file }
+import server/scenarios {
+  CommandResult, check_all_or_nothing, check_concurrent, read_file, run_command, start_command,
+  write_file,
+}
 
 const hours: [u8] = embed "../example/hours.csv"
 const rates: [u8] = embed "../example/rates.csv"
@@ -42,6 +45,8 @@ test "preview shows what each employee is owed" with scenarios {
         Total          224.78        190.00      0.00      4.00  38.78
 
         Bo: payroll overpaid 4.00, which isn't deducted from other weeks.
+
+        To record this, run approve with the same options and --code 99a056c504
 
         """,
     }
@@ -101,4 +106,115 @@ test "a reader that goes away ends the tool with 141" with scenarios {
     process.close_output()
     expect process.wait_for_exit(1m) == 141
   })
+}
+
+// The approve command for what a preview with these options shows now.
+fn approval_of(options: Str) -> Text {
+  (_, code) = run_command("preview {options}").stdout.trim().cut_last(' ')
+  "approve {options} --code {code else panic("a preview has spaces")}"
+}
+
+// The ledger's rows, as "approval employee week amount".
+fn recorded() -> List<Text> {
+  var rows = List<Text>()
+  sheet.each_row<ledger.Entry>(:ledger, read_file("pay/ledger.csv") else "", (entry, _) => {
+    rows.push("{entry.approval} {entry.employee} {entry.week} {entry.amount}")
+  })
+
+  rows
+}
+
+fn revise_bonus(from: Str, to: Str, amount: Str) {
+  write_file(
+    "pay/bonuses.csv",
+    "employee,bonus,from,to,amount,method\nAnn,January,{from},{to},{amount},\n",
+  )
+}
+
+const nothing_recorded = "Nothing is owed, so nothing was recorded.\n"
+
+test "an approval is recorded once, however often it's run" with scenarios {
+  with_example(() => {
+    command = approval_of(usual)
+    expect recorded().is_empty()
+    expect run_command(command) == CommandResult {
+      stdout: "Recorded approval 1 in ledger.csv.\n\nEmployee  To pay\nAnn        38.78\nTotal      38.78\n",
+    }
+
+    expect run_command(command) == CommandResult { stdout: nothing_recorded }
+    expect run_command("preview {usual}").stdout.ends_with("Nothing is owed.\n")
+    expect recorded() == ["1 Ann 2026-01-05 24.52", "1 Ann 2026-01-19 14.26"]
+  })
+}
+
+test "records that changed since the preview aren't approved" with scenarios {
+  with_example(() => {
+    command = approval_of(usual)
+    revise_bonus("2026-01-05", "2026-01-25", "5000")
+    expect run_command(command) == refused(
+      1,
+      "the code doesn't match what's owed now, so nothing was recorded; preview again",
+    )
+    expect recorded().is_empty()
+  })
+}
+
+test "a bonus that's lowered, restored and moved is paid only once" with scenarios {
+  with_example(() => {
+    _ = run_command(approval_of(usual))
+    revise_bonus("2026-01-05", "2026-01-25", "0")
+    expect run_command("preview {usual}").stdout
+      .contains("Ann: earlier adjustments overpaid 27.78, which will count toward later ones.")
+    expect run_command(approval_of(usual)).stdout == nothing_recorded
+
+    revise_bonus("2026-01-05", "2026-01-25", "500")
+    expect run_command(approval_of(usual)).stdout == nothing_recorded
+
+    // In the last week alone it earns 27.78 too. In the first alone it earns 50.00.
+    revise_bonus("2026-01-19", "2026-01-25", "500")
+    expect run_command(approval_of(usual)).stdout == nothing_recorded
+    revise_bonus("2026-01-05", "2026-01-11", "500")
+    _ = run_command(approval_of(usual))
+    expect recorded()[2..] == ["2 Ann 2026-01-05 22.22"]
+  })
+}
+
+// With a threshold of 30, both employees are owed something.
+const both_owed = "pay --threshold 30 --extra 0.5"
+
+test "approving one employee leaves the others owed" with scenarios {
+  with_example(() => {
+    for_ann = approval_of("{both_owed} --employee Ann")
+    _ = run_command(approval_of("{both_owed} --employee Bo"))
+    expect recorded() == ["1 Bo 2026-01-05 86.00"]
+    expect run_command(for_ann).stdout.starts_with("Recorded approval 2 ")
+  })
+}
+
+test "an adjustment too large for the ledger is refused" with scenarios {
+  with_example(() => {
+    revise_bonus("2026-01-05", "2026-01-11", "1000000000")
+    expect run_command(approval_of("pay --threshold 0 --extra 1")) == refused(
+      1,
+      "ledger.csv: Ann is owed over a billion for the week of 2026-01-05, which is too much to record",
+    )
+    expect recorded().is_empty()
+  })
+}
+
+test "two approvals at once act as if one ran after the other" with scenarios {
+  with_example(() => {
+    first = approval_of("{both_owed} --employee Ann")
+    second = each(
+      first,
+      approval_of("{both_owed} --employee Bo"),
+      approval_of(both_owed),
+      "preview {both_owed}",
+    )
+    check_concurrent(first, second, reads: ["explain {both_owed}"])
+  })
+}
+
+test "whatever fails, an approval is recorded whole or not at all" with scenarios {
+  with_example(() => check_all_or_nothing(approval_of(both_owed), reads: ["explain {both_owed}"]))
 }

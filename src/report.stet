@@ -1,5 +1,6 @@
 // Lays out statements as text for the clerk.
 import unicode { Align }
+import ./approval { Pending }
 import ./overtime { Policy }
 import ./settle { Account }
 import ./statement { Statement }
@@ -56,4 +57,20 @@ fn overpayments(statement: Statement) -> Text {
   }
 
   notes
+}
+
+pub fn next_step(adjustments: [Pending]) -> Text {
+  if adjustments.is_empty() { return "Nothing is owed.\n" }
+  "To record this, run approve with the same options and --code {approval.code_for(adjustments)}\n"
+}
+
+// What to pay each employee, now that these adjustments are in the ledger.
+pub fn receipt(number: Int, adjustments: [Pending]) -> Text {
+  var rows: List<List<Text>> = [["Employee", "To pay"]]
+  for own in adjustments.chunks_by(each => each.employee[..]) {
+    rows.push([own[0].employee, "{own.sum(each => each.amount)}"])
+  }
+
+  rows.push(["Total", "{adjustments.sum(each => each.amount)}"])
+  "Recorded approval {number} in ledger.csv.\n\n{unicode.format_table(rows, [:left, :right])}"
 }
