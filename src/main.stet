@@ -16,8 +16,9 @@ import ./workweek { Weekday }
 // Recalculates past overtime after backdated raises and bonuses. FOLDER holds hours.csv, rates.csv,
 // bonuses.csv, payments.csv and ledger.csv.
 type Command =
-  | preview(folder: cli.File, Options)           // show what each employee is owed
-  | explain(folder: cli.File, Options)           // show the same, week by week
+  | init(folder: cli.File)  // create any of those files that are missing, with just their headers
+  | preview(folder: cli.File, Options)  // show what each employee is owed
+  | explain(folder: cli.File, Options)  // show the same, week by week
   | approve(folder: cli.File, Options, Consent)  // record in the ledger what a preview showed
 
 data Options {
@@ -54,8 +55,35 @@ fn read_files(folder: Path) -> Files {
     rates: io.read_text(path_of(folder, :rates)),
     bonuses: io.read_text(path_of(folder, :bonuses)),
     payments: io.read_text(path_of(folder, :payments)),
-    ledger: io.read_text(path_of(folder, :ledger)),
+    ledger: read_ledger(folder),
   }
+}
+
+// Taking a missing ledger for an empty one would pay every adjustment again.
+fn read_ledger(folder: Path) -> Text {
+  io.read_text(path_of(folder, :ledger)) catch io.Error { reason: :missing, .. } {
+    fail Refusal {
+      message: "ledger.csv is missing; restore it, or run init if nothing has ever been approved",
+    }
+  }
+}
+
+fn init(folder: Path) -> Text {
+  io.make_folders(folder)
+  var output = ""
+  for each in Sheet.all {
+    io.save_new(
+      path_of(folder, each),
+      records.header(each),
+    ) catch io.Error { reason: :exists, .. } {
+      output.add("Kept {each.file}\n")
+      continue
+    }
+
+    output.add("Created {each.file}\n")
+  }
+
+  output
 }
 
 fn chosen_statements(files: Files, options: Options) -> List<Statement> {
@@ -125,6 +153,7 @@ fn record_owed(edit files: Files, options: Options, code: Str, now: Moment) -> T
 // Returns what to print.
 fn run(command: Command) -> Text {
   match command {
+    :init(folder) => init(folder.path())
     :preview(folder, options) => preview(folder.path(), options, by_week: false)
     :explain(folder, options) => preview(folder.path(), options, by_week: true)
     :approve(folder, options, consent) => approve(folder.path(), options, consent.code)

@@ -218,3 +218,34 @@ test "two approvals at once act as if one ran after the other" with scenarios {
 test "whatever fails, an approval is recorded whole or not at all" with scenarios {
   with_example(() => check_all_or_nothing(approval_of(both_owed), reads: ["explain {both_owed}"]))
 }
+
+test "init makes a folder that owes nothing, and overwrites no file" with scenarios {
+  with_example(() => {
+    expect run_command("init new").stdout.count("Created") == 5
+    expect run_command("preview new --threshold 40 --extra 0.5").stdout
+      .ends_with("Nothing is owed.\n")
+
+    _ = run_command(approval_of(usual))
+    expect run_command("init pay").stdout.count("Kept") == 5
+    expect recorded().size == 2
+  })
+}
+
+test "a ledger that's missing or emptied isn't taken for a new one" with scenarios {
+  files: [(Str, [u8])] = [
+    ("pay/hours.csv", hours),
+    ("pay/rates.csv", rates),
+    ("pay/bonuses.csv", bonuses),
+    ("pay/payments.csv", payments),
+  ]
+  scenarios.run(main, autostart: false, files: files, () => {
+    command = each("preview {usual}", "approve {usual} --code 99a056c504")
+    expect run_command(command) == refused(
+      1,
+      "ledger.csv is missing; restore it, or run init if nothing has ever been approved",
+    )
+
+    write_file("pay/ledger.csv", "")
+    expect run_command(command) == refused(1, "ledger.csv: the header has no column named approval")
+  })
+}

@@ -43,6 +43,19 @@ RateRow is csv.Csv
 BonusRow is csv.Csv
 PaymentRow is csv.Csv
 
+// The first line of a new file.
+pub fn header(of: Sheet) -> Text {
+  names = match of {
+    :hours => csv.column_names<HoursRow>()
+    :rates => csv.column_names<RateRow>()
+    :bonuses => csv.column_names<BonusRow>()
+    :payments => csv.column_names<PaymentRow>()
+    :ledger => csv.column_names<ledger.Entry>()
+  }
+
+  "{names.join(",")}\n"
+}
+
 // What has been read about one employee so far.
 type Draft {
   rates: List<RateChange> = [],
