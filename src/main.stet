@@ -6,11 +6,12 @@ import ./approval
 import ./explanation
 import ./ledger
 import ./overtime { ExtraFraction, Policy }
-import ./records { Files }
+import ./records { Employee, Files }
 import ./report
 import ./sheet { Problem, Sheet }
 import ./statement { Statement }
 import ./units { WeekHours }
+import ./warnings
 import ./workweek { Weekday }
 
 // Recalculates past overtime after backdated raises and bonuses. FOLDER holds hours.csv, rates.csv,
@@ -86,8 +87,7 @@ fn init(folder: Path) -> Text {
   output
 }
 
-fn chosen_statements(files: Files, options: Options) -> List<Statement> {
-  var employees = records.read(files, options.week_start)
+fn chosen_statements(take employees: List<Employee>, options: Options) -> List<Statement> {
   for name in options.employees {
     if not employees.any(employee => employee.name == name) {
       fail Refusal { message: "no employee is named {name}" }
@@ -98,16 +98,25 @@ fn chosen_statements(files: Files, options: Options) -> List<Statement> {
   employees.map(employee => statement.recalculate(employee, options.policy()))
 }
 
+fn pending(files: Files, options: Options) -> List<approval.Pending> {
+  approval.pending(chosen_statements(records.read(files, options.week_start), options))
+}
+
 fn preview(folder: Path, options: Options, by_week: Bool) -> Text {
   claim never uses files except [files.read]
 
-  statements = chosen_statements(read_files(folder), options)
+  employees = records.read(read_files(folder), options.week_start)
+  doubts = warnings.find(employees)
+  statements = chosen_statements(employees, options)
+
   var output = "{report.heading(options.policy(), options.week_start)}\n"
   if by_week {
     for each in statements { output.add(explanation.explain(each, options.policy())) }
   }
 
-  "{output}{report.summary(statements)}\n{report.next_step(approval.pending(statements))}"
+  output.add("{report.summary(statements)}\n")
+  for doubt in doubts { output.add("Warning: {doubt}\n") }
+  output + report.next_step(approval.pending(statements))
 }
 
 fn approve(folder: Path, options: Options, code: Str) -> Text {
@@ -130,7 +139,7 @@ fn approve(folder: Path, options: Options, code: Str) -> Text {
 fn record_owed(edit files: Files, options: Options, code: Str, now: Moment) -> Text {
   claim files.ledger.starts_with(old files.ledger)
 
-  adjustments = approval.pending(chosen_statements(files, options))
+  adjustments = pending(files, options)
   if adjustments.is_empty() { return "Nothing is owed, so nothing was recorded.\n" }
   if code != approval.code_for(adjustments) {
     fail Refusal {
@@ -143,9 +152,7 @@ fn record_owed(edit files: Files, options: Options, code: Str, now: Moment) -> T
   files.ledger = ledger.with_entries(files.ledger, entries)
 
   // A ledger that didn't read back as paid would have the next run pay again.
-  if not approval.pending(chosen_statements(files, options)).is_empty() {
-    panic("the new ledger doesn't settle what's owed")
-  }
+  if not pending(files, options).is_empty() { panic("the new ledger doesn't settle what's owed") }
 
   report.receipt(number, adjustments)
 }

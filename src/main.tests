@@ -249,3 +249,11 @@ test "a ledger that's missing or emptied isn't taken for a new one" with scenari
     expect run_command(command) == refused(1, "ledger.csv: the header has no column named approval")
   })
 }
+
+test "a warning comes just before the approval's code" with scenarios {
+  with_example(() => {
+    revise_bonus("2026-01-01", "2026-03-31", "500")
+    lines = run_command("preview {usual}").stdout.lines().map(line => Text(line))
+    expect lines[lines.size - 2].starts_with("Warning: bonus January covers weeks")
+  })
+}
