@@ -1,0 +1,41 @@
+#!/bin/sh
+# Runs each command on a year of 2,000 employees' hours (480,000 rows), and races two approvals.
+set -eu
+
+"$PROGRAM" init pay > /dev/null
+
+# Everyone works 45 hours a week for 48 weeks from Monday 2026-01-05, and was paid overtime at
+# 20.00. They now have a backdated raise to 22.00, and a bonus for every 12 weeks.
+awk 'BEGIN {
+  split("31 28 31 30 31 30 31 31 30 31 30 31", length_of)
+  for (month = 1; month <= 12; month++)
+    for (day = 1; day <= length_of[month]; day++) dates[count++] = sprintf("2026-%02d-%02d", month, day)
+
+  for (employee = 0; employee < 2000; employee++) {
+    print "E" employee ",2025-01-01,20" >> "pay/rates.csv"
+    print "E" employee "," dates[4] ",22" >> "pay/rates.csv"
+    for (week = 0; week < 48; week++) {
+      monday = 4 + 7 * week
+      for (day = 0; day < 5; day++) print "E" employee "," dates[monday + day] ",9" >> "pay/hours.csv"
+      print "E" employee "," dates[monday] ",50" >> "pay/payments.csv"
+      if (week % 12 == 0)
+        print "E" employee ",B" week "," dates[monday] "," dates[monday + 83] ",1080," >> "pay/bonuses.csv"
+    }
+  }
+}'
+
+# The raise and the bonuses each add 2.00 to the regular rate, so each week is owed 10.00.
+set -- pay --threshold 40 --extra 0.5
+"$PROGRAM" preview "$@" > preview
+grep -q '^Total .* 960000\.00$' preview
+[ "$("$PROGRAM" explain "$@" | grep -c '^  Owed  *10\.00$')" = 96000 ]
+
+code=$(sed -n '$s/.* //p' preview)
+"$PROGRAM" approve "$@" --code "$code" > first &
+other=$!
+"$PROGRAM" approve "$@" --code "$code" > second
+wait "$other"
+
+[ "$(cat first second | grep -c '^Recorded approval 1 ')" = 1 ]
+[ "$(awk -F, 'NR > 1 { total += $5 } END { print total }' pay/ledger.csv)" = 960000 ]
+[ "$("$PROGRAM" preview "$@" | tail -n 1)" = 'Nothing is owed.' ]
