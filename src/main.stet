@@ -182,7 +182,9 @@ fn main() -> u8 {
   }
 
   io.with_stdout(print => print(output)) catch e {
-    return complain(3, "the output is incomplete: {e.text()}")
+    // Otherwise the clerk could take this for a failed approval, and never pay it.
+    advice = if command is :approve(..) { "; see ledger.csv for what was recorded" } else { "" }
+    return complain(3, "the output is incomplete: {e.text()}{advice}")
   }
 
   0

@@ -23,6 +23,13 @@ cp -R "$(dirname "$0")/../example" pay
 expect_exit 0 "$PROGRAM" preview pay --threshold 40 --extra 0.5
 expect_text out 'Total          224.78        190.00      0.00      4.00  38.78'
 
+# An approval whose receipt is lost says that it still counts.
+if [ -w /dev/full ]; then
+  expect_exit 3 sh -c '"$PROGRAM" approve pay --threshold 40 --extra 0.5 --code 99a056c504 > /dev/full'
+  expect_text err 'see ledger.csv for what was recorded'
+  expect_text pay/ledger.csv 'Ann,2026-01-05,24.52'
+fi
+
 expect_exit 2 "$PROGRAM" preview missing --threshold 40 --extra 0.5
 expect_text err 'no such file or folder'
 
