@@ -22,3 +22,24 @@
    to the nearest cent.
 6. The ledger only grows, only by what the clerk previewed and approved, and by all of an approval
    or none of it.
+
+## Other rules
+- Names have to match exactly, apart from the spaces around them. Bonuses with different names are
+  different bonuses.
+- Columns can be in any order and any case, and extra ones are ignored. Files are UTF-8.
+- A second row for the same day's hours, the same rate date or the same bonus is refused.
+- Hours on a day with no rate yet are refused, and so is a bonus above 0 with no work in its period.
+- A payment other than 0, or an adjustment, is refused unless it names the first day of a week in
+  which that employee has a row of hours. A row of 0 hours will do.
+- A week can't have had more recovered than payroll and the ledger paid for it.
+- A missing or emptied ledger is refused, and never taken for a new one.
+- A mistake in any file stops the command, even with `--employee`. The exception is a bonus that
+  can't be spread, which only stops a command that includes its employee.
+- A preview warns of a name that has no hours, and of a bonus whose period has weeks before or after
+  all of hours.csv. Neither stops an approval.
+- If earlier adjustments cover only part of what's unpaid, the rest is recorded for the earliest
+  weeks.
+- Approving when nothing is owed records nothing and succeeds, whatever the code.
+- The ledger's times are in UTC. No other date is compared with today's.
+- Hours, rates and the extra fraction have up to four decimal places, and money has two. A day has at
+  most 24 hours, a rate is at most a million, and one sum of money at most a billion.
