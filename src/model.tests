@@ -1,100 +1,218 @@
-// Puts random histories through the real commands, and compares the ledger with a plain model that
-// is written from the README and calls none of the program's arithmetic.
+// Puts random histories through the real commands, and compares what they do with a plain model
+// that is written from README.md and NOTES.md, and calls none of the program's arithmetic.
 import time { Date }
 import server/scenarios { read_file, run_command, write_file }
 import ./main
 import ./helpers { date, files_of }
 
-const day_count = 21
+const week_count = 4
+const day_count = 7 * week_count
+const all_weeks = List.filled_by(week_count, week => week)
+
+table Person | title: Str {
+  ann        | "Ann"
+  bo         | "Bo"
+}
 
 type Day = Int where 0 <= it < day_count
-type WeekIndex = Int where 0 <= it < day_count / 7
+type WeekIndex = Int where 0 <= it < week_count
 type Quarters = Int where 0 <= it <= 96  // Of an hour.
 type Cents = Int where 0 <= it <= 100_000
 type Slot = Int where 0 <= it < 2
+type Threshold = Int where 0 <= it <= 300  // In quarter hours.
+type Percent = Int where 0 <= it <= 100
 
-// A correction to the records, or a run of the clerk's.
-type Step =
-  | work(Day, Quarters)
+type Correction =
+  | work(Day, Quarters?)                 // With none, the day has no row.
+  | week_off(WeekIndex, has_rows: Bool)  // Its days have rows of 0 hours, or no rows.
   | raise(Day, Cents)
   | bonus(Slot, Day, Day, Cents, by_week: Bool)
   | pay(WeekIndex, Cents)
-  | approve
+  | recover(WeekIndex, Cents)
+  | recover_part(WeekIndex, Percent)  // Of all that the week was paid, so it's never too much.
 
-type Steps = List<Step> where it.size <= 12
+// An approval is for one employee, or for all of them.
+type Step = correct(Person, Correction) | approve(only: Person?)
+type Steps = List<Step> where it.size <= 20
 
+data Rules { threshold: Threshold, percent: Percent }
 data ModelBonus { from: Int = 0, to: Int = 0, cents: Int = 0, by_week: Bool = false }
+data Payment { week: Int, cents: Int }
 
-// Day 0 is Wednesday 2026-01-07, which starts a workweek. Every day has some work, so that any
-// bonus can be spread, and there's always overtime to correct.
-type Model {
-  threshold: Int,  // In quarter hours.
-  percent: Int,
-  quarters: [Int; day_count] = [37; day_count],
+// One employee's records. Day 0 is Wednesday 2026-01-07, which starts a workweek. They start with
+// long days and a bonus over all of the weeks, so that most corrections change what's owed.
+data Worker {
+  name: Text,
+  first_rate: Int,
+  quarters: [Int?; day_count] = [37; day_count],
   raises: [Int?; day_count] = [none; day_count],
-  bonuses: [ModelBonus; 2] = [ModelBonus {}; 2],
-  payroll: [Int; 3] = [0; 3],
-  adjusted: [Int; 3] = [0; 3],
+  bonuses: [ModelBonus; 2] = [ModelBonus { from: 2, to: 24, cents: 50_003 }, ModelBonus {}],
+  payments: List<Payment> = [],
+  adjusted: [Int; week_count] = [0; week_count],
 }
 
-fn Model.share(self, bonus: ModelBonus, week: Int) -> Int {
-  var weights = [0; 3]
-  for day in bonus.from..=bonus.to {
-    weights[day / 7] = if bonus.by_week { 1 } else { weights[day / 7] + @quarters[day] }
-  }
+fn Worker.days_in(self, week: Int) -> List<Int> {
+  List.filled_by(7, at => 7 * week + at).filter(day => @quarters[day] is not none)
+}
 
+fn Worker.worked(self, days: [Int]) -> Int { days.sum(day => @quarters[day] else 0) }
+
+fn Worker.rate(self, day: Int) -> Int {
+  var rate = @first_rate
+  for raise in @raises[..day + 1] { rate = raise else rate }
+  rate
+}
+
+fn Worker.payroll(self, week: Int) -> Int {
+  @payments.filter(payment => payment.week == week).sum(payment => payment.cents)
+}
+
+fn Worker.weights(self, bonus: ModelBonus) -> List<Int> {
+  all_weeks.map(week => {
+    worked = @worked(@days_in(week).filter(day => bonus.from <= day <= bonus.to))
+    if bonus.by_week and worked > 0 { 1 } else { worked }
+  })
+}
+
+fn Worker.share(self, bonus: ModelBonus, week: Int) -> Int {
+  if bonus.cents == 0 { return 0 }
+
+  weights = @weights(bonus)
   whole = weights.sum()
   odd_cents = bonus.cents - weights.sum(weight => bonus.cents * weight / whole)
   lost = weights.map(weight => bonus.cents * weight % whole)
-  ahead = [0, 1, 2].count(
+  ahead = all_weeks.count(
     other => lost[other] > lost[week] or (lost[other] == lost[week] and other < week)
   )
   bonus.cents * weights[week] / whole + if ahead < odd_cents { 1 } else { 0 }
 }
 
-fn Model.due(self, week: Int) -> Int {
-  var rate = 2001, worked = 0, earned = 4 * @bonuses.sum(bonus => @share(bonus, week))
-  for day in 0..day_count {
-    rate = @raises[day] else rate
-    if day / 7 != week { continue }
-    worked += @quarters[day]
-    earned += @quarters[day] * rate
+// In quarters of a cent.
+fn Worker.earned(self, week: Int) -> Int {
+  @days_in(week).sum(day => @worked([day]) * @rate(day))
+    + 4 * @bonuses.sum(bonus => @share(bonus, week))
+}
+
+fn Worker.due(self, week: Int, rules: Rules) -> Int {
+  worked = @worked(@days_in(week))
+  if worked <= rules.threshold { return 0 }
+  (2 * @earned(week) * (worked - rules.threshold) * rules.percent + 400 * worked) / (800 * worked)
+}
+
+fn Worker.unpaid(self, rules: Rules) -> List<Int> {
+  all_weeks.map(week => max(@due(week, rules) - @payroll(week), 0))
+}
+
+fn Worker.owed(self, rules: Rules) -> List<Int> {
+  unpaid = @unpaid(rules)
+  var left = unpaid.sum() - @adjusted.sum(), owed = List<Int>()
+  for week in all_weeks {
+    owed.push(max(min(unpaid[week] - @adjusted[week], left), 0))
+    left -= owed[week]
   }
 
-  (2 * earned * max(worked - @threshold, 0) * @percent + 400 * worked) / (800 * worked)
+  owed
 }
 
-fn Model.approve(edit self) {
-  unpaid = [0, 1, 2].map(week => max(@due(week) - @payroll[week], 0))
-  var left = unpaid.sum() - @adjusted.sum()
-  for week in 0..3 {
-    amount = max(min(unpaid[week] - @adjusted[week], left), 0)
-    @adjusted[week] += amount
-    left -= amount
+type Model {
+  rules: Rules,
+  workers: List<Worker> = [
+    Worker { name: "Ann", first_rate: 2001 },
+    Worker { name: "Bo", first_rate: 1750 },
+  ],
+  approvals: Int = 0,
+  ledger: List<Text> = [],  // Its rows, without their times.
+}
+
+fn is_chosen(worker: Worker, only: Person?) -> Bool { only is none or only?.title == worker.name }
+
+// The file that a command has to complain of, or none if it has to accept the records.
+fn Model.file_at_fault(self, only: Person?) -> Str? {
+  if @workers.any(
+    w => w.payments.any(paid => paid.cents != 0 and w.days_in(paid.week).is_empty())
+  ) {
+    return "payments.csv"
+  }
+
+  if @workers.any(w => all_weeks.any(week => w.adjusted[week] > 0 and w.days_in(week).is_empty())) {
+    return "ledger.csv"
+  }
+
+  if @workers.any(w => all_weeks.any(week => w.payroll(week) + w.adjusted[week] < 0)) {
+    return "payments.csv"
+  }
+
+  chosen = @workers.filter(worker => is_chosen(worker, only))
+  if chosen.any(w => w.bonuses.any(bonus => bonus.cents > 0 and w.weights(bonus).sum() == 0)) {
+    return "bonuses.csv"
+  }
+
+  none
+}
+
+fn Model.approve(edit self, only: Person?) {
+  rows_before = @ledger.size
+  policy = "{hundredths(@rules.threshold * 25)}00,{hundredths(@rules.percent)}00"
+  for edit worker in @workers {
+    if not is_chosen(worker, only) { continue }
+    for week, amount in worker.owed(@rules) {
+      if amount == 0 { continue }
+      worker.adjusted[week] += amount
+      money = "{hundredths(amount)},{hundredths(worker.due(week, @rules))}"
+      @ledger.push("{@approvals + 1},{worker.name},{date_of(7 * week)},{money},{policy}")
+    }
+  }
+
+  if @ledger.size > rows_before { @approvals += 1 }
+}
+
+fn Worker.correct(edit self, correction: Correction) {
+  match correction {
+    :work(day, quarters) => @quarters[day] = quarters
+    :week_off(week, has_rows) => for day in 7 * week..7 * week + 7 {
+      @quarters[day] = if has_rows { 0 } else { none }
+    }
+    :raise(day, rate) => @raises[day] = rate
+    :bonus(slot, a, b, cents, by_week) => {
+      @bonuses[slot] = ModelBonus { from: min(a, b), to: max(a, b), cents, by_week }
+    }
+    :pay(week, cents) => @payments.push(Payment { week, cents })
+    :recover(week, cents) => @payments.push(Payment { week, cents: -cents })
+    :recover_part(week, percent) => {
+      @payments.push(Payment { week, cents: -(@payroll(week) + @adjusted[week]) * percent / 100 })
+    }
   }
 }
 
-fn date_of(day: Int) -> Date {
-  date("2026-01-07").plus_days(day) else panic("it's in January")
+fn date_of(day: Int) -> Date { date("2026-01-07").plus_days(day) else panic("it's in 2026") }
+
+fn hundredths(n: Int) -> Text {
+  "{if n < 0 { "-" } else { "" }}{n.abs() / 100}.{(n.abs() % 100).zero_pad(2)}"
 }
 
-fn hundredths(n: Int) -> Text { "{n / 100}.{(n % 100).zero_pad(2)}" }
-
+// The employees' hours and rates are mixed together, and run backward.
 fn Model.write_files(self) {
-  var hours = "", rates = "Ann,2020-01-01,20.01\n", bonuses = "", payments = ""
+  var hours = "", rates = "", bonuses = "", payments = ""
+  for worker in @workers {
+    rates.add("{worker.name},2020-01-01,{hundredths(worker.first_rate)}\n")
+    for slot, bonus in worker.bonuses {
+      method = if bonus.by_week { "weeks" } else { "hours" }
+      period = "{date_of(bonus.from)},{date_of(bonus.to)}"
+      bonuses.add("{worker.name},B{slot},{period},{hundredths(bonus.cents)},{method}\n")
+    }
+
+    for paid in worker.payments {
+      payments.add("{worker.name},{date_of(7 * paid.week)},{hundredths(paid.cents)}\n")
+    }
+  }
+
   for day in reverse 0..day_count {
-    hours.add("Ann,{date_of(day)},{hundredths(@quarters[day] * 25)}\n")
-    if @raises[day] is some(rate) { rates.add("Ann,{date_of(day)},{hundredths(rate)}\n") }
+    for worker in reverse @workers {
+      start = "{worker.name},{date_of(day)}"
+      if worker.quarters[day] is some(worked) { hours.add("{start},{hundredths(worked * 25)}\n") }
+      if worker.raises[day] is some(rate) { rates.add("{start},{hundredths(rate)}\n") }
+    }
   }
-
-  for slot, bonus in @bonuses {
-    method = if bonus.by_week { "weeks" } else { "hours" }
-    bonuses.add(
-      "Ann,B{slot},{date_of(bonus.from)},{date_of(bonus.to)},{hundredths(bonus.cents)},{method}\n"
-    )
-  }
-
-  for week, paid in @payroll { payments.add("Ann,{date_of(week * 7)},{hundredths(paid)}\n") }
 
   files = files_of(hours, rates, bonuses, payments)
   write_file("pay/hours.csv", files.hours)
@@ -103,47 +221,96 @@ fn Model.write_files(self) {
   write_file("pay/payments.csv", files.payments)
 }
 
-fn adjusted_in_ledger() -> [Int; 3] {
-  var totals = [0; 3]
+fn ledger_without_times() -> List<Text> {
   ledger = read_file("pay/ledger.csv") else panic("init made it")
-  for row in ledger.lines()[1..] {
+  ledger.lines()[1..].map(row => {
     cells = row.split(',').list()
-    cents = cells[4].replace(".", "").to_int() else panic("it's an amount")
-    totals[time.days_between(date_of(0), date(cells[3])) / 7] += cents
-  }
-
-  totals
+    "{cells[0]},{cells[2..].join(",")}"
+  })
 }
 
-type Threshold = Int where 0 <= it <= 300
-type Percent = Int where 0 <= it <= 100
+// Previews and approves, in both the program and the model.
+fn Model.check_approval(edit self, only: Person?) {
+  var options = "pay --week-start wednesday --threshold {hundredths(@rules.threshold * 25)}"
+  options.add(" --extra {hundredths(@rules.percent)}")
+  if only is some(person) { options.add(" --employee {person.title}") }
 
-test "the ledger matches a plain model" (steps: Steps, threshold: Threshold, percent: Percent)
-    with scenarios {
-  set_time_limit(120s)
-  options = "pay --threshold {hundredths(threshold * 25)} --extra {hundredths(percent)} --week-start wednesday"
+  @write_files()
+  preview = run_command("preview {options}")
+  (_, code) = preview.stdout.trim().cut_text("--code ")
+  approval = run_command("approve {options} --code {code else "none"}")
+  if @file_at_fault(only) is some(file) {
+    expect (preview.exit_code, preview.stdout) == (1, "")
+    expect preview.stderr.starts_with("overtime: {file}")
+    expect approval == preview
+  } else {
+    @approve(only)
+    expect (preview.exit_code, approval.exit_code) == (0, 0)
+  }
+
+  expect ledger_without_times() == @ledger
+}
+
+fn check_history(steps: [Step], rules: Rules = Rules { threshold: 160, percent: 50 }) {
   scenarios.run(main.main, autostart: false, () => {
-    var model = Model { threshold, percent }
+    var model = Model { rules }
+    var accepted = copy model.workers
     expect run_command("init pay").exit_code == 0
-    for step in steps + [Step.approve] {
+    for step in steps + [Step.approve(none)] {
       match step {
-        :work(day, quarters) => model.quarters[day] = max(quarters, 1)
-        :raise(day, rate) => model.raises[day] = rate
-        :bonus(slot, a, b, cents, by_week) => model.bonuses[slot] = ModelBonus {
-          from: min(a, b),
-          to: max(a, b),
-          cents,
-          by_week,
-        }
-        :pay(week, cents) => model.payroll[week] += cents
-        :approve => {
-          model.write_files()
-          model.approve()
-          (_, code) = run_command("preview {options}").stdout.trim().cut_last(' ')
-          expect run_command("approve {options} --code {code else "none"}").exit_code == 0
-          expect adjusted_in_ledger() == model.adjusted
+        :correct(person, correction) => model.workers[Int(person)].correct(correction)
+        :approve(only) => {
+          model.check_approval(only)
+
+          // The clerk undoes corrections that are refused, or every later step would be too.
+          if model.file_at_fault(none) is none { accepted = model.workers }
+          if model.file_at_fault(only) is not none { model.restore(accepted) }
         }
       }
     }
   })
+}
+
+// Goes back to earlier records, but keeps the ledger.
+fn Model.restore(edit self, earlier: [Worker]) {
+  for at, was in earlier {
+    @workers[at] = Worker { ..was, adjusted: @workers[at].adjusted }
+  }
+}
+
+test "a random history matches a plain model" (steps: Steps, rules: Rules) with scenarios {
+  set_time_limit(120s)
+  check_history(steps, rules)
+}
+
+test "a week without work inside a bonus's period matches the model" with scenarios {
+  check_history([
+    :correct(:ann, :bonus(1, 0, 27, 10_000, by_week: true)),
+    :correct(:ann, :week_off(1, has_rows: each(false, true))),
+    :approve(:ann),
+    :correct(:ann, :week_off(2, has_rows: each(false, true))),
+    :approve(none),
+    :correct(:ann, :work(8, 1)),
+  ])
+}
+
+test "overpayments and their recovery match the model" with scenarios {
+  check_history([
+    :correct(:bo, :pay(0, 100_000)),
+    :approve(none),
+    :correct(:bo, :bonus(0, 0, 6, 50_003, by_week: false)),
+    :approve(:bo),
+    :correct(:bo, :raise(24, 1900)),
+    :correct(:bo, :recover(0, 50_000)),
+    :correct(:bo, :recover(1, each(1000, 10_000, 100_000))),
+  ])
+}
+
+test "a bonus that can't be spread stops only its own employee" with scenarios {
+  check_history([
+    :correct(:bo, :week_off(3, has_rows: true)),
+    :correct(:bo, :bonus(1, 21, 27, 1, by_week: false)),
+    :approve(:ann),
+    :approve(:bo),
+  ])
 }
