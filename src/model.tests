@@ -1,7 +1,7 @@
 // Puts random histories through the real commands, and compares what they do with a plain model
 // that is written from README.md and NOTES.md, and calls none of the program's arithmetic.
 import time { Date }
-import server/scenarios { read_file, run_command, write_file }
+import server/scenarios { CommandResult, read_file, run_command, write_file }
 import ./main
 import ./helpers { date, files_of }
 
@@ -190,6 +190,18 @@ fn hundredths(n: Int) -> Text {
   "{if n < 0 { "-" } else { "" }}{n.abs() / 100}.{(n.abs() % 100).zero_pad(2)}"
 }
 
+// These hundredths, with no zeros at the end.
+fn shortest(n: Int) -> Text { hundredths(n).trim_end_chars("0").trim_suffix(".") }
+
+// With two places, or up to four if it needs them.
+fn ten_thousandths(n: Int) -> Text {
+  hundredths(n / 100) + (n % 100).zero_pad(2).trim_end_chars("0")
+}
+
+fn hours_text(quarters: Int) -> Text {
+  if quarters == 4 { "1 hour" } else { "{shortest(25 * quarters)} hours" }
+}
+
 // The employees' hours and rates are mixed together, and run backward.
 fn Model.write_files(self) {
   var hours = "", rates = "", bonuses = "", payments = ""
@@ -229,7 +241,124 @@ fn ledger_without_times() -> List<Text> {
   })
 }
 
-// Previews and approves, in both the program and the model.
+// What the clerk should read. Each of these functions returns lines as `lines_of` does.
+
+fn Worker.payroll_overpaid(self, rules: Rules) -> Int {
+  all_weeks.sum(week => max(@payroll(week) - @due(week, rules), 0))
+}
+
+fn Worker.ledger_overpaid(self, rules: Rules) -> Int {
+  max(@adjusted.sum() - @unpaid(rules).sum(), 0)
+}
+
+fn summary_row(title: Str, workers: [Worker], rules: Rules) -> Text {
+  figures = [
+    workers.sum(w => all_weeks.sum(week => w.due(week, rules))),
+    workers.sum(w => w.payments.sum(paid => paid.cents)),
+    workers.sum(w => w.adjusted.sum()),
+    workers.sum(w => w.payroll_overpaid(rules) + w.ledger_overpaid(rules)),
+    workers.sum(w => max(w.unpaid(rules).sum() - w.adjusted.sum(), 0)),
+  ]
+  "{title} {figures.map(hundredths).join(" ")}"
+}
+
+fn summary(workers: [Worker], rules: Rules) -> List<Text> {
+  var lines: List<Text> = ["Employee Premium due Payroll paid Adjusted Overpaid Owed"]
+  for worker in workers { lines.push(summary_row(worker.name, [worker], rules)) }
+  lines.push(summary_row("Total", workers, rules))
+  for worker in workers {
+    for (who, cents, effect) in [
+      ("payroll", worker.payroll_overpaid(rules), "isn't deducted from other weeks"),
+      ("earlier adjustments", worker.ledger_overpaid(rules), "will count toward later ones"),
+    ] {
+      if cents == 0 { continue }
+      lines.push("{worker.name}: {who} overpaid {hundredths(cents)}, which {effect}.")
+    }
+  }
+
+  lines
+}
+
+fn Worker.explain_earnings(self, week: Int) -> List<Text> {
+  var lines = List<Text>()
+  days = @days_in(week)
+  for run in days.chunks_by(day => @rate(day)) {
+    (worked, rate) = (@worked(run), @rate(run[0]))
+    label = "{hours_text(worked)} at {hundredths(rate)}, from {date_of(run[0])}"
+    lines.push("{label} {ten_thousandths(25 * worked * rate)}")
+  }
+
+  for slot, bonus in @bonuses {
+    share = @share(bonus, week)
+    if share > 0 { lines.push("Share of bonus B{slot} {hundredths(share)}") }
+  }
+
+  total = @worked(days)
+  if total > 0 {
+    regular = (200 * @earned(week) + total) / (2 * total)
+    lines.push("Regular rate, over {hours_text(total)} {ten_thousandths(regular)}")
+  }
+
+  lines
+}
+
+fn Worker.explain_week(self, week: Int, rules: Rules) -> List<Text> {
+  if @days_in(week).is_empty() { return [] }
+
+  var lines: List<Text> = ["{@name}, week of {date_of(7 * week)}"]
+  lines.append(@explain_earnings(week))
+
+  (due, unpaid, owed) = (@due(week, rules), @unpaid(rules)[week], @owed(rules)[week])
+  beyond = hours_text(max(@worked(@days_in(week)) - rules.threshold, 0))
+  lines.push("Premium due, an extra {shortest(rules.percent)} for {beyond} {hundredths(due)}")
+  for (label, cents) in [
+    ("Payroll paid", @payroll(week)),
+    ("Overpaid by payroll", max(@payroll(week) - due, 0)),
+    ("Earlier adjustments paid", @adjusted[week]),
+    ("Adjustments that this week doesn't need", max(@adjusted[week] - unpaid, 0)),
+    ("Covered by other weeks' adjustments", max(unpaid - @adjusted[week] - owed, 0)),
+  ] {
+    if cents != 0 { lines.push("{label} {hundredths(cents)}") }
+  }
+
+  lines.push("Owed {hundredths(owed)}")
+  lines
+}
+
+fn report(weeks: [Text], workers: [Worker], rules: Rules, code: Str) -> List<Text> {
+  policy = "{shortest(rules.threshold * 25)} earn an extra {shortest(rules.percent)}"
+  heading = "Hours beyond {policy} of the regular rate. Workweeks start on wednesday."
+  next_step = if workers.any(worker => worker.owed(rules).sum() > 0) {
+    "To record this, run approve with the same options and --code {code}"
+  } else {
+    "Nothing is owed."
+  }
+
+  [heading] + weeks + summary(workers, rules) + [next_step]
+}
+
+fn receipt(number: Int, workers: [Worker], rules: Rules) -> List<Text> {
+  paid = workers.filter(worker => worker.owed(rules).sum() > 0)
+  if paid.is_empty() { return ["Nothing is owed, so nothing was recorded."] }
+
+  var lines: List<Text> = ["Recorded approval {number} in ledger.csv.", "Employee To pay"]
+  for worker in paid {
+    lines.push("{worker.name} {hundredths(worker.owed(rules).sum())}")
+  }
+
+  lines.push("Total {hundredths(paid.sum(worker => worker.owed(rules).sum()))}")
+  lines
+}
+
+// The lines of a command that succeeded, without their padding. warnings.tests has the warnings.
+fn lines_of(ran: CommandResult) -> List<Text> {
+  expect (ran.exit_code, ran.stderr) == (0, "")
+  ran.stdout.lines()
+    .filter(line => not line.is_blank() and not line.starts_with("Warning: "))
+    .map(line => line.words().list().join(" "))
+}
+
+// Previews, explains and approves, in both the program and the model.
 fn Model.check_approval(edit self, only: Person?) {
   var options = "pay --week-start wednesday --threshold {hundredths(@rules.threshold * 25)}"
   options.add(" --extra {hundredths(@rules.percent)}")
@@ -237,15 +366,20 @@ fn Model.check_approval(edit self, only: Person?) {
 
   @write_files()
   preview = run_command("preview {options}")
-  (_, code) = preview.stdout.trim().cut_text("--code ")
-  approval = run_command("approve {options} --code {code else "none"}")
+  explanation = run_command("explain {options}")
+  code = preview.stdout.trim().cut_text("--code ").1 else "none"
+  approval = run_command("approve {options} --code {code}")
   if @file_at_fault(only) is some(file) {
     expect (preview.exit_code, preview.stdout) == (1, "")
     expect preview.stderr.starts_with("overtime: {file}")
-    expect approval == preview
+    expect explanation == preview and approval == preview
   } else {
+    chosen = @workers.filter(worker => is_chosen(worker, only))
+    weeks = chosen.flat_map(worker => all_weeks.flat_map(week => worker.explain_week(week, @rules)))
+    expect lines_of(preview) == report([], chosen, @rules, code)
+    expect lines_of(explanation) == report(weeks, chosen, @rules, code)
+    expect lines_of(approval) == receipt(@approvals + 1, chosen, @rules)
     @approve(only)
-    expect (preview.exit_code, approval.exit_code) == (0, 0)
   }
 
   expect ledger_without_times() == @ledger
