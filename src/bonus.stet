@@ -16,6 +16,26 @@ pub spec fn was_earned_in(bonus: Bonus, days: [RatedDay]) -> Bool {
   any day in days { bonus.from <= day.date <= bonus.to and day.hours > 0 }
 }
 
+// How much a week counts toward the bonus, by its method.
+pub spec fn stake(bonus: Bonus, days: [RatedDay]) -> Int {
+  match bonus.method {
+    :hours => days.filter(day => bonus.from <= day.date <= bonus.to).sum(day => day.hours.units)
+    :weeks => if was_earned_in(bonus, days) { 1 } else { 0 }
+  }
+}
+
+// These cents are less than one away from the exact part of the bonus that `days`, which is one of
+// `weeks`, has earned.
+pub spec fn is_fair_share(
+  cents: Int,
+  bonus: Bonus,
+  days: [RatedDay],
+  weeks: [List<RatedDay>],
+) -> Bool {
+  whole = weeks.sum(each => stake(bonus, each))
+  (cents - 1) * whole < bonus.amount.units * stake(bonus, days) < (cents + 1) * whole
+}
+
 // The hours that count toward this bonus, in the units of Hours.
 fn earning_hours(bonus: Bonus, days: [RatedDay]) -> Int {
   claim result >= 0 and (result > 0) == was_earned_in(bonus, days)
@@ -25,6 +45,7 @@ fn earning_hours(bonus: Bonus, days: [RatedDay]) -> Int {
 
 fn weight(bonus: Bonus, days: [RatedDay]) -> Int {
   claim result >= 0 and (result > 0) == was_earned_in(bonus, days)
+  claim result == stake(bonus, days)
 
   hours = earning_hours(bonus, days)
   match bonus.method {
@@ -47,6 +68,13 @@ pub fn spread(bonus: Bonus, weeks: [List<RatedDay>]) -> List<Money>? {
     }
   }
 
+  claim if result is some(shares) {
+    every at, days in weeks { is_fair_share(shares[at].units, bonus, days, weeks) }
+  }
+
   amount: Money = bonus.amount
-  amount.split_by_weights(weeks.map(days => weight(bonus, days)))
+  weights = weeks.map(days => weight(bonus, days))
+  prove weights.sum() == weeks.sum(days => stake(bonus, days))
+  prove every at, days in weeks { weights[at] == stake(bonus, days) }
+  amount.split_by_weights(weights)
 }

@@ -11,7 +11,21 @@ pub table Weekday | number: Int {
   sunday          | 7
 }
 
+// The workweek that starts on `start` is the one that holds `day`.
+pub spec fn holds(start: Date, day: Date, first: Weekday) -> Bool {
+  time.weekday_of(start) == first.number and 0 <= time.epoch_day(day) - time.epoch_day(start) < 7
+}
+
 // Returns the first date of the workweek that holds `day`, or none if that's before the year 0.
 pub fn start_of(day: Date, first: Weekday) -> Date? {
+  claim if result is some(start) { holds(start, day, first) } else { day.year == 0 }
+
   day.plus_days(-(day.weekday() - first.number).floor_mod(7))
+}
+
+// No day is in two workweeks.
+pub proof fn weeks_never_overlap(a: Date, b: Date, day: Date, first: Weekday) {
+  require holds(a, day, first), holds(b, day, first)
+
+  claim a == b
 }
