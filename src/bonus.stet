@@ -36,6 +36,24 @@ pub spec fn is_fair_share(
   (cents - 1) * whole < bonus.amount.units * stake(bonus, days) < (cents + 1) * whole
 }
 
+// `cents` has a share of the bonus for each of `weeks`. They add up to it, only a week that earned
+// it has one, and each is fair. A bonus of 0 needs no week to have earned it.
+pub spec fn is_spread(bonus: Bonus, weeks: [List<RatedDay>], cents: [Int]) -> Bool {
+  cents.size == weeks.size and cents.sum() == bonus.amount.units and every at, days in weeks {
+    if bonus.amount > 0 and was_earned_in(bonus, days) {
+      cents[at] >= 0 and is_fair_share(cents[at], bonus, days, weeks)
+    } else {
+      cents[at] == 0
+    }
+  }
+}
+
+pub spec fn have_distinct_names(bonuses: [Bonus]) -> Bool {
+  every j in 0..bonuses.size {
+    every i in 0..j { bonuses[i].name != bonuses[j].name }
+  }
+}
+
 // The hours that count toward this bonus, in the units of Hours.
 fn earning_hours(bonus: Bonus, days: [RatedDay]) -> Int {
   claim result >= 0 and (result > 0) == was_earned_in(bonus, days)
@@ -71,6 +89,8 @@ pub fn spread(bonus: Bonus, weeks: [List<RatedDay>]) -> List<Money>? {
   claim if result is some(shares) {
     every at, days in weeks { is_fair_share(shares[at].units, bonus, days, weeks) }
   }
+
+  claim if result is some(shares) { is_spread(bonus, weeks, shares.map(share => share.units)) }
 
   amount: Money = bonus.amount
   weights = weeks.map(days => weight(bonus, days))

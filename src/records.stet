@@ -22,7 +22,12 @@ pub data Week {
 }
 
 // The weeks, and their days, are in order of date.
-pub data Employee { name: Text, weeks: List<Week>, bonuses: List<Bonus> }
+pub type Employee {
+  pub readonly name: Text,
+  pub readonly weeks: List<Week>,
+  pub readonly bonuses: List<Bonus>,
+}
+  claim bonus.have_distinct_names(@bonuses)
 
 data HoursRow { employee: Name, date: Date, hours: DayHours }
 data RateRow { employee: Name, effective: Date, rate: HourlyRate }
@@ -62,6 +67,7 @@ type Draft {
   weeks: Map<Date, Week> = Map(),
   bonuses: List<Bonus> = [],
 }
+  claim bonus.have_distinct_names(@bonuses)
 
 type Drafts { first_day: Weekday, by_name: Map<Text, Draft> = Map() }
 

@@ -22,10 +22,18 @@ pub fn total_of(shares: [Share]) -> Money {
 
 spec fn cents_in(shares: [Share]) -> Int { shares.sum(share => share.amount.units) }
 
+spec fn cents_from(name: Str, shares: [Share]) -> Int {
+  shares.sum(share => if share.bonus == name { share.amount.units } else { 0 })
+}
+
 spec fn is_earned(share: Share, week: Week, bonuses: [Bonus]) -> Bool {
   any source in bonuses {
     source.name == share.bonus and bonus.was_earned_in(source, week.days)
   }
+}
+
+spec fn weekly_cents(name: Str, by_week: [List<Share>]) -> [Int] {
+  by_week.map(shares => cents_from(name, shares))
 }
 
 // Returns the shares that each of the employee's weeks earned.
@@ -41,6 +49,16 @@ fn shares_by_week(employee: Employee) -> List<List<Share>> {
     }
   }
 
+  claim if succeeds {
+    every earned in employee.bonuses {
+      bonus.is_spread(
+        earned,
+        employee.weeks.map(week => week.days),
+        weekly_cents(earned.name, result),
+      )
+    }
+  }
+
   days = employee.weeks.map(week => week.days)
   var by_week = List.filled(days.size, List<Share>())
   for done, earned in employee.bonuses {
@@ -49,6 +67,14 @@ fn shares_by_week(employee: Employee) -> List<List<Share>> {
       == employee.bonuses[..done].sum(b => b.amount.units)
     invariant every at, shares in by_week {
       every share in shares { is_earned(share, employee.weeks[at], employee.bonuses) }
+    }
+
+    invariant every at, b in employee.bonuses {
+      if at < done {
+        bonus.is_spread(b, days, weekly_cents(b.name, by_week))
+      } else {
+        every cents in weekly_cents(b.name, by_week) { cents == 0 }
+      }
     }
 
     if earned.amount == 0 { continue }  // A canceled bonus needs no weeks.
@@ -73,6 +99,14 @@ fn add_shares(edit by_week: List<List<Share>>, name: Str, amounts: [Money]) {
     every share in shares {
       (old by_week)[at].has(share) or (share.bonus == name and amounts[at] > 0)
     }
+  }
+
+  claim every other: Text {
+    other == name or weekly_cents(other, by_week) == weekly_cents(other, old by_week)
+  }
+
+  claim if every cents in weekly_cents(name, old by_week) { cents == 0 } {
+    weekly_cents(name, by_week) == amounts.map(amount => amount.units)
   }
 
   for at, amount in amounts {
@@ -107,6 +141,17 @@ pub fn recalculate(employee: Employee, policy: Policy) -> Statement {
   claim if succeeds {
     every line in result.lines {
       every share in line.shares { is_earned(share, line.week, employee.bonuses) }
+    }
+  }
+
+  // That holds for each bonus by itself, and each week has its fair part.
+  claim if succeeds {
+    every earned in employee.bonuses {
+      bonus.is_spread(
+        earned,
+        employee.weeks.map(week => week.days),
+        result.lines.map(line => cents_from(earned.name, line.shares)),
+      )
     }
   }
 
