@@ -12,10 +12,16 @@ pub data Account { due: Unsigned, payroll_paid: Money, adjusted: Unsigned }
 // What the ledger has yet to pay for this week. It's negative if the ledger has paid too much.
 pub fn Account.gap(self) -> Money { max(@due - @payroll_paid, 0) - @adjusted }
 
-pub fn Account.payroll_overpaid(self) -> Money { max(@payroll_paid - @due, 0) }
+pub fn Account.payroll_overpaid(self) -> Money {
+  claim result.units == max(@payroll_paid.units - @due.units, 0)
+
+  max(@payroll_paid - @due, 0)
+}
 
 // What the ledger has paid beyond what all of the weeks together now need.
 pub fn ledger_overpaid(accounts: [Account]) -> Money {
+  claim result.units == max(-outstanding(accounts), 0)
+
   max(-accounts.sum(account => account.gap()), 0)
 }
 
@@ -24,7 +30,7 @@ spec fn gap_of(a: Account) -> Int {
   max(a.due.units - a.payroll_paid.units, 0) - a.adjusted.units
 }
 
-spec fn outstanding(accounts: [Account]) -> Int { accounts.sum(a => gap_of(a)) }
+pub spec fn outstanding(accounts: [Account]) -> Int { accounts.sum(a => gap_of(a)) }
 
 // Returns what to pay for each week. If earlier adjustments cover some of the gaps, it's the
 // earliest weeks that are paid.

@@ -155,6 +155,15 @@ pub fn recalculate(employee: Employee, policy: Policy) -> Statement {
     }
   }
 
+  // Every cent beyond what's due is reported as overpaid, and no other is. Nobody gets another
+  // adjustment while the earlier ones have overpaid them.
+  claim if succeeds {
+    result.payroll_overpaid().units + result.ledger_overpaid().units
+      == surplus(result.lines) + result.owed().units
+  }
+
+  claim if succeeds { result.owed() == 0 or result.ledger_overpaid() == 0 }
+
   shares = shares_by_week(employee)
   accounts = List.filled_by(shares.size, at => {
     week = employee.weeks[at]
@@ -167,15 +176,41 @@ pub fn recalculate(employee: Employee, policy: Policy) -> Statement {
     Line { week: employee.weeks[at], shares: shares[at], account: accounts[at], owed: owed[at] }
   })
 
+  proof figures_balance(lines)
+  prove lines.sum(line => line.owed.units) == owed.sum(amount => amount.units)
+  prove lines.map(line => line.account) == accounts
   Statement { employee: employee.name, lines }
 }
 
-pub fn Statement.owed(self) -> Money { @lines.sum(line => line.owed) }
+pub fn Statement.owed(self) -> Money {
+  claim result.units == @lines.sum(line => line.owed.units)
+
+  @lines.sum(line => line.owed)
+}
 
 pub fn Statement.payroll_overpaid(self) -> Money {
+  claim result.units
+    == @lines.sum(line => max(line.account.payroll_paid.units - line.account.due.units, 0))
+
   @lines.sum(line => line.account.payroll_overpaid())
 }
 
 pub fn Statement.ledger_overpaid(self) -> Money {
+  claim result.units == max(-settle.outstanding(@lines.map(line => line.account)), 0)
+
   settle.ledger_overpaid(@lines.map(line => line.account))
+}
+
+// What has been paid beyond what's due, in cents.
+spec fn surplus(lines: [Line]) -> Int {
+  lines.sum(
+    line => line.account.payroll_paid.units + line.account.adjusted.units - line.account.due.units
+  )
+}
+
+proof fn figures_balance(lines: [Line]) {
+  claim surplus(lines) + settle.outstanding(lines.map(line => line.account))
+    == lines.sum(line => max(line.account.payroll_paid.units - line.account.due.units, 0))
+
+  if lines.size > 0 { figures_balance(lines[1..]) }
 }
