@@ -24,8 +24,21 @@ pub data Entry {
 pub Entry is csv.Csv { is_saved = true }
 
 pub fn next_approval(ledger: Str) -> ApprovalNumber {
+  // No approval's number is used twice.
+  claim if succeeds {
+    every entry in sheet.rows_in<Entry>(ledger) { entry.approval < result }
+  }
+
   var last = 0
-  sheet.each_row<Entry>(:ledger, ledger, (entry, _) => last = max(last, entry.approval))
+  spec var seen = List<Entry>()
+  sheet.each_row<Entry>(:ledger, ledger, (entry, _) => {
+    invariant every earlier in seen { earlier.approval <= last }
+
+    last = max(last, entry.approval)
+    spec seen = seen + [entry]
+  })
+
+  prove seen == sheet.rows_in<Entry>(ledger)
   last.checked_add(1) else fail Problem { sheet: :ledger, message: "no approval numbers are left" }
 }
 
