@@ -29,21 +29,19 @@ pub fn next_approval(ledger: Str) -> ApprovalNumber {
     every entry in sheet.rows_in<Entry>(ledger) { entry.approval < result }
   }
 
-  var last = 0
-  spec var seen = List<Entry>()
-  sheet.each_row<Entry>(:ledger, ledger, (entry, _) => {
-    invariant every earlier in seen { earlier.approval <= last }
+  var last = 0, entries = sheet.reader_of<Entry>(:ledger, ledger)
+  while entries.next() is some(entry) {
+    invariant entries.all() == sheet.rows_in<Entry>(ledger)
+    invariant every earlier in entries.seen { earlier.approval <= last }
 
     last = max(last, entry.approval)
-    spec seen = seen + [entry]
-  })
+  }
 
-  prove seen == sheet.rows_in<Entry>(ledger)
   last.checked_add(1) else fail Problem { sheet: :ledger, message: "no approval numbers are left" }
 }
 
 // Returns the ledger with these rows at its end. They follow its own columns and line endings,
-// since a spreadsheet may have saved it. The ledger has to be one that `sheet.each_row` can read.
+// since a spreadsheet may have saved it. The ledger has to be one that a `sheet.Reader` can read.
 pub fn with_entries(ledger: Str, entries: [Entry]) -> Text {
   claim result.starts_with(ledger)
 

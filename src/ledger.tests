@@ -28,11 +28,9 @@ test "new rows follow a ledger that a spreadsheet has saved" {
 
 test "an entry reads back as it was written" (entry: Entry) {
   var read = List<Entry>()
-  sheet.each_row<Entry>(
-    :ledger,
-    with_entries(files_of().ledger, [entry]),
-    (row, _) => read.push(row),
-  )
+  text = with_entries(files_of().ledger, [entry])
+  var rows = sheet.reader_of<Entry>(:ledger, text)
+  while rows.next() is some(row) { read.push(row) }
 
   // Cells lose the spaces around them as they're read.
   expect read == [

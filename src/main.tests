@@ -117,9 +117,11 @@ fn approval_of(options: Str) -> Text {
 // The ledger's rows, as "approval employee week amount".
 fn recorded() -> List<Text> {
   var rows = List<Text>()
-  sheet.each_row<ledger.Entry>(:ledger, read_file("pay/ledger.csv") else "", (entry, _) => {
+  text = read_file("pay/ledger.csv") else ""
+  var entries = sheet.reader_of<ledger.Entry>(:ledger, text)
+  while entries.next() is some(entry) {
     rows.push("{entry.approval} {entry.employee} {entry.week} {entry.amount}")
-  })
+  }
 
   rows
 }

@@ -5,16 +5,19 @@ import ./units { HourlyRate }
 // The rate applies from the start of its effective date until a later change takes effect.
 pub data RateChange { effective: Date, rate: HourlyRate }
 
+// `rate` is from the latest change that had taken effect by that day.
+pub spec fn applies(rate: HourlyRate, changes: [RateChange], day: Date) -> Bool {
+  any chosen in changes {
+    chosen.rate == rate
+      and chosen.effective <= day
+      and every other in changes { other.effective <= chosen.effective or other.effective > day }
+  }
+}
+
 // Returns none if no rate had taken effect by that day. The changes may be in any order.
 pub fn rate_on(changes: [RateChange], day: Date) -> HourlyRate? {
   claim (result is none) == every change in changes { change.effective > day }
-  claim if result is some(rate) {
-    any chosen in changes {
-      chosen.rate == rate
-        and chosen.effective <= day
-        and every other in changes { other.effective <= chosen.effective or other.effective > day }
-    }
-  }
+  claim if result is some(rate) { applies(rate, changes, day) }
 
   var latest: RateChange? = none
   for at, change in changes {

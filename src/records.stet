@@ -1,5 +1,7 @@
 // Gathers the five files into each employee's workweeks. It refuses records that contradict each
 // other, since guessing could pay something twice.
+part matching, proofs/records
+
 import csv
 import time { Date }
 import ./bonus { Bonus, BonusAmount, Method }
@@ -73,27 +75,68 @@ type Drafts { first_day: Weekday, by_name: Map<Text, Draft> = Map() }
 
 // Returns every employee that the files name, in order of name.
 pub fn read(files: Files, first_day: Weekday) -> List<Employee> {
+  claim if succeeds { all_match(result, rows_in(files), first_day) }
+
+  gather(files, first_day).finish()
+}
+
+fn gather(files: Files, first_day: Weekday) -> Drafts {
+  spec rows = rows_in(files)
+  claim if succeeds { result.first_day == first_day and result.matches(rows) }
+
   var drafts = Drafts { first_day }
 
   // Hours need the rates, and payments need the weeks that the hours make.
-  sheet.each_row<RateRow>(:rates, files.rates, (row, line) => drafts.add_rate(row, line))
-  sheet.each_row<HoursRow>(:hours, files.hours, (row, line) => drafts.add_hours(row, line))
-  sheet.each_row<BonusRow>(:bonuses, files.bonuses, (row, line) => drafts.add_bonus(row, line))
-  sheet.each_row<PaymentRow>(:payments, files.payments, (row, line) => {
-    if row.premium == 0 { return }
-    drafts.paid_week(row.employee, row.week, :payments, line).payroll_paid += row.premium
-  })
+  var changes = sheet.reader_of<RateRow>(:rates, files.rates)
+  while changes.next() is some(row) {
+    invariant changes.all() == rows.rates
+    invariant drafts.matches(Rows { rates: changes.seen })
 
-  sheet.each_row<ledger.Entry>(:ledger, files.ledger, (row, line) => {
-    drafts.paid_week(row.employee, row.week, :ledger, line).adjusted += row.amount
-  })
+    drafts.add_rate(row, changes.line())
+  }
 
-  var employees = drafts.by_name.map((name, draft) => draft.finish(name))
-  employees.sort_by(employee => employee.name[..])
-  employees
+  var days = sheet.reader_of<HoursRow>(:hours, files.hours)
+  while days.next() is some(row) {
+    invariant days.all() == rows.hours
+    invariant drafts.matches(Rows { rates: rows.rates, hours: days.seen })
+
+    drafts.add_hours(row, days.line())
+  }
+
+  var bonuses = sheet.reader_of<BonusRow>(:bonuses, files.bonuses)
+  while bonuses.next() is some(row) {
+    invariant bonuses.all() == rows.bonuses
+    invariant drafts.matches(Rows { rates: rows.rates, hours: rows.hours, bonuses: bonuses.seen })
+
+    drafts.add_bonus(row, bonuses.line())
+  }
+
+  var payments = sheet.reader_of<PaymentRow>(:payments, files.payments)
+  while payments.next() is some(row) {
+    invariant payments.all() == rows.payments
+    invariant drafts.matches(Rows { ..rows, payments: payments.seen, ledger: [] })
+
+    drafts.add_payment(row, payments.line())
+  }
+
+  var entries = sheet.reader_of<ledger.Entry>(:ledger, files.ledger)
+  while entries.next() is some(row) {
+    invariant entries.all() == rows.ledger
+    invariant drafts.matches(Rows { ..rows, ledger: entries.seen })
+
+    drafts.add_adjustment(row, entries.line())
+  }
+
+  drafts
 }
 
 fn Drafts.add_rate(edit self, row: RateRow, line: Int) {
+  claim every rows: Rows {
+    if succeeds and (old self).matches(rows) and rows.hours.is_empty() {
+      @matches(Rows { ..rows, rates: rows.rates + [row] })
+    }
+  }
+
   edit draft = @by_name.get_or_insert(row.employee, Draft {})
   if draft.rates.any(change => change.effective == row.effective) {
     fail Problem {
@@ -107,6 +150,12 @@ fn Drafts.add_rate(edit self, row: RateRow, line: Int) {
 }
 
 fn Drafts.add_hours(edit self, row: HoursRow, line: Int) {
+  claim every rows: Rows {
+    if succeeds and (old self).matches(rows) {
+      @matches(Rows { ..rows, hours: rows.hours + [row] })
+    }
+  }
+
   start = workweek.start_of(row.date, @first_day) else fail Problem {
     sheet: :hours,
     line,
@@ -128,9 +177,27 @@ fn Drafts.add_hours(edit self, row: HoursRow, line: Int) {
   }
 
   week.days.push(RatedDay { date: row.date, hours: row.hours, rate })
+
+  spec now = @draft(row.employee).week(start)
+  spec day = RatedDay { date: row.date, hours: row.hours, rate }
+  prove @has_replaced(old self, row.employee, start, now)
+  prove now.days == (old self).draft(row.employee).week(start).days + [day]
+  prove now.start == (old self).draft(row.employee).week(start).start
+  prove rates.applies(rate, (old self).draft(row.employee).rates, row.date)
+  prove every rows: Rows {
+    if (old self).matches(rows) { @matches(Rows { ..rows, hours: rows.hours + [row] }) }
+  } by {
+    @gains_day(old self, rows, row, day, start, now)
+  }
 }
 
 fn Drafts.add_bonus(edit self, row: BonusRow, line: Int) {
+  claim every rows: Rows {
+    if succeeds and (old self).matches(rows) {
+      @matches(Rows { ..rows, bonuses: rows.bonuses + [row] })
+    }
+  }
+
   if row.to < row.from {
     fail Problem { sheet: :bonuses, line, message: "the period ends before it starts" }
   }
@@ -149,6 +216,27 @@ fn Drafts.add_bonus(edit self, row: BonusRow, line: Int) {
     amount: row.amount,
     method,
   })
+}
+
+fn Drafts.add_payment(edit self, row: PaymentRow, line: Int) {
+  claim every rows: Rows {
+    if succeeds and (old self).matches(rows) {
+      @matches(Rows { ..rows, payments: rows.payments + [row] })
+    }
+  }
+
+  if row.premium == 0 { return }
+  @paid_week(row.employee, row.week, :payments, line).payroll_paid += row.premium
+}
+
+fn Drafts.add_adjustment(edit self, row: ledger.Entry, line: Int) {
+  claim every rows: Rows {
+    if succeeds and (old self).matches(rows) {
+      @matches(Rows { ..rows, ledger: rows.ledger + [row] })
+    }
+  }
+
+  @paid_week(row.employee, row.week, :ledger, line).adjusted += row.amount
 }
 
 // Finds the week that a payment was for. A payment that matched no week would go uncounted, and
@@ -172,10 +260,55 @@ fn Drafts.week_of(self, employee: Str, start: Date) -> edit Week? {
   (try @by_name.get(employee)).weeks.get(start)
 }
 
+fn Drafts.finish(self) -> List<Employee> {
+  claim every rows: Rows {
+    if succeeds and @matches(rows) { all_match(result, rows, @first_day) }
+  }
+
+  var employees = List<Employee>()
+  for name, draft in @by_name {
+    invariant every other: Text {
+      employees.any(employee => employee.name == other)
+        == (@by_name.has(other) and not _rest.has(other))
+    }
+
+    invariant have_distinct_names(employees)
+    invariant every rows: Rows {
+      if @matches(rows) {
+        every employee in employees { employee.matches(rows, @first_day) }
+      }
+    }
+
+    prove identical(@draft(name), draft)
+    employees.push(draft.finish(name))
+  }
+
+  employees.sort_by(employee => employee.name[..])
+  prove every rows: Rows {
+    every name: Text {
+      if @matches(rows) and not @by_name.has(name) { has_nothing(rows, name, @first_day) }
+    }
+  } by {
+    prove @draft(name).matches(rows, name, @first_day)
+  }
+
+  employees
+}
+
 fn Draft.finish(self, name: Str) -> Employee {
+  claim if succeeds { result.name == name }
+  claim every rows: Rows {
+    every first_day: Weekday {
+      if succeeds and @matches(rows, name, first_day) { result.matches(rows, first_day) }
+    }
+  }
+
   var weeks = @weeks.values()
   weeks.sort_by(week => week.start)
+  spec sorted = weeks
   for edit week in weeks {
+    invariant every at, was in sorted { weeks[at].is_reordering_of(was) }
+
     week.days.sort_by(day => day.date)
     if week.payroll_paid + week.adjusted < 0 {
       message = "more was taken back from {name} than was paid for the week of {week.start}"
@@ -183,5 +316,14 @@ fn Draft.finish(self, name: Str) -> Employee {
     }
   }
 
-  Employee { name, weeks, bonuses: @bonuses }
+  employee = Employee { name, weeks, bonuses: @bonuses }
+  prove every rows: Rows {
+    every first_day: Weekday {
+      if @matches(rows, name, first_day) { employee.matches(rows, first_day) }
+    }
+  } by {
+    sorting_loses_nothing(self, sorted, employee, rows, first_day)
+  }
+
+  employee
 }

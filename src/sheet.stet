@@ -34,18 +34,17 @@ pub fn open(text: Str) -> csv.Reader {
   reader
 }
 
-// Passes each row and its line number to `handle`. Columns that `Row` doesn't name are ignored.
-pub fn each_row<Row: csv.Csv + Owned>(sheet: Sheet, text: Str, handle: fn(Row, Int) fails Problem) {
-  var rows = start_reading<Row>(sheet, text)
-  while rows.next() is some(row) { handle(row, rows.line()) }
+// Reads a file a row at a time. Columns that `Row` doesn't name are ignored.
+pub type Reader<Row: csv.Csv + Owned> {
+  sheet: Sheet,
+  reader: csv.Reader,
+  pub readonly seen: ProofOnly<List<Row>>,  // The rows that `next` has returned.
 }
 
-// The rows of a file that haven't been read yet. Its claims are how a proof knows that `each_row`
-// passes on all of `rows_in(text)`, once each and in order.
-type Rows<Row: csv.Csv + Owned> { sheet: Sheet, reader: csv.Reader }
-
-fn start_reading<Row: csv.Csv + Owned>(sheet: Sheet, text: Str) -> Rows<Row> {
-  claim if succeeds { result.remaining() == rows_in<Row>(text) }
+pub fn reader_of<Row: csv.Csv + Owned>(sheet: Sheet, text: Str) -> Reader<Row> {
+  claim if succeeds {
+    result.seen.is_empty() and result.all() == rows_in<Row>(text)
+  }
 
   reader = open(text) catch bad { fail syntax_problem(sheet, bad) }
 
@@ -56,34 +55,38 @@ fn start_reading<Row: csv.Csv + Owned>(sheet: Sheet, text: Str) -> Rows<Row> {
     }
   }
 
-  Rows { sheet, reader }
+  Reader { sheet, reader, seen: proof_only([]) }
 }
 
-// Returns none at the end of the file.
-fn Rows.next(edit self) -> Row? {
+// Returns none at the end of the file, and by then has returned each row once.
+pub fn Reader.next(edit self) -> Row? {
+  claim if succeeds { @all() == (old self).all() }
   claim if succeeds {
     if result is some(row) {
-      (old self).remaining() == [row] + @remaining()
+      @seen == old @seen + [row]
     } else {
-      (old self).remaining().is_empty()
+      @seen == old @seen and @seen == @all()
     }
   }
 
   while @reader.next() catch bad { fail syntax_problem(@sheet, bad) } {
-    invariant @remaining() == (old self).remaining()
+    invariant rows_after<Row>(@reader) == rows_after<Row>(old @reader)
 
     if is_blank(@reader.row) { continue }
-    return decode<Row>(@reader) catch bad {
+    row = decode<Row>(@reader) catch bad {
       hint = if bad.hint.is_empty() { "" } else { " ({bad.hint})" }
       fail Problem { sheet: @sheet, line: bad.line, message: "{bad.column} {bad.message}{hint}" }
     }
+
+    @seen = proof_only(@seen + [row])
+    return row
   }
 
   none
 }
 
 // The line of the row that `next` last returned.
-fn Rows.line(self) -> Int { @reader.line }
+pub fn Reader.line(self) -> Int { @reader.line }
 
 fn syntax_problem(sheet: Sheet, bad: csv.ParseError) -> Problem {
   Problem { sheet, line: bad.line, message: "{bad.kind.message()}" }
@@ -100,7 +103,7 @@ pub spec fn rows_in<Row: csv.Csv + Owned>(text: Str) -> [Row] {
   if opened(text) is some(reader) { rows_after<Row>(reader) } else { [] }
 }
 
-spec fn Rows.remaining(self) -> [Row] { rows_after<Row>(@reader) }
+pub spec fn Reader.all(self) -> [Row] { @seen + rows_after<Row>(@reader) }
 
 spec fn rows_after<Row: csv.Csv + Owned>(reader: csv.Reader) -> [Row] {
   decreases reader.remaining().size

@@ -6,11 +6,10 @@ Sample is csv.Csv
 
 fn read(text: Str) -> Text {
   var seen = ""
-  each_row<Sample>(
-    :hours,
-    text,
-    (row, line) => seen.add("{line}: {row.employee} {row.hours};"),
-  ) catch problem {
+  {
+    var rows = reader_of<Sample>(:hours, text)
+    while rows.next() is some(row) { seen.add("{rows.line()}: {row.employee} {row.hours};") }
+  } catch problem {
     return problem.describe()
   }
 

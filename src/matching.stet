@@ -1,0 +1,108 @@
+// What it means for employees and their weeks to match the rows of the files. Only claims use this.
+part of records
+
+pub spec data Rows {
+  rates: List<RateRow> = [],
+  hours: List<HoursRow> = [],
+  bonuses: List<BonusRow> = [],
+  payments: List<PaymentRow> = [],
+  ledger: List<ledger.Entry> = [],
+}
+
+pub spec fn rows_in(files: Files) -> Rows {
+  Rows {
+    rates: sheet.rows_in<RateRow>(files.rates),
+    hours: sheet.rows_in<HoursRow>(files.hours),
+    bonuses: sheet.rows_in<BonusRow>(files.bonuses),
+    payments: sheet.rows_in<PaymentRow>(files.payments),
+    ledger: sheet.rows_in<ledger.Entry>(files.ledger),
+  }
+}
+
+// Each employee matches the rows, and nobody is left out or there twice.
+pub spec fn all_match(employees: [Employee], rows: Rows, first_day: Weekday) -> Bool {
+  have_distinct_names(employees)
+    and (every employee in employees { employee.matches(rows, first_day) })
+    and every name: Text {
+      employees.any(employee => employee.name == name) or has_nothing(rows, name, first_day)
+    }
+}
+
+spec fn have_distinct_names(employees: [Employee]) -> Bool {
+  every j in 0..employees.size {
+    every i in 0..j { employees[i].name != employees[j].name }
+  }
+}
+
+// The employee has their own bonuses, and their weeks in order of date. A week is only left out if
+// it would have no days and no money.
+spec fn Employee.matches(self, rows: Rows, first_day: Weekday) -> Bool {
+  @bonuses == bonuses_of(rows.bonuses, @name)
+    and (every week in @weeks { week.matches(rows, @name, first_day) })
+    and (every j in 0..@weeks.size {
+      every i in 0..j { @weeks[i].start < @weeks[j].start }
+    })
+    and every start: Date {
+      @weeks.any(week => week.start == start) or Week { start }.matches(rows, @name, first_day)
+    }
+}
+
+// The rows give this name no bonuses, no days and no money.
+spec fn has_nothing(rows: Rows, name: Str, first_day: Weekday) -> Bool {
+  bonuses_of(rows.bonuses, name).is_empty()
+    and every start: Date { Week { start }.matches(rows, name, first_day) }
+}
+
+// The week has each of this employee's rows that belongs in it, once, and nothing else.
+spec fn Week.matches(self, rows: Rows, name: Str, first_day: Weekday) -> Bool {
+  @has_days(rows.hours, rows.rates, name, first_day)
+    and @payroll_paid.units == payroll_cents(rows.payments, name, @start)
+    and @adjusted.units == ledger_cents(rows.ledger, name, @start)
+}
+
+// Each day carries the rate that applies to its own date, so a raise reaches no earlier hours.
+spec fn Week.has_days(
+  self,
+  hours: [HoursRow],
+  pay: [RateRow],
+  name: Str,
+  first_day: Weekday,
+) -> Bool {
+  is_permutation(@days.map(day => (day.date, day.hours)), hours_of(hours, name, @start, first_day))
+    and every day in @days { rates.applies(day.rate, rates_of(pay, name), day.date) }
+}
+
+spec fn bonuses_of(rows: [BonusRow], name: Str) -> [Bonus] {
+  rows.filter(row => row.employee == name).map(row => Bonus {
+    name: row.bonus,
+    from: row.from,
+    to: row.to,
+    amount: row.amount,
+    method: row.method else :hours,
+  })
+}
+
+spec fn payroll_cents(rows: [PaymentRow], name: Str, start: Date) -> Int {
+  rows.sum(row => if row.employee == name and row.week == start { row.premium.units } else { 0 })
+}
+
+spec fn ledger_cents(rows: [ledger.Entry], name: Str, start: Date) -> Int {
+  rows.sum(row => if row.employee == name and row.week == start { row.amount.units } else { 0 })
+}
+
+spec fn rates_of(rows: [RateRow], name: Str) -> [RateChange] {
+  rows
+    .filter(row => row.employee == name)
+    .map(row => RateChange { effective: row.effective, rate: row.rate })
+}
+
+spec fn hours_of(
+  rows: [HoursRow],
+  name: Str,
+  start: Date,
+  first_day: Weekday,
+) -> [(Date, DayHours)] {
+  rows
+    .filter(row => row.employee == name and workweek.holds(start, row.date, first_day))
+    .map(row => (row.date, row.hours))
+}

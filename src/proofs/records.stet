@@ -1,0 +1,145 @@
+// Why the drafts match the rows that have been read so far, and still do once they are sorted.
+part of records
+
+spec fn Drafts.draft(self, name: Str) -> Draft { @by_name.get(name) else Draft {} }
+
+spec fn Draft.week(self, start: Date) -> Week { @weeks.get(start) else Week { start } }
+
+// These rows, and no others, have been added.
+spec fn Drafts.matches(self, rows: Rows) -> Bool {
+  opaque
+  every name: Text { @draft(name).matches(rows, name, @first_day) }
+}
+
+spec fn Draft.matches(self, rows: Rows, name: Str, first_day: Weekday) -> Bool {
+  @rates == rates_of(rows.rates, name)
+    and @bonuses == bonuses_of(rows.bonuses, name)
+    and every start: Date {
+      @week(start).start == start and @week(start).matches(rows, name, first_day)
+    }
+}
+
+// The only change since `was` is that this week of this employee's is now `week`.
+spec fn Drafts.has_replaced(self, was: Drafts, employee: Str, start: Date, week: Week) -> Bool {
+  @first_day == was.first_day and every name: Text {
+    @draft(name).rates == was.draft(name).rates
+      and @draft(name).bonuses == was.draft(name).bonuses
+      and every other: Date {
+        @draft(name).week(other)
+          == if name == employee and other == start { week } else { was.draft(name).week(other) }
+      }
+  }
+}
+
+proof fn one_more_day(rows: [HoursRow], row: HoursRow, name: Str, start: Date, first_day: Weekday) {
+  claim hours_of(rows + [row], name, start, first_day)
+    == if row.employee == name and workweek.holds(start, row.date, first_day) {
+      hours_of(rows, name, start, first_day) + [(row.date, row.hours)]
+    } else {
+      hours_of(rows, name, start, first_day)
+    }
+}
+
+proof fn Drafts.gains_day(
+  self,
+  was: Drafts,
+  rows: Rows,
+  row: HoursRow,
+  day: RatedDay,
+  start: Date,
+  week: Week,
+) {
+  require was.matches(rows), @has_replaced(was, row.employee, start, week)
+  require day.date == row.date, day.hours == row.hours
+  require workweek.holds(start, row.date, @first_day),
+    rates.applies(day.rate, was.draft(row.employee).rates, row.date)
+
+  spec before = was.draft(row.employee).week(start)
+
+  require week.start == start, week.days == before.days + [day]
+  require week.payroll_paid == before.payroll_paid, week.adjusted == before.adjusted
+
+  spec more = Rows { ..rows, hours: rows.hours + [row] }
+  claim @matches(more)
+
+  prove week.matches(more, row.employee, @first_day) by {
+    prove before.matches(rows, row.employee, @first_day)
+    one_more_day(rows.hours, row, row.employee, start, @first_day)
+    prove week.days.map(each => (each.date, each.hours))
+      == before.days.map(each => (each.date, each.hours)) + [(row.date, row.hours)]
+  }
+
+  prove every name: Text {
+    every other: Date { @draft(name).week(other).matches(more, name, @first_day) }
+  } by {
+    one_more_day(rows.hours, row, name, other, @first_day)
+    prove was.draft(name).week(other).matches(rows, name, @first_day)
+    if workweek.holds(other, row.date, @first_day) {
+      workweek.weeks_never_overlap(start, other, row.date, @first_day)
+    }
+  }
+}
+
+spec fn Week.is_reordering_of(self, was: Week) -> Bool {
+  @start == was.start
+    and @payroll_paid == was.payroll_paid
+    and @adjusted == was.adjusted
+    and is_permutation(@days, was.days)
+}
+
+proof fn reordered_week_matches(week: Week, was: Week, rows: Rows, name: Str, first_day: Weekday) {
+  require week.is_reordering_of(was), was.matches(rows, name, first_day)
+
+  claim week.matches(rows, name, first_day)
+
+  prove is_permutation(
+    week.days.map(day => (day.date, day.hours)),
+    was.days.map(day => (day.date, day.hours)),
+  )
+}
+
+proof fn sorting_loses_nothing(
+  draft: Draft,
+  sorted: [Week],
+  employee: Employee,
+  rows: Rows,
+  first_day: Weekday,
+) {
+  require draft.matches(rows, employee.name, first_day), employee.bonuses == draft.bonuses
+  require is_permutation(sorted, draft.weeks.values()), employee.weeks.size == sorted.size
+  require every j in 0..sorted.size {
+    every i in 0..j { sorted[i].start <= sorted[j].start }
+  }
+
+  require every at, was in sorted { employee.weeks[at].is_reordering_of(was) }
+
+  claim employee.matches(rows, first_day)
+
+  spec name = employee.name
+  spec values = draft.weeks.values()
+  prove every start, week in draft.weeks {
+    week.start == start and week.matches(rows, name, first_day)
+  } by {
+    prove draft.week(start) == week
+  }
+
+  prove every week in sorted { week.matches(rows, name, first_day) }
+  prove every at, week in employee.weeks { week.matches(rows, name, first_day) } by {
+    reordered_week_matches(week, sorted[at], rows, name, first_day)
+  }
+
+  prove every j in 0..values.size {
+    every i in 0..j { values[i].start != values[j].start }
+  }
+
+  prove every j in 0..sorted.size {
+    every i in 0..j { sorted[i].start != sorted[j].start }
+  }
+
+  prove every start: Date {
+    employee.weeks.any(week => week.start == start) or Week { start }.matches(rows, name, first_day)
+  } by {
+    prove draft.week(start).matches(rows, name, first_day)
+    if draft.weeks.get(start) is some(found) { prove sorted.has(found) }
+  }
+}
