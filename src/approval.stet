@@ -5,13 +5,25 @@ import time { Date }
 import ./ledger { Adjustment, ApprovalNumber, Entry }
 import ./overtime { Policy }
 import ./sheet { Problem }
-import ./statement { Statement }
+import ./statement { Line, Statement }
 import ./units { Money }
 
 // An adjustment that's waiting for approval.
 pub data Pending { employee: Text, week: Date, amount: Money, due: Money }
 
+spec fn owed_weeks(employee: Text, lines: [Line]) -> [Pending] {
+  lines.filter(line => line.owed != 0).map(line => Pending {
+    employee,
+    week: line.week.start,
+    amount: line.owed,
+    due: line.account.due,
+  })
+}
+
 pub fn pending(statements: [Statement]) -> List<Pending> {
+  // There's one for each week that's owed something, for just that amount, and there are no others.
+  claim result == statements.flat_map(statement => owed_weeks(statement.employee, statement.lines))
+
   var all = List<Pending>()
   for statement in statements {
     for line in statement.lines {
@@ -39,12 +51,32 @@ pub fn code_for(adjustments: [Pending]) -> Text {
   codec.hex(digest.digest()[..5])
 }
 
+// Each adjustment has one entry, which pays the same employee the same amount for the same week.
+pub spec fn are_recorded(adjustments: [Pending], entries: [Entry]) -> Bool {
+  entries.size == adjustments.size and every at, each in adjustments {
+    entries[at].employee == each.employee
+      and entries[at].week == each.week
+      and entries[at].amount == each.amount
+      and entries[at].due == each.due
+  }
+}
+
 pub fn entries_for(
   adjustments: [Pending],
   approval: ApprovalNumber,
   now: Moment,
   policy: Policy,
 ) -> List<Entry> {
+  claim succeeds == every each in adjustments { 0 < each.amount <= 1_000_000_000 }
+  claim if succeeds { are_recorded(adjustments, result) }
+  claim if succeeds {
+    every entry in result {
+      entry.approval == approval
+        and entry.threshold == policy.threshold
+        and entry.extra == policy.extra
+    }
+  }
+
   adjustments.map(each => Entry {
     approval,
     approved_at: time.format_ms(now),

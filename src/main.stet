@@ -88,6 +88,15 @@ fn init(folder: Path) -> Text {
 }
 
 fn chosen_statements(take employees: List<Employee>, options: Options) -> List<Statement> {
+  // Each employee that the clerk asked for is recalculated once, with the clerk's two numbers.
+  spec policy = Policy { threshold: options.threshold, extra: options.extra }
+  spec chosen =
+    (old employees).filter(each => options.employees.is_empty() or options.employees.has(each.name))
+  claim if succeeds {
+    result.size == chosen.size
+      and every at, employee in chosen { result[at] == statement.recalculate(employee, policy) }
+  }
+
   for name in options.employees {
     if not employees.any(employee => employee.name == name) {
       fail Refusal { message: "no employee is named {name}" }

@@ -118,6 +118,8 @@ fn add_shares(edit by_week: List<List<Share>>, name: Str, amounts: [Money]) {
 }
 
 pub fn recalculate(employee: Employee, policy: Policy) -> Statement {
+  claim if succeeds { result.employee == employee.name }
+
   // Every week is there, with its premium and all that has been paid for it.
   claim if succeeds {
     result.lines.size == employee.weeks.size and every at, line in result.lines {
