@@ -57,3 +57,26 @@ pub fn with_entries(ledger: Str, entries: [Entry]) -> Text {
   separator = if ledger.ends_with("\n") { "" } else { line_ending.text() }
   "{ledger}{separator}{writer.take_text()}"
 }
+
+// Reads both ledgers, and says whether `after` has the entries of `before`, then `added`, and no
+// others. The CSV writer isn't proved, so this is how an approval knows what it's about to save.
+pub fn has_gained_only(before: Str, after: Str, added: [Entry]) -> Bool {
+  claim if succeeds {
+    result == (sheet.rows_in<Entry>(after) == sheet.rows_in<Entry>(before) + added)
+  }
+
+  entries_in(after) == entries_in(before) + added
+}
+
+fn entries_in(ledger: Str) -> List<Entry> {
+  claim if succeeds { result == sheet.rows_in<Entry>(ledger) }
+
+  var entries = List<Entry>(), rows = sheet.reader_of<Entry>(:ledger, ledger)
+  while rows.next() is some(entry) {
+    invariant rows.all() == sheet.rows_in<Entry>(ledger) and entries == rows.seen
+
+    entries.push(entry)
+  }
+
+  entries
+}

@@ -43,3 +43,19 @@ test "an entry reads back as it was written" (entry: Entry) {
 }
 
 const blanks = ascii_set(" \t")
+
+test "a ledger that recorded too much, too little or the wrong thing is noticed" {
+  (ann, bo, cy) = (entry_for("Ann"), entry_for("Bo"), entry_for("Cy"))
+  before = with_entries(files_of().ledger, [cy])
+  expect has_gained_only(before, with_entries(before, [ann, bo]), [ann, bo])
+
+  written: List<Entry> = each(
+    [cy, ann, bo, bo],
+    [cy, ann, Entry { ..bo, amount: 1.51 }],
+    [cy, ann, Entry { ..bo, week: date("2026-01-12") }],
+    [cy, ann, cy],
+    [cy, ann],
+    [ann, bo],
+  )
+  expect not has_gained_only(before, with_entries(files_of().ledger, written), [ann, bo])
+}

@@ -108,6 +108,11 @@ fn chosen_statements(take employees: List<Employee>, options: Options) -> List<S
 }
 
 fn pending(files: Files, options: Options) -> List<approval.Pending> {
+  claim if succeeds {
+    records.read(files, options.week_start) returns employees
+      and result == approval.pending(chosen_statements(employees, options))
+  }
+
   approval.pending(chosen_statements(records.read(files, options.week_start), options))
 }
 
@@ -148,6 +153,23 @@ fn approve(folder: Path, options: Options, code: Str) -> Text {
 fn record_owed(edit files: Files, options: Options, code: Str, now: Moment) -> Text {
   claim files.ledger.starts_with(old files.ledger)
 
+  // The ledger gains just what these records owe, and then they owe nothing more. Both of these
+  // rest on the checks at the end.
+  spec had = sheet.rows_in<ledger.Entry>(old files.ledger)
+  claim if succeeds {
+    had.is_prefix_of(sheet.rows_in<ledger.Entry>(files.ledger))
+      and approval.are_recorded(
+        pending(old files, options),
+        sheet.rows_in<ledger.Entry>(files.ledger)[had.size..],
+      )
+  }
+
+  claim if succeeds { pending(files, options).is_empty() }
+  claim files == Files { ..old files, ledger: files.ledger }
+
+  // Nothing is recorded without the code for what's owed now.
+  claim files.ledger == old files.ledger or code == approval.code_for(pending(old files, options))
+
   adjustments = pending(files, options)
   if adjustments.is_empty() { return "Nothing is owed, so nothing was recorded.\n" }
   if code != approval.code_for(adjustments) {
@@ -158,7 +180,12 @@ fn record_owed(edit files: Files, options: Options, code: Str, now: Moment) -> T
 
   number = ledger.next_approval(files.ledger)
   entries = approval.entries_for(adjustments, number, now, options.policy())
-  files.ledger = ledger.with_entries(files.ledger, entries)
+  grown = ledger.with_entries(files.ledger, entries)
+  if not ledger.has_gained_only(files.ledger, grown, entries) {
+    panic("the new ledger doesn't hold just what was approved")
+  }
+
+  files.ledger = grown
 
   // A ledger that didn't read back as paid would have the next run pay again.
   if not pending(files, options).is_empty() { panic("the new ledger doesn't settle what's owed") }

@@ -259,3 +259,20 @@ test "a warning comes just before the approval's code" with scenarios {
     expect lines[lines.size - 2].starts_with("Warning: bonus January covers weeks")
   })
 }
+
+test "an odd name in a spreadsheet's ledger passes the checks before saving" with scenarios {
+  name = each(`"Lee, Ann"`, `" Ann ""Jo"" "`, "=1+1", "'Ann", "#7", "\u{a0}Zoë\u{a0}")
+  with_example(() => {
+    for file in ["hours", "rates", "bonuses", "payments"] {
+      text = read_file("pay/{file}.csv") else panic("it's in the example")
+      write_file("pay/{file}.csv", text.replace("Ann", name))
+    }
+
+    header = "\u{feff}Amount,note,week,employee,approval,approved_at,due,threshold,extra,,"
+    write_file("pay/ledger.csv", header + each("", "\r\n,,,,,,,,,,\r\n\r\n"))
+    command = approval_of(usual)
+    expect run_command(command).stdout.ends_with(" 38.78\n")
+    expect run_command(command).stdout == nothing_recorded
+    expect recorded().size == 2
+  })
+}
