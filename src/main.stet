@@ -48,6 +48,9 @@ fn Options.policy(self) -> Policy { Policy { threshold: @threshold, extra: @extr
 // A command that can't be carried out on these records.
 data Refusal { message: Text }
 
+// No other command writes a file, and each of these two says how it does.
+claim never uses files except [files.read, init, approve]
+
 fn path_of(folder: Path, sheet: Sheet) -> Path { "{folder}/{sheet.file}" }
 
 fn read_files(folder: Path) -> Files {
@@ -70,6 +73,8 @@ fn read_ledger(folder: Path) -> Text {
 }
 
 fn init(folder: Path) -> Text {
+  claim never uses files except [io.make_folders, io.save_new]
+
   io.make_folders(folder)
   var output = ""
   for each in Sheet.all {
@@ -134,12 +139,18 @@ fn preview(folder: Path, options: Options, by_week: Bool) -> Text {
 }
 
 fn approve(folder: Path, options: Options, code: Str) -> Text {
+  claim never uses files except [files.read, io.update]
+  claim io.update.calls.size <= 1
+  claim before io.update(path: updated) { updated == path_of(folder, :ledger) }
+
   var files = read_files(folder), output = ""
   now = Clock.now()
   path = path_of(folder, :ledger)
 
   // What's owed is worked out during the update, so that two approvals can't both pay it.
   io.update(path, saved => {
+    claim if succeeds { saved is some(had) and result.starts_with(had) }
+
     bytes = saved else fail io.error(path, :missing)
     files.ledger = bytes.utf8() else fail io.error(path, :not_utf8)
     output = record_owed(edit files, options, code, now)
@@ -195,6 +206,8 @@ fn record_owed(edit files: Files, options: Options, code: Str, now: Moment) -> T
 
 // Returns what to print.
 fn run(command: Command) -> Text {
+  claim if command is :preview(..) | :explain(..) { approve never called and init never called }
+
   match command {
     :init(folder) => init(folder.path())
     :preview(folder, options) => preview(folder.path(), options, by_week: false)
