@@ -92,7 +92,12 @@ fn syntax_problem(sheet: Sheet, bad: csv.ParseError) -> Problem {
   Problem { sheet, line: bad.line, message: "{bad.kind.message()}" }
 }
 
-fn is_blank(cells: [Text]) -> Bool { cells.all(cell => cell.is_blank()) }
+fn is_blank(cells: [Text]) -> Bool {
+  // `rows_in` uses this too, so it wouldn't notice if a row with something in it were skipped.
+  claim result == every cell in cells { cell.is_blank() }
+
+  cells.all(cell => cell.is_blank())
+}
 
 fn decode<Row: csv.Csv + Owned>(reader: csv.Reader) -> Row {
   reader.decode<Row>(csv.RecordOptions { trim_cells: true })
