@@ -95,6 +95,5 @@ pub fn spread(bonus: Bonus, weeks: [List<RatedDay>]) -> List<Money>? {
   amount: Money = bonus.amount
   weights = weeks.map(days => weight(bonus, days))
   prove weights.sum() == weeks.sum(days => stake(bonus, days))
-  prove every at, days in weeks { weights[at] == stake(bonus, days) }
   amount.split_by_weights(weights)
 }

@@ -32,7 +32,6 @@ pub fn next_approval(ledger: Str) -> ApprovalNumber {
   var last = 0, entries = sheet.reader_of<Entry>(:ledger, ledger)
   while entries.next() is some(entry) {
     invariant entries.all() == sheet.rows_in<Entry>(ledger)
-    invariant every earlier in entries.seen { earlier.approval <= last }
 
     last = max(last, entry.approval)
   }

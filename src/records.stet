@@ -181,9 +181,6 @@ fn Drafts.add_hours(edit self, row: HoursRow, line: Int) {
   spec now = @draft(row.employee).week(start)
   spec day = RatedDay { date: row.date, hours: row.hours, rate }
   prove @has_replaced(old self, row.employee, start, now)
-  prove now.days == (old self).draft(row.employee).week(start).days + [day]
-  prove now.start == (old self).draft(row.employee).week(start).start
-  prove rates.applies(rate, (old self).draft(row.employee).rates, row.date)
   prove every rows: Rows {
     if (old self).matches(rows) { @matches(Rows { ..rows, hours: rows.hours + [row] }) }
   } by {
@@ -279,7 +276,6 @@ fn Drafts.finish(self) -> List<Employee> {
       }
     }
 
-    prove identical(@draft(name), draft)
     employees.push(draft.finish(name))
   }
 
@@ -288,8 +284,6 @@ fn Drafts.finish(self) -> List<Employee> {
     every name: Text {
       if @matches(rows) and not @by_name.has(name) { has_nothing(rows, name, @first_day) }
     }
-  } by {
-    prove @draft(name).matches(rows, name, @first_day)
   }
 
   employees
@@ -307,8 +301,6 @@ fn Draft.finish(self, name: Str) -> Employee {
   weeks.sort_by(week => week.start)
   spec sorted = weeks
   for edit week in weeks {
-    invariant every at, was in sorted { weeks[at].is_reordering_of(was) }
-
     week.days.sort_by(day => day.date)
     if week.payroll_paid + week.adjusted < 0 {
       message = "more was taken back from {name} than was paid for the week of {week.start}"

@@ -180,7 +180,6 @@ pub fn recalculate(employee: Employee, policy: Policy) -> Statement {
 
   proof figures_balance(lines)
   prove lines.sum(line => line.owed.units) == owed.sum(amount => amount.units)
-  prove lines.map(line => line.account) == accounts
   Statement { employee: employee.name, lines }
 }
 

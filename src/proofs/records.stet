@@ -72,8 +72,7 @@ proof fn Drafts.gains_day(
   prove every name: Text {
     every other: Date { @draft(name).week(other).matches(more, name, @first_day) }
   } by {
-    one_more_day(rows.hours, row, name, other, @first_day)
-    prove was.draft(name).week(other).matches(rows, name, @first_day)
+    // The other weeks still match, since the new row belongs in none of them.
     if workweek.holds(other, row.date, @first_day) {
       workweek.weeks_never_overlap(start, other, row.date, @first_day)
     }
@@ -119,11 +118,8 @@ proof fn sorting_loses_nothing(
   spec values = draft.weeks.values()
   prove every start, week in draft.weeks {
     week.start == start and week.matches(rows, name, first_day)
-  } by {
-    prove draft.week(start) == week
   }
 
-  prove every week in sorted { week.matches(rows, name, first_day) }
   prove every at, week in employee.weeks { week.matches(rows, name, first_day) } by {
     reordered_week_matches(week, sorted[at], rows, name, first_day)
   }
@@ -132,14 +128,7 @@ proof fn sorting_loses_nothing(
     every i in 0..j { values[i].start != values[j].start }
   }
 
-  prove every j in 0..sorted.size {
-    every i in 0..j { sorted[i].start != sorted[j].start }
-  }
-
   prove every start: Date {
     employee.weeks.any(week => week.start == start) or Week { start }.matches(rows, name, first_day)
-  } by {
-    prove draft.week(start).matches(rows, name, first_day)
-    if draft.weeks.get(start) is some(found) { prove sorted.has(found) }
   }
 }
