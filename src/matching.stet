@@ -35,10 +35,13 @@ spec fn have_distinct_names(employees: [Employee]) -> Bool {
 }
 
 // The employee has their own bonuses, and their weeks in order of date. A week is only left out if
-// it would have no days and no money.
+// it would have no days and no money. Every week has days, so money that names no worked week can't
+// match, and has to be refused.
 spec fn Employee.matches(self, rows: Rows, first_day: Weekday) -> Bool {
   @bonuses == bonuses_of(rows.bonuses, @name)
-    and (every week in @weeks { week.matches(rows, @name, first_day) })
+    and (every week in @weeks {
+      not week.days.is_empty() and week.matches(rows, @name, first_day)
+    })
     and (every j in 0..@weeks.size {
       every i in 0..j { @weeks[i].start < @weeks[j].start }
     })

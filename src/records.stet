@@ -180,7 +180,16 @@ fn Drafts.add_hours(edit self, row: HoursRow, line: Int) {
 
   spec now = @draft(row.employee).week(start)
   spec day = RatedDay { date: row.date, hours: row.hours, rate }
+  spec before = (old self).draft(row.employee)
   prove @has_replaced(old self, row.employee, start, now)
+
+  // The week has gained just this day, at its own rate.
+  prove now.days == before.week(start).days + [day]
+    and now.start == before.week(start).start
+    and rates.applies(rate, before.rates, row.date)
+
+  // No other week has been made.
+  prove @has_weeks_of(old self, row.employee, start)
   prove every rows: Rows {
     if (old self).matches(rows) { @matches(Rows { ..rows, hours: rows.hours + [row] }) }
   } by {

@@ -15,7 +15,9 @@ spec fn Draft.matches(self, rows: Rows, name: Str, first_day: Weekday) -> Bool {
   @rates == rates_of(rows.rates, name)
     and @bonuses == bonuses_of(rows.bonuses, name)
     and every start: Date {
-      @week(start).start == start and @week(start).matches(rows, name, first_day)
+      @weeks.has(start) == (@week(start).days.size > 0)
+        and @week(start).start == start
+        and @week(start).matches(rows, name, first_day)
     }
 }
 
@@ -28,6 +30,16 @@ spec fn Drafts.has_replaced(self, was: Drafts, employee: Str, start: Date, week:
         @draft(name).week(other)
           == if name == employee and other == start { week } else { was.draft(name).week(other) }
       }
+  }
+}
+
+// It has the weeks that `was` had, and this one.
+spec fn Drafts.has_weeks_of(self, was: Drafts, employee: Str, start: Date) -> Bool {
+  every name: Text {
+    every other: Date {
+      @draft(name).weeks.has(other)
+        == (was.draft(name).weeks.has(other) or (name == employee and other == start))
+    }
   }
 }
 
@@ -49,6 +61,7 @@ proof fn Drafts.gains_day(
   start: Date,
   week: Week,
 ) {
+  require @has_weeks_of(was, row.employee, start)
   require was.matches(rows), @has_replaced(was, row.employee, start, week)
   require day.date == row.date, day.hours == row.hours
   require workweek.holds(start, row.date, @first_day),
