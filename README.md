@@ -64,23 +64,48 @@ hours of every week that a payment, an adjustment or a bonus covers.
 
 ## What's proved and what's tested
 
-Proved, for every calculation that finishes (one that would overflow stops the program):
+The proofs start at the rows that the CSV library finds in the files, and end at the figures that are
+printed and the entries that are saved. They cover every run that accepts the records and finishes
+(one that would overflow stops the program).
 
-- What's owed is exactly what payroll left unpaid, less every adjustment, or 0 if that's less. With
-  it, the employee has had at least what's due in total. No week's payment is negative, or takes
-  that week above what it's due.
-- Once those payments count as adjustments, the same figures owe nothing more.
-- Each bonus's shares add up to the cent, and go only to weeks with work in its period.
-- The rate that's looked up for a day is the latest that had taken effect, so a raise changes no
-  earlier day's rate.
-- A week's premium is the formula above to the nearest cent, and 0 up to the threshold.
-- Working out a preview or an explanation writes no file, and the new text that an approval makes
-  for the ledger starts with all of the old.
+**Proved:**
 
-Checked on every approval, before it saves: the new ledger, read back, owes the chosen employees
-nothing.
+- **Hours.** Each row lands once, in its employee's workweek that holds its date. Its day carries
+  the latest of that employee's rates that had taken effect, so a raise reaches no earlier hours.
+- **Payments.** What a week counts as paid is the sum of the rows that name it, in payments.csv and
+  in the ledger. If either sum isn't 0 and the week has no row of hours, the records aren't accepted.
+- **Bonuses.** Each bonus's shares add up to the cent, and go only to weeks with work in its period.
+  Each share is less than a cent from that week's exact part, by the bonus's method.
+- **Premium.** A week's premium is the formula above to the nearest cent, and 0 up to the threshold.
+- **Owed.** What's owed is exactly what payroll left unpaid, less every adjustment, or 0 if that's
+  less. With it, the employee has had at least what's due in total. No week's payment is negative, or
+  takes that week above what it's due. Once those payments count as adjustments, the same weekly
+  figures owe nothing more.
+- **Overpaid.** Payroll's figure is what it paid above each week's premium, and the ledger's is what
+  its adjustments paid above all that payroll left unpaid. So for each employee, paid plus owed equals
+  due plus overpaid.
+- **Approving.** An approval makes one entry for each week in which a chosen employee is owed
+  something, for just that amount, and no others. It adds nothing without the code for what's owed
+  now, and the ledger that it saves starts with all of the old one.
+- **Files.** `preview` and `explain` write no file, `init` replaces none, and `approve` only updates
+  the ledger, at most once.
 
-Only tested: reading the files and gathering them into weeks, the size of each bonus share, all that
-is printed, the approval code, and saving the ledger. The tests compare random histories with a plain
-model, run two approvals at once, and try kills, power cuts and disk failures during one. A script
-runs a year of 2,000 employees, for which a preview takes under a second.
+**Checked on every approval, before it saves,** since writing CSV isn't proved: the new ledger, read
+back, has the old entries, those new ones and no others, and owes the chosen employees nothing. If
+not, the program stops and saves nothing.
+
+**Only tested:**
+
+- Reading the files, and turning their text into rows, dates and numbers.
+- That good records are accepted, and the other refusals in NOTES.md, such as of a repeated row.
+- Which weeks get a bonus's odd cents, and that the earliest weeks are paid first when earlier
+  adjustments cover part of what's unpaid.
+- All that is printed, including the regular rate, the columns' totals and the warnings.
+- That the approval code changes when what's owed does.
+- That an approval is saved whole or not at all. The tests run two at once, and try kills, power cuts
+  and disk failures during one.
+
+A plain model follows random histories of two employees, with days and weeks off, raises, revised
+bonuses, recoveries and `--employee`. It says which are refused, and is compared with the ledger's
+rows and with all that the commands print, apart from the warnings and the wording of refusals. A
+script runs a year of 2,000 employees, for which a preview takes under a second.
