@@ -97,6 +97,7 @@ not, the program stops and saves nothing.
 **Only tested:**
 
 - Reading the files, and turning their text into rows, dates and numbers.
+- That each command hands its files and options to the proved code, and saves the ledger it made.
 - That good records are accepted, and the other refusals in NOTES.md, such as of a repeated row.
 - Which weeks get a bonus's odd cents, and that the earliest weeks are paid first when earlier
   adjustments cover part of what's unpaid.
