@@ -1,7 +1,7 @@
 // These tests run the real main on a simulated machine, whose folder `pay` starts as example/.
 import server/scenarios {
-  CommandResult, check_all_or_nothing, check_concurrent, read_file, run_command, start_command,
-  write_file,
+  CommandResult, check_all_or_nothing, check_concurrent, read_file, run_command, set_disk_fault,
+  start_command, write_file,
 }
 
 const hours: [u8] = embed "../example/hours.csv"
@@ -219,6 +219,38 @@ test "two approvals at once act as if one ran after the other" with scenarios {
 
 test "whatever fails, an approval is recorded whole or not at all" with scenarios {
   with_example(() => check_all_or_nothing(approval_of(both_owed), reads: ["explain {both_owed}"]))
+}
+
+test "an approval whose reader has gone says that it still counts" with scenarios {
+  with_example(() => {
+    process = start_command(approval_of(usual))
+    process.close_output()
+    expect process.wait_for_exit(1m) == 3
+    expect recorded().size == 2
+    expect process.stderr().ends_with("; see ledger.csv for what was recorded\n")
+  })
+}
+
+test "a save that fails once the new ledger is in place says that it may count" with scenarios {
+  with_example(() => {
+    command = approval_of(usual)
+    set_disk_fault(:error_after(1))
+    ran = run_command(command)
+    expect recorded().size == 2
+    expect ran == refused(
+      2,
+      "pay/ledger.csv: the system reported an error; the approval may have been recorded, so run it again and see ledger.csv",
+    )
+  })
+}
+
+// A run that was killed can't say anything, so the clerk's next try has to.
+test "an approval that's run again points to what the first one recorded" with scenarios {
+  with_example(() => {
+    command = approval_of(usual)
+    _ = run_command(command)
+    expect run_command(command).stdout.contains("see ledger.csv")
+  })
 }
 
 test "init makes a folder that owes nothing, and overwrites no file" with scenarios {
