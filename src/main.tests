@@ -1,7 +1,7 @@
 // These tests run the real main on a simulated machine, whose folder `pay` starts as example/.
 import server/scenarios {
-  CommandResult, check_all_or_nothing, check_concurrent, read_file, run_command, set_disk_fault,
-  start_command, write_file,
+  CommandResult, check_all_or_nothing, check_concurrent, main_host, read_file, run_command,
+  set_disk_fault, start_command, write_file,
 }
 
 const hours: [u8] = embed "../example/hours.csv"
@@ -241,6 +241,28 @@ test "a save that fails once the new ledger is in place says that it may count" 
       2,
       "pay/ledger.csv: the system reported an error; the approval may have been recorded, so run it again and see ledger.csv",
     )
+  })
+}
+
+// More than an approval makes, so that each of its calls to the disk fails in some run.
+const disk_calls = 50
+
+test "whatever fails, the clerk is told of an approval that was recorded" with scenarios {
+  (failing, is_output_closed) = (each(0..=disk_calls), each(false, true))
+  with_example(() => {
+    command = approval_of(usual)
+    main_host().edit_disk(disk => { disk.failing_calls = [failing] })
+    process = start_command(command)
+    if is_output_closed { process.close_output() }
+    exit_code = process.wait_for_exit(1m)
+    was_spared = main_host().edit_disk(disk => replace(edit disk.failing_calls, []).size > 0)
+    expect was_spared or failing < disk_calls
+
+    if exit_code == 0 {
+      expect process.stdout().starts_with("Recorded approval 1 ") and recorded().size == 2
+    } else {
+      expect recorded().is_empty() or process.stderr().contains("see ledger.csv")
+    }
   })
 }
 
