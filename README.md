@@ -32,7 +32,11 @@ The preview prints:
 `approve` records nothing if what's owed has changed since the preview that printed the code.
 `--week-start sunday` moves the workweek, and `--employee NAME`, which can be repeated, limits a
 command to some employees. The exit code is 1 if the records or the code are refused, 2 for a bad
-option or a file that can't be read or saved, and 3 if output was lost.
+option or a file that can't be read or saved, and 3 if output was lost. A closed pipe ends any command
+but `approve` quietly, with 141.
+
+An approval that fails or is killed may still have been recorded. Run it again, and if nothing is owed
+by then, its rows in ledger.csv say what to pay.
 
 ## The files
 
@@ -105,6 +109,7 @@ not, the program stops and saves nothing.
 - That the approval code changes when what's owed does.
 - That an approval is saved whole or not at all. The tests run two at once, and try kills, power cuts
   and disk failures during one.
+- That the clerk is sent to the ledger if an approval was recorded and its receipt wasn't printed.
 
 A plain model follows random histories of two employees, with days and weeks off, raises, revised
 bonuses, recoveries and `--employee`. It says which are refused, and is compared with the ledger's

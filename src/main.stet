@@ -48,6 +48,9 @@ fn Options.policy(self) -> Policy { Policy { threshold: @threshold, extra: @extr
 // A command that can't be carried out on these records.
 data Refusal { message: Text }
 
+// A save can fail after the new ledger has taken the old one's place.
+data DoubtfulSave { cause: io.Error }
+
 // No other command writes a file, and each of these two says how it does.
 claim never uses files except [files.read, init, approve]
 
@@ -155,7 +158,9 @@ fn approve(folder: Path, options: Options, code: Str) -> Text {
     files.ledger = bytes.utf8() else fail io.error(path, :not_utf8)
     output = record_owed(edit files, options, code, now)
     copy files.ledger.bytes
-  })
+  }) catch io.Error(cause) {
+    fail DoubtfulSave { cause }
+  }
 
   output
 }
@@ -182,7 +187,7 @@ fn record_owed(edit files: Files, options: Options, code: Str, now: Moment) -> T
   claim files.ledger == old files.ledger or code == approval.code_for(pending(old files, options))
 
   adjustments = pending(files, options)
-  if adjustments.is_empty() { return "Nothing is owed, so nothing was recorded.\n" }
+  if adjustments.is_empty() { return report.nothing_recorded }
   if code != approval.code_for(adjustments) {
     fail Refusal {
       message: "the code doesn't match what's owed now, so nothing was recorded; preview again",
@@ -227,13 +232,30 @@ fn main() -> u8 {
       Problem(problem) => complain(1, problem.describe())
       Refusal(refusal) => complain(1, refusal.message)
       io.Error(error) => complain(2, error.unquoted())
+      DoubtfulSave(save) => complain(
+        2,
+        "{save.cause.unquoted()}; the approval may have been recorded, so run it again and see ledger.csv",
+      )
     }
   }
 
-  io.with_stdout(print => print(output)) catch e {
-    // Otherwise the clerk could take this for a failed approval, and never pay it.
-    advice = if command is :approve(..) { "; see ledger.csv for what was recorded" } else { "" }
-    return complain(3, "the output is incomplete: {e.text()}{advice}")
+  if command is :approve(..) { print_receipt(output) } else { print_report(output) }
+}
+
+// A closed pipe, as from `| head`, ends the program quietly.
+fn print_report(text: Str) -> u8 {
+  io.with_stdout(print => print(text)) catch e {
+    return complain(3, "the output is incomplete: {e.text()}")
+  }
+
+  0
+}
+
+// Even a closed pipe is reported, or the clerk could take the approval for failed and never pay it.
+fn print_receipt(receipt: Str) -> u8 {
+  io.write_stdout(receipt) catch e {
+    message = "the output is incomplete: {e.text()}; see ledger.csv for what was recorded"
+    return complain(3, message)
   }
 
   0

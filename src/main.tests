@@ -133,7 +133,11 @@ fn revise_bonus(from: Str, to: Str, amount: Str) {
   )
 }
 
-const nothing_recorded = "Nothing is owed, so nothing was recorded.\n"
+const nothing_recorded = """
+  Nothing is owed, so nothing was recorded.
+  If an earlier approval printed no receipt, see ledger.csv for what to pay.
+
+  """
 
 test "an approval is recorded once, however often it's run" with scenarios {
   with_example(() => {

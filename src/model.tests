@@ -339,7 +339,12 @@ fn report(weeks: [Text], workers: [Worker], rules: Rules, code: Str) -> List<Tex
 
 fn receipt(number: Int, workers: [Worker], rules: Rules) -> List<Text> {
   paid = workers.filter(worker => worker.owed(rules).sum() > 0)
-  if paid.is_empty() { return ["Nothing is owed, so nothing was recorded."] }
+  if paid.is_empty() {
+    return [
+      "Nothing is owed, so nothing was recorded.",
+      "If an earlier approval printed no receipt, see ledger.csv for what to pay.",
+    ]
+  }
 
   var lines: List<Text> = ["Recorded approval {number} in ledger.csv.", "Employee To pay"]
   for worker in paid {

@@ -64,6 +64,13 @@ pub fn next_step(adjustments: [Pending]) -> Text {
   "To record this, run approve with the same options and --code {approval.code_for(adjustments)}\n"
 }
 
+// An approval that was killed may have been recorded, and then this is all that a second try says.
+pub const nothing_recorded = """
+  Nothing is owed, so nothing was recorded.
+  If an earlier approval printed no receipt, see ledger.csv for what to pay.
+
+  """
+
 // What to pay each employee, now that these adjustments are in the ledger.
 pub fn receipt(number: Int, adjustments: [Pending]) -> Text {
   var rows: List<List<Text>> = [["Employee", "To pay"]]
