@@ -73,3 +73,13 @@ test "no more can be taken back than was paid" {
   expect complaint(files_of(day, rate, payments: "Ann,2026-01-05,-2.01\n", ledger: adjustment))
     == "payments.csv: more was taken back from Ann than was paid for the week of 2026-01-05"
 }
+
+test "a no-break space after a name doesn't make a second employee or bonus" {
+  rates = rate + "Ann\u{a0},2026-01-06,22\n"
+  employees = read(files_of(day + "Ann\u{a0},2026-01-06,8\n", rates), :monday)
+  expect employees.map(employee => employee.name) == ["Ann"]
+
+  bonuses = "Ann,Q1,2026-01-01,2026-03-31,100,\nAnn,Q1\u{a0},2026-01-01,2026-03-31,120,\n"
+  expect complaint(files_of(day, rate, bonuses))
+    == "bonuses.csv, line 3: Ann already has a bonus named Q1; to revise it, change its row"
+}
