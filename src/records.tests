@@ -83,3 +83,34 @@ test "a no-break space after a name doesn't make a second employee or bonus" {
   expect complaint(files_of(day, rate, bonuses))
     == "bonuses.csv, line 3: Ann already has a bonus named Q1; to revise it, change its row"
 }
+
+// Unicode's spaces, with the ones that have no width.
+const spaces = " \t\u{a0}\u{1680}\u{2000}\u{2001}\u{2002}\u{2003}\u{2004}\u{2005}\u{2006}\u{2007}\u{2008}\u{2009}\u{200a}\u{200b}\u{202f}\u{205f}\u{2060}\u{3000}\u{feff}"
+
+type Gap = List<u8> where it.size <= 3
+data Padding { before: Gap = [], after: Gap = [] }
+
+fn Padding.around(self, name: Str) -> Text { "{gap_text(@before)}{name}{gap_text(@after)}" }
+
+fn gap_text(gap: Gap) -> Text {
+  all = spaces.char_list()
+  gap.map(pick => "{all[Int(pick) % all.size]}").join("")
+}
+
+// Every column that holds a name has its own padding.
+fn padded_files(padding: [Padding; 6]) -> Files {
+  names = padding[..5].map(each => each.around("Zoë Lee"))
+  files_of(
+    hours: "{names[0]},2026-01-05,8\n",
+    rates: "{names[1]},2026-01-01,20\n",
+    bonuses: "{names[2]},{padding[5].around("Q1 sales")},2026-01-01,2026-03-31,100,\n",
+    payments: "{names[3]},2026-01-05,30\n",
+    ledger: "1,then,{names[4]},2026-01-05,2,0,40,0.5\n",
+  )
+}
+
+test "no spaces around a name change what's read, in any file" (padding: [Padding; 6]) {
+  employees = read(padded_files(padding), :monday)
+  expect employees == read(padded_files([Padding {}; 6]), :monday)
+  expect employees.map(each => "{each.name}: {each.bonuses[0].name}") == ["Zoë Lee: Q1 sales"]
+}
