@@ -24,8 +24,8 @@
    or none of it.
 
 ## Other rules
-- Names have to match exactly, apart from the spaces around them. Bonuses with different names are
-  different bonuses.
+- Names have to match exactly, in case and accents too, apart from the spaces around them, which
+  include no-break and zero-width ones. Bonuses with different names are different bonuses.
 - Columns can be in any order and any case, and extra ones are ignored. Files are UTF-8.
 - A second row for the same day's hours, the same rate date or the same bonus is refused.
 - Hours on a day with no rate yet are refused, and so is a bonus above 0 with no work in its period.

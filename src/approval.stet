@@ -3,6 +3,7 @@ import codec
 import sha256
 import time { Date }
 import ./ledger { Adjustment, ApprovalNumber, Entry }
+import ./names { Name }
 import ./overtime { Policy }
 import ./sheet { Problem }
 import ./statement { Line, Statement }
@@ -54,7 +55,7 @@ pub fn code_for(adjustments: [Pending]) -> Text {
 // Each adjustment has one entry, which pays the same employee the same amount for the same week.
 pub spec fn are_recorded(adjustments: [Pending], entries: [Entry]) -> Bool {
   entries.size == adjustments.size and every at, each in adjustments {
-    entries[at].employee == each.employee
+    entries[at].employee.text == each.employee
       and entries[at].week == each.week
       and entries[at].amount == each.amount
       and entries[at].due == each.due
@@ -80,7 +81,7 @@ pub fn entries_for(
   adjustments.map(each => Entry {
     approval,
     approved_at: time.format_ms(now),
-    employee: each.employee,
+    employee: Name { text: each.employee },
     week: each.week,
     amount: Adjustment.of(each.amount) else fail Problem {
       sheet: :ledger,

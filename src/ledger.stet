@@ -1,8 +1,9 @@
 // The ledger: a CSV file with a row for each adjustment that has been approved.
 import csv
 import time { Date }
+import ./names { Name }
 import ./overtime { ExtraFraction }
-import ./sheet { Name, Problem }
+import ./sheet { Problem }
 import ./units { Amount, Money, WeekHours }
 
 pub type Adjustment = Amount where it > 0, "must be above 0"

@@ -1,10 +1,10 @@
 import ./helpers { date, files_of }
 
-fn entry_for(employee: Name) -> Entry {
+fn entry_for(name: Str) -> Entry {
   Entry {
     approval: 8,
     approved_at: "now",
-    employee,
+    employee: Name { text: name },
     week: date("2026-01-05"),
     amount: 1.5,
     due: 9,
@@ -33,13 +33,7 @@ test "an entry reads back as it was written" (entry: Entry) {
   while rows.next() is some(row) { read.push(row) }
 
   // Cells lose the spaces around them as they're read.
-  expect read == [
-    Entry {
-      ..entry,
-      employee: entry.employee.trim_chars(blanks),
-      approved_at: entry.approved_at.trim_chars(blanks),
-    },
-  ]
+  expect read == [Entry { ..entry, approved_at: entry.approved_at.trim_chars(blanks) }]
 }
 
 const blanks = ascii_set(" \t")

@@ -5,6 +5,7 @@ import system
 import ./approval
 import ./explanation
 import ./ledger
+import ./names { Name }
 import ./overtime { ExtraFraction, Policy }
 import ./records { Employee, Files }
 import ./report
@@ -26,7 +27,7 @@ data Options {
   threshold: WeekHours,  // the hours in a workweek beyond which work is overtime, such as 40
   extra: ExtraFraction,  // the extra fraction of the regular rate, such as 0.5 for time and a half
   week_start: Weekday = :monday,  // the first day of each workweek
-  employees: List<Text>,  // only this employee, or each of these if it's repeated
+  employees: List<Name>,  // only this employee, or each of these if it's repeated
 }
 
 data Consent {
@@ -98,20 +99,24 @@ fn init(folder: Path) -> Text {
 fn chosen_statements(take employees: List<Employee>, options: Options) -> List<Statement> {
   // Each employee that the clerk asked for is recalculated once, with the clerk's two numbers.
   spec policy = Policy { threshold: options.threshold, extra: options.extra }
-  spec chosen =
-    (old employees).filter(each => options.employees.is_empty() or options.employees.has(each.name))
+  spec chosen = (old employees).filter(
+    each => options.employees.is_empty() or options.employees.any(name => name.text == each.name)
+  )
   claim if succeeds {
     result.size == chosen.size
       and every at, employee in chosen { result[at] == statement.recalculate(employee, policy) }
   }
 
   for name in options.employees {
-    if not employees.any(employee => employee.name == name) {
+    if not employees.any(employee => employee.name == name.text) {
       fail Refusal { message: "no employee is named {name}" }
     }
   }
 
-  employees.retain(employee => options.employees.is_empty() or options.employees.has(employee.name))
+  employees.retain(
+    employee => options.employees.is_empty()
+      or options.employees.any(name => name.text == employee.name)
+  )
   employees.map(employee => statement.recalculate(employee, options.policy()))
 }
 

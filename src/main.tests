@@ -73,6 +73,8 @@ test "--employee picks employees by name" with scenarios {
     expect not run_command("preview {usual} --employee Bo").stdout.contains("Ann")
     expect run_command("preview {usual} --employee Bo --employee Ann")
       == run_command("preview {usual}")
+    expect run_command("preview {usual} --employee Bo\u{a0}")
+      == run_command("preview {usual} --employee Bo")
     expect run_command("preview {usual} --employee bo") == refused(1, "no employee is named bo")
   })
 }

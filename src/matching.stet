@@ -76,8 +76,8 @@ spec fn Week.has_days(
 }
 
 spec fn bonuses_of(rows: [BonusRow], name: Str) -> [Bonus] {
-  rows.filter(row => row.employee == name).map(row => Bonus {
-    name: row.bonus,
+  rows.filter(row => row.employee.text == name).map(row => Bonus {
+    name: row.bonus.text,
     from: row.from,
     to: row.to,
     amount: row.amount,
@@ -86,16 +86,24 @@ spec fn bonuses_of(rows: [BonusRow], name: Str) -> [Bonus] {
 }
 
 spec fn payroll_cents(rows: [PaymentRow], name: Str, start: Date) -> Int {
-  rows.sum(row => if row.employee == name and row.week == start { row.premium.units } else { 0 })
+  rows.sum(row => if row.employee.text == name and row.week == start {
+    row.premium.units
+  } else {
+    0
+  })
 }
 
 spec fn ledger_cents(rows: [ledger.Entry], name: Str, start: Date) -> Int {
-  rows.sum(row => if row.employee == name and row.week == start { row.amount.units } else { 0 })
+  rows.sum(row => if row.employee.text == name and row.week == start {
+    row.amount.units
+  } else {
+    0
+  })
 }
 
 spec fn rates_of(rows: [RateRow], name: Str) -> [RateChange] {
   rows
-    .filter(row => row.employee == name)
+    .filter(row => row.employee.text == name)
     .map(row => RateChange { effective: row.effective, rate: row.rate })
 }
 
@@ -106,6 +114,6 @@ spec fn hours_of(
   first_day: Weekday,
 ) -> [(Date, DayHours)] {
   rows
-    .filter(row => row.employee == name and workweek.holds(start, row.date, first_day))
+    .filter(row => row.employee.text == name and workweek.holds(start, row.date, first_day))
     .map(row => (row.date, row.hours))
 }

@@ -6,10 +6,11 @@ import csv
 import time { Date }
 import ./bonus { Bonus, BonusAmount, Method }
 import ./ledger
+import ./names { Name }
 import ./overtime { RatedDay }
 import ./rates { RateChange }
 import ./settle { Unsigned }
-import ./sheet { Name, Problem, Sheet }
+import ./sheet { Problem, Sheet }
 import ./units { Amount, DayHours, HourlyRate, Money }
 import ./workweek { Weekday }
 
@@ -52,7 +53,7 @@ PaymentRow is csv.Csv
 
 // The first line of a new file.
 pub fn header(of: Sheet) -> Text {
-  names = match of {
+  columns = match of {
     :hours => csv.column_names<HoursRow>()
     :rates => csv.column_names<RateRow>()
     :bonuses => csv.column_names<BonusRow>()
@@ -60,7 +61,7 @@ pub fn header(of: Sheet) -> Text {
     :ledger => csv.column_names<ledger.Entry>()
   }
 
-  "{names.join(",")}\n"
+  "{columns.join(",")}\n"
 }
 
 // What has been read about one employee so far.
@@ -137,7 +138,7 @@ fn Drafts.add_rate(edit self, row: RateRow, line: Int) {
     }
   }
 
-  edit draft = @by_name.get_or_insert(row.employee, Draft {})
+  edit draft = @by_name.get_or_insert(row.employee.text, Draft {})
   if draft.rates.any(change => change.effective == row.effective) {
     fail Problem {
       sheet: :rates,
@@ -162,7 +163,7 @@ fn Drafts.add_hours(edit self, row: HoursRow, line: Int) {
     message: "the week of {row.date} starts before the year 0",
   }
 
-  edit draft = @by_name.get_or_insert(row.employee, Draft {})
+  edit draft = @by_name.get_or_insert(row.employee.text, Draft {})
   edit week = draft.weeks.get_or_insert(start, Week { start })
   if week.days.any(day => day.date == row.date) {
     message =
@@ -178,10 +179,10 @@ fn Drafts.add_hours(edit self, row: HoursRow, line: Int) {
 
   week.days.push(RatedDay { date: row.date, hours: row.hours, rate })
 
-  spec now = @draft(row.employee).week(start)
+  spec now = @draft(row.employee.text).week(start)
   spec day = RatedDay { date: row.date, hours: row.hours, rate }
-  spec before = (old self).draft(row.employee)
-  prove @has_replaced(old self, row.employee, start, now)
+  spec before = (old self).draft(row.employee.text)
+  prove @has_replaced(old self, row.employee.text, start, now)
 
   // The week has gained just this day, at its own rate.
   prove now.days == before.week(start).days + [day]
@@ -189,7 +190,7 @@ fn Drafts.add_hours(edit self, row: HoursRow, line: Int) {
     and rates.applies(rate, before.rates, row.date)
 
   // No other week has been made.
-  prove @has_weeks_of(old self, row.employee, start)
+  prove @has_weeks_of(old self, row.employee.text, start)
   prove every rows: Rows {
     if (old self).matches(rows) { @matches(Rows { ..rows, hours: rows.hours + [row] }) }
   } by {
@@ -208,15 +209,15 @@ fn Drafts.add_bonus(edit self, row: BonusRow, line: Int) {
     fail Problem { sheet: :bonuses, line, message: "the period ends before it starts" }
   }
 
-  edit draft = @by_name.get_or_insert(row.employee, Draft {})
-  if draft.bonuses.any(known => known.name == row.bonus) {
+  edit draft = @by_name.get_or_insert(row.employee.text, Draft {})
+  if draft.bonuses.any(known => known.name == row.bonus.text) {
     message = "{row.employee} already has a bonus named {row.bonus}; to revise it, change its row"
     fail Problem { sheet: :bonuses, line, message }
   }
 
   method = row.method else :hours
   draft.bonuses.push(Bonus {
-    name: row.bonus,
+    name: row.bonus.text,
     from: row.from,
     to: row.to,
     amount: row.amount,
@@ -232,7 +233,7 @@ fn Drafts.add_payment(edit self, row: PaymentRow, line: Int) {
   }
 
   if row.premium == 0 { return }
-  @paid_week(row.employee, row.week, :payments, line).payroll_paid += row.premium
+  @paid_week(row.employee.text, row.week, :payments, line).payroll_paid += row.premium
 }
 
 fn Drafts.add_adjustment(edit self, row: ledger.Entry, line: Int) {
@@ -242,7 +243,7 @@ fn Drafts.add_adjustment(edit self, row: ledger.Entry, line: Int) {
     }
   }
 
-  @paid_week(row.employee, row.week, :ledger, line).adjusted += row.amount
+  @paid_week(row.employee.text, row.week, :ledger, line).adjusted += row.amount
 }
 
 // Finds the week that a payment was for. A payment that matched no week would go uncounted, and

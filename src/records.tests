@@ -99,13 +99,13 @@ fn gap_text(gap: Gap) -> Text {
 
 // Every column that holds a name has its own padding.
 fn padded_files(padding: [Padding; 6]) -> Files {
-  names = padding[..5].map(each => each.around("Zoë Lee"))
+  padded = padding[..5].map(each => each.around("Zoë Lee"))
   files_of(
-    hours: "{names[0]},2026-01-05,8\n",
-    rates: "{names[1]},2026-01-01,20\n",
-    bonuses: "{names[2]},{padding[5].around("Q1 sales")},2026-01-01,2026-03-31,100,\n",
-    payments: "{names[3]},2026-01-05,30\n",
-    ledger: "1,then,{names[4]},2026-01-05,2,0,40,0.5\n",
+    hours: "{padded[0]},2026-01-05,8\n",
+    rates: "{padded[1]},2026-01-01,20\n",
+    bonuses: "{padded[2]},{padding[5].around("Q1 sales")},2026-01-01,2026-03-31,100,\n",
+    payments: "{padded[3]},2026-01-05,30\n",
+    ledger: "1,then,{padded[4]},2026-01-05,2,0,40,0.5\n",
   )
 }
 

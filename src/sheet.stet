@@ -20,13 +20,6 @@ pub fn Problem.describe(self) -> Text {
   }
 }
 
-// Names are printed as they are, so one mustn't be able to control the terminal.
-pub type Name = Text where is_name(it), "can't be blank or have control characters"
-
-fn is_name(text: Str) -> Bool {
-  not text.is_blank() and not text.chars.any(c => c.is_unsafe_to_print() or c is '\n' | '\t')
-}
-
 // Column names are matched in any case, and without the spaces around them.
 pub fn open(text: Str) -> csv.Reader {
   var reader = csv.named_reader(text, ',')

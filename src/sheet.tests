@@ -1,4 +1,5 @@
 import time { Date }
+import ./names { Name }
 import ./units { DayHours }
 
 data Sample { employee: Name, date: Date, hours: DayHours }

@@ -45,7 +45,7 @@ spec fn Drafts.has_weeks_of(self, was: Drafts, employee: Str, start: Date) -> Bo
 
 proof fn one_more_day(rows: [HoursRow], row: HoursRow, name: Str, start: Date, first_day: Weekday) {
   claim hours_of(rows + [row], name, start, first_day)
-    == if row.employee == name and workweek.holds(start, row.date, first_day) {
+    == if row.employee.text == name and workweek.holds(start, row.date, first_day) {
       hours_of(rows, name, start, first_day) + [(row.date, row.hours)]
     } else {
       hours_of(rows, name, start, first_day)
@@ -61,13 +61,13 @@ proof fn Drafts.gains_day(
   start: Date,
   week: Week,
 ) {
-  require @has_weeks_of(was, row.employee, start)
-  require was.matches(rows), @has_replaced(was, row.employee, start, week)
+  require @has_weeks_of(was, row.employee.text, start)
+  require was.matches(rows), @has_replaced(was, row.employee.text, start, week)
   require day.date == row.date, day.hours == row.hours
   require workweek.holds(start, row.date, @first_day),
-    rates.applies(day.rate, was.draft(row.employee).rates, row.date)
+    rates.applies(day.rate, was.draft(row.employee.text).rates, row.date)
 
-  spec before = was.draft(row.employee).week(start)
+  spec before = was.draft(row.employee.text).week(start)
 
   require week.start == start, week.days == before.days + [day]
   require week.payroll_paid == before.payroll_paid, week.adjusted == before.adjusted
@@ -75,9 +75,9 @@ proof fn Drafts.gains_day(
   spec more = Rows { ..rows, hours: rows.hours + [row] }
   claim @matches(more)
 
-  prove week.matches(more, row.employee, @first_day) by {
-    prove before.matches(rows, row.employee, @first_day)
-    one_more_day(rows.hours, row, row.employee, start, @first_day)
+  prove week.matches(more, row.employee.text, @first_day) by {
+    prove before.matches(rows, row.employee.text, @first_day)
+    one_more_day(rows.hours, row, row.employee.text, start, @first_day)
     prove week.days.map(each => (each.date, each.hours))
       == before.days.map(each => (each.date, each.hours)) + [(row.date, row.hours)]
   }
