@@ -30,3 +30,12 @@ test "a week says when it's covered by an adjustment that another no longer need
 
     """
 }
+
+test "the highest bonuses on the fewest hours can be explained" {
+  policy = Policy { threshold: 40, extra: 0.5 }
+  bonuses = List.filled_by(100, n => "Ann,B{n},2026-01-05,2026-01-05,1000000000,\n").join("")
+  files = files_of("Ann,2026-01-05,0.0001\n", "Ann,2026-01-01,20.125\n", bonuses)
+
+  expect explain(statement.recalculate(records.read(files, :monday)[0], policy), policy)
+    .contains(" 1000000000000020.125\n")
+}
