@@ -33,6 +33,11 @@ fn all_earnings(days: [RatedDay], bonuses: Money) -> i128 {
 
 // This is rounded, so it's only for showing. It's none for a week with no hours.
 pub fn regular_rate(days: [RatedDay], bonuses: Money) -> Rate? {
+  require days.size <= 7
+
+  // Any week can be explained, however large its bonuses and however few its hours.
+  claim never panics
+
   Rate.units(Int(try all_earnings(days, bonuses).div_round(hours_worked(days).units, :half_up)))
 }
 
