@@ -35,8 +35,8 @@ fn earning_rows(line: Line) -> List<Row> {
 fn premium_rows(line: Line, policy: Policy) -> List<Row> {
   days = line.week.days
   var rows = List<Row>()
-  if overtime.regular_rate(days, statement.total_of(line.shares)) is some(rate) {
-    rows.push(row("Regular rate, over {hours_text(overtime.hours_worked(days))}", rate.text()))
+  if overtime.regular_rate_text(days, statement.total_of(line.shares)) is some(rate) {
+    rows.push(row("Regular rate, over {hours_text(overtime.hours_worked(days))}", rate))
   }
 
   beyond = hours_text(overtime.overtime_hours(days, policy))

@@ -1,6 +1,6 @@
 // Works out one workweek's regular rate, and the overtime premium that it earns.
 import time { Date }
-import ./units { DayHours, Fraction, HourlyRate, Hours, Money, Rate, WeekHours }
+import ./units { DayHours, Fraction, HourlyRate, Hours, Money, WeekHours }
 
 pub type ExtraFraction = Fraction
   where 0 <= it <= 1, "must be from 0 to 1, such as 0.5 for time and a half"
@@ -15,6 +15,7 @@ pub type Earnings = Decimal(8)
 
 const earnings_units_per_cent = 1_000_000
 const fraction_units = 10_000
+const rate_units = 10_000
 
 pub fn hours_worked(days: [RatedDay]) -> Hours { Hours.units(days.sum(day => day.hours.units)) }
 
@@ -31,14 +32,16 @@ fn all_earnings(days: [RatedDay], bonuses: Money) -> i128 {
   i128(base_earnings(days).units) + i128(bonuses.units) * earnings_units_per_cent
 }
 
-// This is rounded, so it's only for showing. It's none for a week with no hours.
-pub fn regular_rate(days: [RatedDay], bonuses: Money) -> Rate? {
-  require days.size <= 7
+// This is rounded to four places, so it's only for showing, and it may be too large for a Rate.
+// It's none for a week with no hours.
+pub fn regular_rate_text(days: [RatedDay], bonuses: Money) -> Text? {
+  require days.size <= 7, bonuses >= 0
 
   // Any week can be explained, however large its bonuses and however few its hours.
   claim never panics
 
-  Rate.units(Int(try all_earnings(days, bonuses).div_round(hours_worked(days).units, :half_up)))
+  units = try all_earnings(days, bonuses).div_round(hours_worked(days).units, :half_up)
+  "{units / rate_units}.{Int(units % rate_units).zero_pad(4)}"
 }
 
 // Rounds only once, to the nearest cent. A half cent goes to the employee.

@@ -17,7 +17,7 @@ test "only the hours beyond the threshold earn a premium" {
 test "bonuses and a midweek raise are averaged over all of the week's hours" {
   days = days_at(20, [10, 10]) + days_at(22, [10, 10, 10])
   expect base_earnings(days) == 1060
-  expect regular_rate(days, 100) == 23.2
+  expect regular_rate_text(days, 100) == "23.2000"
   expect premium(days, 100, usual) == 116
 }
 
@@ -34,4 +34,4 @@ test "the largest figures don't overflow" {
   expect premium(days, 1_000_000_000_000, Policy { threshold: 0, extra: 1 }) == 1_000_168_000_000
 }
 
-expect regular_rate(days_at(20, [0]), 0) is none
+expect regular_rate_text(days_at(20, [0]), 0) is none
