@@ -74,6 +74,8 @@ printed and the entries that are saved. They cover every run that accepts the re
 
 **Proved:**
 
+- **Rows.** Records are only accepted if each file can be read to its end, and no row is skipped
+  unless it's wholly blank.
 - **Hours.** Each row lands once, in its employee's workweek that holds its date. Its day carries
   the latest of that employee's rates that had taken effect, so a raise reaches no earlier hours.
 - **Payments.** What a week counts as paid is the sum of the rows that name it, in payments.csv and
@@ -100,7 +102,7 @@ not, the program stops and saves nothing.
 
 **Only tested:**
 
-- Reading the files, and turning their text into rows, dates and numbers.
+- Reading the files, and turning their text into rows, names, dates and numbers.
 - That each command hands its files and options to the proved code, and saves the ledger it made.
 - That good records are accepted, and the other refusals in NOTES.md, such as of a repeated row.
 - Which weeks get a bonus's odd cents, and that the earliest weeks are paid first when earlier

@@ -19,6 +19,15 @@ pub spec fn rows_in(files: Files) -> Rows {
   }
 }
 
+// No file has a row that `rows_in` leaves out, apart from blank ones.
+pub spec fn are_readable(files: Files) -> Bool {
+  sheet.is_readable<RateRow>(files.rates)
+    and sheet.is_readable<HoursRow>(files.hours)
+    and sheet.is_readable<BonusRow>(files.bonuses)
+    and sheet.is_readable<PaymentRow>(files.payments)
+    and sheet.is_readable<ledger.Entry>(files.ledger)
+}
+
 // Each employee matches the rows, and nobody is left out or there twice.
 pub spec fn all_match(employees: [Employee], rows: Rows, first_day: Weekday) -> Bool {
   have_distinct_names(employees)

@@ -76,7 +76,9 @@ type Drafts { first_day: Weekday, by_name: Map<Text, Draft> = Map() }
 
 // Returns every employee that the files name, in order of name.
 pub fn read(files: Files, first_day: Weekday) -> List<Employee> {
-  claim if succeeds { all_match(result, rows_in(files), first_day) }
+  claim if succeeds {
+    are_readable(files) and all_match(result, rows_in(files), first_day)
+  }
 
   gather(files, first_day).finish()
 }
@@ -84,6 +86,7 @@ pub fn read(files: Files, first_day: Weekday) -> List<Employee> {
 fn gather(files: Files, first_day: Weekday) -> Drafts {
   spec rows = rows_in(files)
   claim if succeeds { result.first_day == first_day and result.matches(rows) }
+  claim if succeeds { are_readable(files) }
 
   var drafts = Drafts { first_day }
 
@@ -91,6 +94,7 @@ fn gather(files: Files, first_day: Weekday) -> Drafts {
   var changes = sheet.reader_of<RateRow>(:rates, files.rates)
   while changes.next() is some(row) {
     invariant changes.all() == rows.rates
+    invariant changes.is_rest_readable() == sheet.is_readable<RateRow>(files.rates)
     invariant drafts.matches(Rows { rates: changes.seen })
 
     drafts.add_rate(row, changes.line())
@@ -99,6 +103,7 @@ fn gather(files: Files, first_day: Weekday) -> Drafts {
   var days = sheet.reader_of<HoursRow>(:hours, files.hours)
   while days.next() is some(row) {
     invariant days.all() == rows.hours
+    invariant days.is_rest_readable() == sheet.is_readable<HoursRow>(files.hours)
     invariant drafts.matches(Rows { rates: rows.rates, hours: days.seen })
 
     drafts.add_hours(row, days.line())
@@ -107,6 +112,7 @@ fn gather(files: Files, first_day: Weekday) -> Drafts {
   var bonuses = sheet.reader_of<BonusRow>(:bonuses, files.bonuses)
   while bonuses.next() is some(row) {
     invariant bonuses.all() == rows.bonuses
+    invariant bonuses.is_rest_readable() == sheet.is_readable<BonusRow>(files.bonuses)
     invariant drafts.matches(Rows { rates: rows.rates, hours: rows.hours, bonuses: bonuses.seen })
 
     drafts.add_bonus(row, bonuses.line())
@@ -115,6 +121,7 @@ fn gather(files: Files, first_day: Weekday) -> Drafts {
   var payments = sheet.reader_of<PaymentRow>(:payments, files.payments)
   while payments.next() is some(row) {
     invariant payments.all() == rows.payments
+    invariant payments.is_rest_readable() == sheet.is_readable<PaymentRow>(files.payments)
     invariant drafts.matches(Rows { ..rows, payments: payments.seen, ledger: [] })
 
     drafts.add_payment(row, payments.line())
@@ -123,6 +130,7 @@ fn gather(files: Files, first_day: Weekday) -> Drafts {
   var entries = sheet.reader_of<ledger.Entry>(:ledger, files.ledger)
   while entries.next() is some(row) {
     invariant entries.all() == rows.ledger
+    invariant entries.is_rest_readable() == sheet.is_readable<ledger.Entry>(files.ledger)
     invariant drafts.matches(Rows { ..rows, ledger: entries.seen })
 
     drafts.add_adjustment(row, entries.line())

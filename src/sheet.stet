@@ -39,6 +39,8 @@ pub fn reader_of<Row: csv.Csv + Owned>(sheet: Sheet, text: Str) -> Reader<Row> {
     result.seen.is_empty() and result.all() == rows_in<Row>(text)
   }
 
+  claim if succeeds { result.is_rest_readable() == is_readable<Row>(text) }
+
   reader = open(text) catch bad { fail syntax_problem(sheet, bad) }
 
   // This is checked even with no rows, so that an emptied file isn't taken for "nothing paid".
@@ -62,8 +64,14 @@ pub fn Reader.next(edit self) -> Row? {
     }
   }
 
+  // A row that can't be read is never skipped, or taken for the end of the file.
+  claim if succeeds {
+    (old self).is_rest_readable() == (result is none or @is_rest_readable())
+  }
+
   while @reader.next() catch bad { fail syntax_problem(@sheet, bad) } {
     invariant rows_after<Row>(@reader) == rows_after<Row>(old @reader)
+    invariant is_readable_after<Row>(@reader) == is_readable_after<Row>(old @reader)
 
     if is_blank(@reader.row) { continue }
     row = decode<Row>(@reader) catch bad {
@@ -96,7 +104,8 @@ fn decode<Row: csv.Csv + Owned>(reader: csv.Reader) -> Row {
   reader.decode<Row>(csv.RecordOptions { trim_cells: true })
 }
 
-// What claims mean by a file's rows: all that the CSV library finds in it, apart from blank ones.
+// What claims mean by a file's rows: those that the CSV library can read as a Row. If the file
+// `is_readable`, that's all of them, apart from blank ones.
 pub spec fn rows_in<Row: csv.Csv + Owned>(text: Str) -> [Row] {
   if opened(text) is some(reader) { rows_after<Row>(reader) } else { [] }
 }
@@ -114,6 +123,20 @@ spec fn rows_after<Row: csv.Csv + Owned>(reader: csv.Reader) -> [Row] {
   }
 }
 
+// The file is well formed to its end, and each row is either blank or a Row.
+pub spec fn is_readable<Row: csv.Csv + Owned>(text: Str) -> Bool {
+  opened(text) is some(reader) and is_readable_after<Row>(reader)
+}
+
+pub spec fn Reader.is_rest_readable(self) -> Bool { is_readable_after<Row>(@reader) }
+
+spec fn is_readable_after<Row: csv.Csv + Owned>(reader: csv.Reader) -> Bool {
+  decreases reader.remaining().size
+
+  next = advanced(reader) else return is_at_end(reader)
+  (is_blank(next.row) or decoded<Row>(next) is not none) and is_readable_after<Row>(next)
+}
+
 // The rest are only for the spec functions above, which can't make a call that edits or may panic.
 
 fn opened(text: Str) -> csv.Reader? {
@@ -124,6 +147,12 @@ fn advanced(reader: csv.Reader) -> csv.Reader? {
   var next = copy reader
   has_row = next.next() catch _ { false }
   if has_row { next } else { none }
+}
+
+fn is_at_end(reader: csv.Reader) -> Bool {
+  var next = copy reader
+  has_row = next.next() catch _ { return false }
+  not has_row
 }
 
 fn decoded<Row: csv.Csv + Owned>(reader: csv.Reader) -> Row? {
