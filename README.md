@@ -78,6 +78,7 @@ printed and the entries that are saved. They cover every run that accepts the re
   unless it's wholly blank.
 - **Hours.** Each row lands once, in its employee's workweek that holds its date. Its day carries
   the latest of that employee's rates that had taken effect, so a raise reaches no earlier hours.
+  Records with two rows for the same employee and day aren't accepted.
 - **Payments.** What a week counts as paid is the sum of the rows that name it, in payments.csv and
   in the ledger. If either sum isn't 0 and the week has no row of hours, the records aren't accepted.
 - **Bonuses.** Each bonus's shares add up to the cent, and go only to weeks with work in its period.
@@ -104,7 +105,7 @@ not, the program stops and saves nothing.
 
 - Reading the files, and turning their text into rows, names, dates and numbers.
 - That each command hands its files and options to the proved code, and saves the ledger it made.
-- That good records are accepted, and the other refusals in NOTES.md, such as of a repeated row.
+- That good records are accepted, and the other refusals in NOTES.md, such as of a repeated rate date.
 - Which weeks get a bonus's odd cents, and that the earliest weeks are paid first when earlier
   adjustments cover part of what's unpaid.
 - All that is printed, including the regular rate, the columns' totals and the warnings.

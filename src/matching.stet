@@ -28,6 +28,17 @@ pub spec fn are_readable(files: Files) -> Bool {
     and sheet.is_readable<ledger.Entry>(files.ledger)
 }
 
+// Nobody has two rows for one day, which could have its hours paid twice.
+pub spec fn repeat_no_day(rows: [HoursRow]) -> Bool {
+  every at, row in rows { is_new_day(row, rows[..at]) }
+}
+
+spec fn is_new_day(row: HoursRow, earlier: [HoursRow]) -> Bool {
+  every other in earlier {
+    other.employee.text != row.employee.text or other.date != row.date
+  }
+}
+
 // Each employee matches the rows, and nobody is left out or there twice.
 pub spec fn all_match(employees: [Employee], rows: Rows, first_day: Weekday) -> Bool {
   have_distinct_names(employees)

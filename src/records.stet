@@ -80,13 +80,15 @@ pub fn read(files: Files, first_day: Weekday) -> List<Employee> {
     are_readable(files) and all_match(result, rows_in(files), first_day)
   }
 
+  claim if succeeds { repeat_no_day(rows_in(files).hours) }
+
   gather(files, first_day).finish()
 }
 
 fn gather(files: Files, first_day: Weekday) -> Drafts {
   spec rows = rows_in(files)
   claim if succeeds { result.first_day == first_day and result.matches(rows) }
-  claim if succeeds { are_readable(files) }
+  claim if succeeds { are_readable(files) and repeat_no_day(rows.hours) }
 
   var drafts = Drafts { first_day }
 
@@ -105,6 +107,7 @@ fn gather(files: Files, first_day: Weekday) -> Drafts {
     invariant days.all() == rows.hours
     invariant days.is_rest_readable() == sheet.is_readable<HoursRow>(files.hours)
     invariant drafts.matches(Rows { rates: rows.rates, hours: days.seen })
+    invariant repeat_no_day(days.seen)
 
     drafts.add_hours(row, days.line())
   }
@@ -165,6 +168,10 @@ fn Drafts.add_hours(edit self, row: HoursRow, line: Int) {
     }
   }
 
+  claim every rows: Rows {
+    if succeeds and (old self).matches(rows) { is_new_day(row, rows.hours) }
+  }
+
   start = workweek.start_of(row.date, @first_day) else fail Problem {
     sheet: :hours,
     line,
@@ -177,6 +184,12 @@ fn Drafts.add_hours(edit self, row: HoursRow, line: Int) {
     message =
       "{row.employee} already has hours on {row.date}; give each day one row, with its total"
     fail Problem { sheet: :hours, line, message }
+  }
+
+  prove every rows: Rows {
+    if (old self).matches(rows) { is_new_day(row, rows.hours) }
+  } by {
+    (old self).lacks_day(rows, row, start)
   }
 
   rate = rates.rate_on(draft.rates, row.date) else fail Problem {

@@ -92,6 +92,31 @@ proof fn Drafts.gains_day(
   }
 }
 
+// An earlier row for this day would have put the day in its week.
+proof fn Drafts.lacks_day(self, rows: Rows, row: HoursRow, start: Date) {
+  spec week = @draft(row.employee.text).week(start)
+
+  require @matches(rows), workweek.holds(start, row.date, @first_day)
+  require not week.days.any(day => day.date == row.date)
+
+  claim is_new_day(row, rows.hours)
+
+  spec listed = hours_of(rows.hours, row.employee.text, start, @first_day)
+  prove week.start == start and week.matches(rows, row.employee.text, @first_day) by {
+    unfold @matches(rows)
+  }
+
+  prove every each in listed { each.0 != row.date } by {
+    prove week.days.map(day => (day.date, day.hours)).has(each)
+  }
+
+  prove every other in rows.hours {
+    if other.employee.text == row.employee.text and other.date == row.date {
+      listed.has((other.date, other.hours))
+    }
+  }
+}
+
 spec fn Week.is_reordering_of(self, was: Week) -> Bool {
   @start == was.start
     and @payroll_paid == was.payroll_paid
