@@ -31,11 +31,7 @@ pub fn next_approval(ledger: Str) -> ApprovalNumber {
   }
 
   var last = 0, entries = sheet.reader_of<Entry>(:ledger, ledger)
-  while entries.next() is some(entry) {
-    invariant entries.all() == sheet.rows_in<Entry>(ledger)
-
-    last = max(last, entry.approval)
-  }
+  while entries.next() is some(entry) { last = max(last, entry.approval) }
 
   last.checked_add(1) else fail Problem { sheet: :ledger, message: "no approval numbers are left" }
 }

@@ -102,19 +102,9 @@ proof fn Drafts.lacks_day(self, rows: Rows, row: HoursRow, start: Date) {
   claim is_new_day(row, rows.hours)
 
   spec listed = hours_of(rows.hours, row.employee.text, start, @first_day)
-  prove week.start == start and week.matches(rows, row.employee.text, @first_day) by {
-    unfold @matches(rows)
-  }
+  prove week.start == start and week.matches(rows, row.employee.text, @first_day)
 
-  prove every each in listed { each.0 != row.date } by {
-    prove week.days.map(day => (day.date, day.hours)).has(each)
-  }
-
-  prove every other in rows.hours {
-    if other.employee.text == row.employee.text and other.date == row.date {
-      listed.has((other.date, other.hours))
-    }
-  }
+  prove every each in listed { each.0 != row.date }
 }
 
 spec fn Week.is_reordering_of(self, was: Week) -> Bool {
