@@ -1,27 +1,7 @@
 # Notes
 
 ## Open questions about the spec
-- **Is straight-time back pay part of what's owed?** Taken as no. The spec speaks of recalculating
-  overtime, so "overtime" here is the extra fraction alone. A backdated raise also earns ordinary
-  back pay on every hour, which payroll has to pay separately.
-- **May an overpayment in one week cover another week?** Taken as: only if it came from this
-  program's ledger. Otherwise a bonus whose dates are corrected would earn its overtime twice. What
-  payroll overpaid is reported, and never reduces what another week is owed.
-- **Can the extra fraction be above 1?** Taken as no, so that 1.5, typed for "time and a half", is
-  refused and doesn't triple the premium.
-- **Should lost records of what was paid be noticed?** Taken as: only a ledger that's missing, or has
-  lost its header. If its rows are deleted, or `init` makes a new ledger.csv or payments.csv in place
-  of a lost one, that money is owed again. Noticing it would take a second record, kept elsewhere.
-- **Should missing hours stop a bonus?** Taken as no, since they look like a late start or leave. The
-  whole bonus goes to the weeks that are there, which can overpay. There's no warning if another
-  employee's hours reach both ends of its period. The clerk could be made to give every week a row.
-- **Can the threshold or the fraction change over time?** Taken as no. Each run applies its two
-  numbers to every week, even those that the ledger shows were approved with others. So a new policy
-  needs a new folder. They could have effective dates, as rates do.
-- **Will payments.csv ever include this program's adjustments?** Taken as no. If an export from
-  payroll does, they count twice, and later overtime is short by that much. A column could mark them.
-- **Which overpayment does a recovery repay?** Taken as payroll's first, if the ledger overpaid the
-  same week too. What's left of the ledger's then counts toward other weeks. The row could say which.
+None.
 
 ## Rules that must always hold
 1. Nothing is paid twice. Every earlier adjustment counts as paid, so after an approval the same
@@ -35,6 +15,9 @@
    to the nearest cent.
 6. The ledger only grows, only by what the clerk previewed and approved, and by all of an approval
    or none of it.
+7. A warning changes no figure, approval code or exit code, and never stops an approval. `approve`
+   prints none.
+8. Each warning is printed whenever its rule says so, and at no other time.
 
 ## Other rules
 - Names have to match exactly, in case and accents too, apart from the spaces around them, which
@@ -49,8 +32,21 @@
 - A ledger that's missing or has no header is refused, and one that's a symbolic link can't be saved.
 - A mistake in any file stops the command, even with `--employee`. The exception is a bonus that
   can't be spread, which only stops a command that includes its employee.
-- A preview warns of a name that has no hours, and of a bonus whose period has weeks before or after
-  all of hours.csv. Neither stops an approval.
+- `preview` and `explain` print four kinds of warning, in the order below. Within a kind, employees
+  are in the table's order. The first three are only for employees that the command includes.
+  1. Other numbers: the employee's latest approval used another threshold or fraction, by value, even
+     if nothing is owed. The latest is their ledger row with the highest approval number, and the
+     later row on a tie.
+  2. No payment: weeks that are owed something have no row of the employee's in payments.csv. It
+     counts them and gives the earliest. Any row that names the week's first day will do, even one of
+     0.00, but a ledger row won't. A row of 0.00 with another date is accepted, and is for no week.
+  3. Missing hours: a bonus above 0 starts before the employee's own first workweek with a row of
+     hours, or ends after their last. A row of 0 hours counts, and a missing week between two others
+     is taken as leave. One employee's bonuses are in the order of their rows.
+  4. A name has a rate or a bonus but no hours, whoever the command includes.
+- One threshold and fraction apply to all the weeks of a run, even those that were approved with
+  others. A fraction above 1 is refused.
+- A recovery repays payroll's overpayment first, if the ledger overpaid the same week too.
 - If earlier adjustments cover only part of what's unpaid, the rest is recorded for the earliest
   weeks.
 - Approving when nothing is owed records nothing and succeeds, whatever the code.
