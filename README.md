@@ -50,8 +50,14 @@ by then, its rows in ledger.csv say what to pay.
 | payments.csv | employee, week, premium | The premium alone that payroll paid. `week` is the workweek's first date. Rows add up, and a negative one is money that was recovered. |
 | ledger.csv | | Written by `approve`. Each row's `amount` is money to pay. |
 
-Don't copy the ledger's adjustments into payments.csv, since they already count as paid. Keep the
-hours of every week that a payment, an adjustment or a bonus covers.
+Keep the hours of every week that a payment, an adjustment or a bonus covers. There are three slips
+that the program can't notice:
+
+- **Deleted ledger rows.** What they paid is owed again.
+- **A ledger that `init` made anew,** in place of a lost one. All that the old one paid is owed again,
+  so restore it from a backup.
+- **Adjustments copied into payments.csv.** They already count as paid, so they then count twice, and
+  later overtime is short by that much.
 
 ## How it works out what's owed
 
