@@ -133,8 +133,9 @@ fn preview(folder: Path, options: Options, by_week: Bool) -> Text {
   claim never uses files except [files.read]
 
   employees = records.read(read_files(folder), options.week_start)
-  doubts = warnings.find(employees)
+  odd_names = warnings.names_without_hours(employees)
   statements = chosen_statements(employees, options)
+  doubts = warnings.likely_slips(statements) + odd_names
 
   var output = "{report.heading(options.policy(), options.week_start)}\n"
   if by_week {

@@ -316,7 +316,7 @@ test "a warning comes just before the approval's code" with scenarios {
   with_example(() => {
     revise_bonus("2026-01-01", "2026-03-31", "500")
     lines = run_command("preview {usual}").stdout.lines().map(line => Text(line))
-    expect lines[lines.size - 2].starts_with("Warning: bonus January covers weeks")
+    expect lines[lines.size - 2].starts_with("Warning: Ann's bonus January covers weeks")
   })
 }
 

@@ -325,16 +325,41 @@ fn Worker.explain_week(self, week: Int, rules: Rules) -> List<Text> {
   lines
 }
 
-fn report(weeks: [Text], workers: [Worker], rules: Rules, code: Str) -> List<Text> {
-  policy = "{shortest(rules.threshold * 25)} earn an extra {shortest(rules.percent)}"
+fn Worker.missing_hours(self) -> List<Text> {
+  listed = all_weeks.filter(week => not @days_in(week).is_empty())
+  var lines = List<Text>()
+  for slot, bonus in @bonuses {
+    is_within =
+      listed.any(week => week <= bonus.from / 7) and listed.any(week => week >= bonus.to / 7)
+    if bonus.cents == 0 or is_within { continue }
+    lines.push(
+      "{@name}'s bonus B{slot} covers weeks before or after their hours; are some hours missing?"
+    )
+  }
+
+  lines
+}
+
+fn Model.warnings(self, chosen: [Worker]) -> List<Text> {
+  var lines = chosen.flat_map(worker => worker.missing_hours())
+  for worker in @workers {
+    if worker.quarters.any(day => day is not none) { continue }
+    lines.push("{worker.name} has a rate or a bonus but no hours; is the name misspelled?")
+  }
+
+  lines.map(line => "Warning: {line}")
+}
+
+fn Model.report(self, weeks: [Text], workers: [Worker], code: Str) -> List<Text> {
+  policy = "{shortest(@rules.threshold * 25)} earn an extra {shortest(@rules.percent)}"
   heading = "Hours beyond {policy} of the regular rate. Workweeks start on wednesday."
-  next_step = if workers.any(worker => worker.owed(rules).sum() > 0) {
+  next_step = if workers.any(worker => worker.owed(@rules).sum() > 0) {
     "To record this, run approve with the same options and --code {code}"
   } else {
     "Nothing is owed."
   }
 
-  [heading] + weeks + summary(workers, rules) + [next_step]
+  [heading] + weeks + summary(workers, @rules) + @warnings(workers) + [next_step]
 }
 
 fn receipt(number: Int, workers: [Worker], rules: Rules) -> List<Text> {
@@ -355,12 +380,10 @@ fn receipt(number: Int, workers: [Worker], rules: Rules) -> List<Text> {
   lines
 }
 
-// The lines of a command that succeeded, without their padding. warnings.tests has the warnings.
+// The lines of a command that succeeded, without their padding.
 fn lines_of(ran: CommandResult) -> List<Text> {
   expect (ran.exit_code, ran.stderr) == (0, "")
-  ran.stdout.lines()
-    .filter(line => not line.is_blank() and not line.starts_with("Warning: "))
-    .map(line => line.words().list().join(" "))
+  ran.stdout.lines().filter(line => not line.is_blank()).map(line => line.words().list().join(" "))
 }
 
 // Previews, explains and approves, in both the program and the model.
@@ -381,8 +404,8 @@ fn Model.check_approval(edit self, only: Person?) {
   } else {
     chosen = @workers.filter(worker => is_chosen(worker, only))
     weeks = chosen.flat_map(worker => all_weeks.flat_map(week => worker.explain_week(week, @rules)))
-    expect lines_of(preview) == report([], chosen, @rules, code)
-    expect lines_of(explanation) == report(weeks, chosen, @rules, code)
+    expect lines_of(preview) == @report([], chosen, code)
+    expect lines_of(explanation) == @report(weeks, chosen, code)
     expect lines_of(approval) == receipt(@approvals + 1, chosen, @rules)
     @approve(only)
   }
@@ -450,6 +473,15 @@ test "a bonus that can't be spread stops only its own employee" with scenarios {
     :correct(:bo, :week_off(3, has_rows: true)),
     :correct(:bo, :bonus(1, 21, 27, 1, by_week: false)),
     :approve(:ann),
+    :approve(:bo),
+  ])
+}
+
+test "hours that start late or end early match the model" with scenarios {
+  check_history([
+    :correct(:ann, :week_off(each(0, 3), has_rows: each(false, true))),
+    :correct(:bo, :week_off(3, has_rows: false)),
+    :correct(:bo, :bonus(1, 20, 21, 1, by_week: true)),
     :approve(:bo),
   ])
 }

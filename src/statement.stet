@@ -12,7 +12,7 @@ pub data Share { bonus: Text, amount: Unsigned }
 // One workweek of a statement.
 pub data Line { week: Week, shares: List<Share>, account: Account, owed: Money }
 
-pub data Statement { employee: Text, lines: List<Line> }
+pub data Statement { employee: Text, lines: List<Line>, bonuses: List<Bonus> }
 
 pub fn total_of(shares: [Share]) -> Money {
   claim result.units == cents_in(shares)
@@ -180,7 +180,7 @@ pub fn recalculate(employee: Employee, policy: Policy) -> Statement {
 
   proof figures_balance(lines)
   prove lines.sum(line => line.owed.units) == owed.sum(amount => amount.units)
-  Statement { employee: employee.name, lines }
+  Statement { employee: employee.name, lines, bonuses: employee.bonuses }
 }
 
 pub fn Statement.owed(self) -> Money {

@@ -1,9 +1,14 @@
 // Finds records that may be right, but would give a wrong answer if they're a slip.
 import time
+import ./bonus { Bonus }
 import ./records { Employee }
+import ./statement { Line, Statement }
 
-pub fn find(employees: [Employee]) -> List<Text> {
-  var found = bonuses_beyond_hours(employees)
+// The slips that would overpay these employees, a kind at a time.
+pub fn likely_slips(statements: [Statement]) -> List<Text> { statements.flat_map(missing_hours) }
+
+pub fn names_without_hours(employees: [Employee]) -> List<Text> {
+  var found = List<Text>()
   for employee in employees {
     if employee.weeks.is_empty() {
       found.push("{employee.name} has a rate or a bonus but no hours; is the name misspelled?")
@@ -13,21 +18,21 @@ pub fn find(employees: [Employee]) -> List<Text> {
   found
 }
 
-// If some of a bonus's weeks were left out of the hours file, the others get too much of it.
-fn bonuses_beyond_hours(employees: [Employee]) -> List<Text> {
-  first = employees.filter_map(employee => employee.weeks.first()?.start).min() else return []
-  last = employees.filter_map(employee => employee.weeks.last()?.start).max() else return []
-
-  var names = Set<Text>()
-  for employee in employees {
-    for bonus in employee.bonuses {
-      if bonus.amount > 0 and (bonus.from < first or time.days_between(last, bonus.to) >= 7) {
-        names.add(bonus.name)
-      }
-    }
+fn missing_hours(statement: Statement) -> List<Text> {
+  var found = List<Text>()
+  for earned in statement.bonuses {
+    if not is_beyond_hours(earned, statement.lines) { continue }
+    found.push(
+      "{statement.employee}'s bonus {earned.name} covers weeks before or after their hours; are some hours missing?"
+    )
   }
 
-  names.map(
-    name => "bonus {name} covers weeks that hours.csv doesn't reach, so all of it goes to the weeks that it has"
-  )
+  found
+}
+
+// If some of a bonus's weeks were left out of the hours file, the others get too much of it.
+fn is_beyond_hours(earned: Bonus, lines: [Line]) -> Bool {
+  starts_before = lines.all(line => earned.from < line.week.start)
+  ends_after = lines.all(line => time.days_between(line.week.start, earned.to) >= 7)
+  earned.amount > 0 and (starts_before or ends_after)
 }

@@ -1,21 +1,36 @@
 import ./helpers { files_of }
-import ./records
+import ./overtime { Policy }
 
-fn warnings_for(rates: Str = "", bonuses: Str = "") -> List<Text> {
-  hours = "Ann,2026-01-06,8\nBo,2026-01-13,8\n"
-  find(
-    records.read(files_of(hours, "Ann,2026-01-01,20\nBo,2026-01-01,20\n{rates}", bonuses), :monday)
-  )
+const usual = Policy { threshold: 40, extra: 0.5 }
+const rates = "Ann,0001-01-01,20\nBo,0001-01-01,20\n"
+
+fn slips(hours: Str, bonuses: Str = "") -> List<Text> {
+  employees = records.read(files_of(hours, rates, bonuses), :monday)
+  likely_slips(employees.map(employee => statement.recalculate(employee, usual)))
 }
 
-expect warnings_for(bonuses: "Ann,Q1,2026-01-05,2026-01-18,5,\n").is_empty()
+test "a name with no hours may be misspelled" {
+  files = files_of("Ann,2026-01-06,8\n", "Ann,2026-01-01,20\nann,2026-01-06,22\n")
+  expect names_without_hours(records.read(files, :monday))
+    == ["ann has a rate or a bonus but no hours; is the name misspelled?"]
+}
 
-expect warnings_for(rates: "ann,2026-01-06,22\n")
-  == ["ann has a rate or a bonus but no hours; is the name misspelled?"]
+// Ann's weeks run from 2026-01-05 to 2026-01-25, with leave in the middle one.
+const with_leave = "Ann,2026-01-06,8\nAnn,2026-01-20,8\n"
 
-test "a bonus that goes beyond the hours file is named once" {
-  period = each("2026-01-04,2026-01-18", "2026-01-05,2026-01-19")
-  expect warnings_for(bonuses: "Ann,Q1,{period},5,\nBo,Q1,{period},5,\n") == [
-    "bonus Q1 covers weeks that hours.csv doesn't reach, so all of it goes to the weeks that it has",
-  ]
+expect slips(with_leave, "Ann,Q1,2026-01-05,2026-01-25,5,\n").is_empty()
+
+expect slips(with_leave, "Ann,Q1,2026-01-01,2026-03-31,0,\nBo,Q1,2026-01-01,2026-03-31,0,\n")
+  .is_empty()
+
+test "a bonus beyond the employee's own weeks is named once, whatever others worked" {
+  period = each("2026-01-04,2026-01-25", "2026-01-05,2026-01-26", "0000-01-01,9999-12-31")
+  others = each("", "Bo,2025-12-01,8\nBo,2026-03-02,8\n")
+  expect slips(with_leave + others, "Ann,Q1,{period},5,\n")
+    == ["Ann's bonus Q1 covers weeks before or after their hours; are some hours missing?"]
+}
+
+test "rows of 0 hours confirm a late start and an early end" {
+  hours = with_leave + "Ann,2026-01-04,0\nAnn,9999-12-31,0\n"
+  expect slips(hours, "Ann,Q1,2025-12-29,9999-12-31,5,\n").is_empty()
 }
