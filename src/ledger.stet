@@ -10,7 +10,7 @@ pub type Adjustment = Amount where it > 0, "must be above 0"
 pub type ApprovalNumber = Int where it > 0, "must be above 0"
 
 // `due`, `threshold` and `extra` are there for an audit: the week's whole premium at the time, and
-// the numbers that it was worked out with.
+// the numbers that it was worked out with. A preview warns if it has other numbers.
 pub data Entry {
   approval: ApprovalNumber,
   approved_at: Text,

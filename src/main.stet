@@ -135,7 +135,7 @@ fn preview(folder: Path, options: Options, by_week: Bool) -> Text {
   employees = records.read(read_files(folder), options.week_start)
   odd_names = warnings.names_without_hours(employees)
   statements = chosen_statements(employees, options)
-  doubts = warnings.likely_slips(statements) + odd_names
+  doubts = warnings.likely_slips(statements, options.policy()) + odd_names
 
   var output = "{report.heading(options.policy(), options.week_start)}\n"
   if by_week {

@@ -32,7 +32,7 @@ type Correction =
   | recover_part(WeekIndex, Percent)  // Of all that the week was paid, so it's never too much.
 
 // An approval is for one employee, or for all of them.
-type Step = correct(Person, Correction) | approve(only: Person?)
+type Step = correct(Person, Correction) | change_rules(Rules) | approve(only: Person?)
 type Steps = List<Step> where it.size <= 20
 
 data Rules { threshold: Threshold, percent: Percent }
@@ -49,6 +49,7 @@ data Worker {
   bonuses: [ModelBonus; 2] = [ModelBonus { from: 2, to: 24, cents: 50_003 }, ModelBonus {}],
   payments: List<Payment> = [],
   adjusted: [Int; week_count] = [0; week_count],
+  approved_with: Rules? = none,
 }
 
 fn Worker.days_in(self, week: Int) -> List<Int> {
@@ -158,6 +159,7 @@ fn Model.approve(edit self, only: Person?) {
     for week, amount in worker.owed(@rules) {
       if amount == 0 { continue }
       worker.adjusted[week] += amount
+      worker.approved_with = @rules
       money = "{hundredths(amount)},{hundredths(worker.due(week, @rules))}"
       @ledger.push("{@approvals + 1},{worker.name},{date_of(7 * week)},{money},{policy}")
     }
@@ -325,6 +327,13 @@ fn Worker.explain_week(self, week: Int, rules: Rules) -> List<Text> {
   lines
 }
 
+fn Worker.other_numbers(self, rules: Rules) -> List<Text> {
+  was = @approved_with else return []
+  if was == rules { return [] }
+  options = "--threshold {shortest(was.threshold * 25)} --extra {shortest(was.percent)}"
+  ["{@name} was last approved with {options}; this run reprices every past week"]
+}
+
 fn Worker.missing_hours(self) -> List<Text> {
   listed = all_weeks.filter(week => not @days_in(week).is_empty())
   var lines = List<Text>()
@@ -341,7 +350,8 @@ fn Worker.missing_hours(self) -> List<Text> {
 }
 
 fn Model.warnings(self, chosen: [Worker]) -> List<Text> {
-  var lines = chosen.flat_map(worker => worker.missing_hours())
+  var lines = chosen.flat_map(worker => worker.other_numbers(@rules))
+    + chosen.flat_map(worker => worker.missing_hours())
   for worker in @workers {
     if worker.quarters.any(day => day is not none) { continue }
     lines.push("{worker.name} has a rate or a bonus but no hours; is the name misspelled?")
@@ -421,6 +431,7 @@ fn check_history(steps: [Step], rules: Rules = Rules { threshold: 160, percent: 
     for step in steps + [Step.approve(none)] {
       match step {
         :correct(person, correction) => model.workers[Int(person)].correct(correction)
+        :change_rules(changed) => model.rules = changed
         :approve(only) => {
           model.check_approval(only)
 
@@ -436,7 +447,11 @@ fn check_history(steps: [Step], rules: Rules = Rules { threshold: 160, percent: 
 // Goes back to earlier records, but keeps the ledger.
 fn Model.restore(edit self, earlier: [Worker]) {
   for at, was in earlier {
-    @workers[at] = Worker { ..was, adjusted: @workers[at].adjusted }
+    @workers[at] = Worker {
+      ..was,
+      adjusted: @workers[at].adjusted,
+      approved_with: @workers[at].approved_with,
+    }
   }
 }
 
@@ -483,5 +498,13 @@ test "hours that start late or end early match the model" with scenarios {
     :correct(:bo, :week_off(3, has_rows: false)),
     :correct(:bo, :bonus(1, 20, 21, 1, by_week: true)),
     :approve(:bo),
+  ])
+}
+
+test "approvals with other numbers match the model" with scenarios {
+  check_history([
+    :approve(none),
+    :change_rules(Rules { threshold: each(140, 160, 180), percent: each(25, 75) }),
+    :approve(:ann),
   ])
 }

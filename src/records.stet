@@ -5,9 +5,9 @@ part matching, proofs/records
 import csv
 import time { Date }
 import ./bonus { Bonus, BonusAmount, Method }
-import ./ledger
+import ./ledger { ApprovalNumber }
 import ./names { Name }
-import ./overtime { RatedDay }
+import ./overtime { Policy, RatedDay }
 import ./rates { RateChange }
 import ./settle { Unsigned }
 import ./sheet { Problem, Sheet }
@@ -24,11 +24,15 @@ pub data Week {
   adjusted: Unsigned = 0,
 }
 
+// An approval in the ledger, and the two numbers that it was worked out with.
+pub data Approval { number: ApprovalNumber, policy: Policy }
+
 // The weeks, and their days, are in order of date.
 pub type Employee {
   pub readonly name: Text,
   pub readonly weeks: List<Week>,
   pub readonly bonuses: List<Bonus>,
+  pub readonly latest_approval: Approval?,
 }
   claim bonus.have_distinct_names(@bonuses)
 
@@ -69,6 +73,7 @@ type Draft {
   rates: List<RateChange> = [],
   weeks: Map<Date, Week> = Map(),
   bonuses: List<Bonus> = [],
+  latest_approval: Approval? = none,
 }
   claim bonus.have_distinct_names(@bonuses)
 
@@ -265,6 +270,12 @@ fn Drafts.add_adjustment(edit self, row: ledger.Entry, line: Int) {
   }
 
   @paid_week(row.employee.text, row.week, :ledger, line).adjusted += row.amount
+
+  // A spreadsheet may have sorted the ledger, so the last row needn't be the latest.
+  edit draft = @by_name.get(row.employee.text) else panic("the employee has that week")
+  if draft.latest_approval is some(known) and known.number > row.approval { return }
+  policy = Policy { threshold: row.threshold, extra: row.extra }
+  draft.latest_approval = Approval { number: row.approval, policy }
 }
 
 // Finds the week that a payment was for. A payment that matched no week would go uncounted, and
@@ -339,7 +350,7 @@ fn Draft.finish(self, name: Str) -> Employee {
     }
   }
 
-  employee = Employee { name, weeks, bonuses: @bonuses }
+  employee = Employee { name, weeks, bonuses: @bonuses, latest_approval: @latest_approval }
   prove every rows: Rows {
     every first_day: Weekday {
       if @matches(rows, name, first_day) { employee.matches(rows, first_day) }

@@ -66,3 +66,72 @@ test "each bonus that goes beyond its employee's hours is named" with scenarios 
       """
   })
 }
+
+test "a run with other numbers than an employee's latest approval says so" with scenarios {
+  files = files_of(
+    hours: four_days("Ann", "2026-01-05", 12)
+      + four_days("Bo", "2026-01-05", 12)
+      + four_days("Cy", "2026-01-05", 12),
+    rates: "Ann,2025-01-01,20.00\nBo,2025-01-01,18.00\nCy,2025-01-01,10.00\n",
+    payments: "Ann,2026-01-05,50.00\nBo,2026-01-05,70.00\nCy,2026-01-05,40.00\n",
+    ledger: """
+      2,2026-02-02T09:00:00.000Z,Ann,2026-01-05,20.00,80.00,40.0000,0.5000
+      1,2026-02-02T09:00:00.000Z,Ann,2026-01-05,10.00,60.00,42.0000,0.5000
+      3,2026-02-02T09:00:00.000Z,Bo,2026-01-05,24.50,94.50,37.5000,0.5000
+
+      """,
+  )
+  with_files(files, () => {
+    expect output_of("preview pay --threshold 40.0 --extra 0.50") == """
+      Hours beyond 40 earn an extra 0.5 of the regular rate. Workweeks start on monday.
+
+      Employee  Premium due  Payroll paid  Adjusted  Overpaid  Owed
+      Ann             80.00         50.00     30.00      0.00  0.00
+      Bo              72.00         70.00     24.50     22.50  0.00
+      Cy              40.00         40.00      0.00      0.00  0.00
+      Total          192.00        160.00     54.50     22.50  0.00
+
+      Bo: earlier adjustments overpaid 22.50, which will count toward later ones.
+
+      Warning: Bo was last approved with --threshold 37.5 --extra 0.5; this run reprices every past week
+      Nothing is owed.
+
+      """
+
+    expect output_of("preview pay --threshold 37.5 --extra 0.5") == """
+      Hours beyond 37.5 earn an extra 0.5 of the regular rate. Workweeks start on monday.
+
+      Employee  Premium due  Payroll paid  Adjusted  Overpaid   Owed
+      Ann            105.00         50.00     30.00      0.00  25.00
+      Bo              94.50         70.00     24.50      0.00   0.00
+      Cy              52.50         40.00      0.00      0.00  12.50
+      Total          252.00        160.00     54.50      0.00  37.50
+
+      Warning: Ann was last approved with --threshold 40 --extra 0.5; this run reprices every past week
+      To record this, run approve with the same options and --code ec91c3f454
+
+      """
+
+    expect output_of("approve pay --threshold 37.5 --extra 0.5 --code ec91c3f454") == """
+      Recorded approval 4 in ledger.csv.
+
+      Employee  To pay
+      Ann        25.00
+      Cy         12.50
+      Total      37.50
+
+      """
+
+    expect output_of("preview pay --threshold 37.5 --extra 1 --employee Cy") == """
+      Hours beyond 37.5 earn an extra 1 of the regular rate. Workweeks start on monday.
+
+      Employee  Premium due  Payroll paid  Adjusted  Overpaid   Owed
+      Cy             105.00         40.00     12.50      0.00  52.50
+      Total          105.00         40.00     12.50      0.00  52.50
+
+      Warning: Cy was last approved with --threshold 37.5 --extra 0.5; this run reprices every past week
+      To record this, run approve with the same options and --code 8092069428
+
+      """
+  })
+}

@@ -1,7 +1,7 @@
 // Recalculates one employee's overtime from scratch, and sets it against what has been paid.
 import ./bonus { Bonus }
 import ./overtime { Policy }
-import ./records { Employee, Week }
+import ./records { Approval, Employee, Week }
 import ./settle { Account, Unsigned }
 import ./sheet { Problem }
 import ./units { Money }
@@ -12,7 +12,12 @@ pub data Share { bonus: Text, amount: Unsigned }
 // One workweek of a statement.
 pub data Line { week: Week, shares: List<Share>, account: Account, owed: Money }
 
-pub data Statement { employee: Text, lines: List<Line>, bonuses: List<Bonus> }
+pub data Statement {
+  employee: Text,
+  lines: List<Line>,
+  bonuses: List<Bonus>,
+  latest_approval: Approval?,
+}
 
 pub fn total_of(shares: [Share]) -> Money {
   claim result.units == cents_in(shares)
@@ -180,7 +185,12 @@ pub fn recalculate(employee: Employee, policy: Policy) -> Statement {
 
   proof figures_balance(lines)
   prove lines.sum(line => line.owed.units) == owed.sum(amount => amount.units)
-  Statement { employee: employee.name, lines, bonuses: employee.bonuses }
+  Statement {
+    employee: employee.name,
+    lines,
+    bonuses: employee.bonuses,
+    latest_approval: employee.latest_approval,
+  }
 }
 
 pub fn Statement.owed(self) -> Money {

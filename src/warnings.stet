@@ -1,11 +1,14 @@
 // Finds records that may be right, but would give a wrong answer if they're a slip.
 import time
 import ./bonus { Bonus }
+import ./overtime { Policy }
 import ./records { Employee }
 import ./statement { Line, Statement }
 
 // The slips that would overpay these employees, a kind at a time.
-pub fn likely_slips(statements: [Statement]) -> List<Text> { statements.flat_map(missing_hours) }
+pub fn likely_slips(statements: [Statement], policy: Policy) -> List<Text> {
+  statements.filter_map(each => other_numbers(each, policy)) + statements.flat_map(missing_hours)
+}
 
 pub fn names_without_hours(employees: [Employee]) -> List<Text> {
   var found = List<Text>()
@@ -16,6 +19,15 @@ pub fn names_without_hours(employees: [Employee]) -> List<Text> {
   }
 
   found
+}
+
+fn other_numbers(statement: Statement, policy: Policy) -> Text? {
+  approved = try statement.latest_approval?.policy
+  if approved == policy { return none }
+
+  threshold = approved.threshold.text().without_trailing_zeros()
+  extra = approved.extra.text().without_trailing_zeros()
+  "{statement.employee} was last approved with --threshold {threshold} --extra {extra}; this run reprices every past week"
 }
 
 fn missing_hours(statement: Statement) -> List<Text> {

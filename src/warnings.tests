@@ -4,9 +4,9 @@ import ./overtime { Policy }
 const usual = Policy { threshold: 40, extra: 0.5 }
 const rates = "Ann,0001-01-01,20\nBo,0001-01-01,20\n"
 
-fn slips(hours: Str, bonuses: Str = "") -> List<Text> {
-  employees = records.read(files_of(hours, rates, bonuses), :monday)
-  likely_slips(employees.map(employee => statement.recalculate(employee, usual)))
+fn slips(hours: Str, bonuses: Str = "", ledger: Str = "") -> List<Text> {
+  employees = records.read(files_of(hours, rates, bonuses, ledger: ledger), :monday)
+  likely_slips(employees.map(employee => statement.recalculate(employee, usual)), usual)
 }
 
 test "a name with no hours may be misspelled" {
@@ -33,4 +33,28 @@ test "a bonus beyond the employee's own weeks is named once, whatever others wor
 test "rows of 0 hours confirm a late start and an early end" {
   hours = with_leave + "Ann,2026-01-04,0\nAnn,9999-12-31,0\n"
   expect slips(hours, "Ann,Q1,2025-12-29,9999-12-31,5,\n").is_empty()
+}
+
+// A ledger of Ann's, from each row's approval number and its "threshold,extra".
+fn slips_after(approvals: [(Int, Str)]) -> List<Text> {
+  rows = approvals.map(((number, policy)) => "{number},then,Ann,2026-01-05,1,1,{policy}\n")
+  slips(with_leave, ledger: rows.join(""))
+}
+
+fn repriced(options: Str) -> List<Text> {
+  ["Ann was last approved with {options}; this run reprices every past week"]
+}
+
+test "either number is compared by value, and printed as the heading would" {
+  expect slips_after([(1, "40.00,0.500")]).is_empty()
+  expect slips_after([(1, "40.0001,0.5")]) == repriced("--threshold 40.0001 --extra 0.5")
+  expect slips_after([(1, "40,1.0000")]) == repriced("--threshold 40 --extra 1")
+  expect slips_after([(1, "0.0000,0")]) == repriced("--threshold 0 --extra 0")
+}
+
+test "the latest approval has the highest number, and is the later row on a tie" {
+  expect slips_after([(10, "40,0.5"), (9, "35,0.5")]).is_empty()
+  expect slips_after([(2, "35,0.5"), (2, "40,0.5"), (1, "30,0.5")]).is_empty()
+  expect slips_after([(2, "40,0.5"), (1, "30,0.5"), (2, "35,0.5")])
+    == repriced("--threshold 35 --extra 0.5")
 }
