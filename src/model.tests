@@ -334,6 +334,14 @@ fn Worker.other_numbers(self, rules: Rules) -> List<Text> {
   ["{@name} was last approved with {options}; this run reprices every past week"]
 }
 
+fn Worker.no_payment(self, rules: Rules) -> List<Text> {
+  owed = @owed(rules)
+  weeks = all_weeks.filter(week => owed[week] > 0 and @payments.all(paid => paid.week != week))
+  if weeks.is_empty() { return [] }
+  which = "{weeks.size} of the weeks owed, starting with {date_of(7 * weeks[0])}"
+  ["{@name} has no row in payments.csv for {which}; is a payment missing?"]
+}
+
 fn Worker.missing_hours(self) -> List<Text> {
   listed = all_weeks.filter(week => not @days_in(week).is_empty())
   var lines = List<Text>()
@@ -351,6 +359,7 @@ fn Worker.missing_hours(self) -> List<Text> {
 
 fn Model.warnings(self, chosen: [Worker]) -> List<Text> {
   var lines = chosen.flat_map(worker => worker.other_numbers(@rules))
+    + chosen.flat_map(worker => worker.no_payment(@rules))
     + chosen.flat_map(worker => worker.missing_hours())
   for worker in @workers {
     if worker.quarters.any(day => day is not none) { continue }

@@ -21,6 +21,7 @@ pub data Week {
   start: Date,
   days: List<RatedDay> = [],
   payroll_paid: Money = 0,
+  has_payment_row: Bool = false,  // Even one of 0, or some that add up to 0.
   adjusted: Unsigned = 0,
 }
 
@@ -258,8 +259,12 @@ fn Drafts.add_payment(edit self, row: PaymentRow, line: Int) {
     }
   }
 
-  if row.premium == 0 { return }
-  @paid_week(row.employee.text, row.week, :payments, line).payroll_paid += row.premium
+  // A row of 0 loses no money if it matches no week.
+  if row.premium == 0 and @week_of(row.employee.text, row.week) is none { return }
+
+  edit week = @paid_week(row.employee.text, row.week, :payments, line)
+  week.payroll_paid += row.premium
+  week.has_payment_row = true
 }
 
 fn Drafts.add_adjustment(edit self, row: ledger.Entry, line: Int) {

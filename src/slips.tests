@@ -135,3 +135,98 @@ test "a run with other numbers than an employee's latest approval says so" with 
       """
   })
 }
+
+test "the weeks that are owed and have no payment are counted" with scenarios {
+  files = files_of(
+    hours: four_days("Ann", "2026-01-05", 8)
+      + four_days("Ann", "2026-01-12", 12)
+      + four_days("Ann", "2026-01-19", 12)
+      + four_days("Ann", "2026-01-26", 12)
+      + four_days("Ann", "2026-02-02", 12)
+      + four_days("Ann", "2026-02-09", 12)
+      + four_days("Bo", "2026-01-05", 12),
+    rates: "Ann,2025-01-01,20.00\nBo,2025-01-01,18.00\n",
+    payments: "Ann,2026-01-19,0.00\nBo,2026-01-05,10.00\nBo,2026-01-05,-10.00\n",
+    ledger: """
+      1,2026-02-02T09:00:00.000Z,Ann,2026-01-12,80.00,80.00,40.0000,0.5000
+      1,2026-02-02T09:00:00.000Z,Ann,2026-01-26,60.00,60.00,40.0000,0.5000
+
+      """,
+  )
+  with_files(files, () => {
+    expect output_of("preview pay --threshold 40 --extra 0.5") == """
+      Hours beyond 40 earn an extra 0.5 of the regular rate. Workweeks start on monday.
+
+      Employee  Premium due  Payroll paid  Adjusted  Overpaid    Owed
+      Ann            400.00          0.00    140.00      0.00  260.00
+      Bo              72.00          0.00      0.00      0.00   72.00
+      Total          472.00          0.00    140.00      0.00  332.00
+
+      Warning: Ann has no row in payments.csv for 3 of the weeks owed, starting with 2026-01-26; is a payment missing?
+      To record this, run approve with the same options and --code aa5d21679f
+
+      """
+  })
+}
+
+test "warnings come a kind at a time, and a name with no hours comes last" with scenarios {
+  files = files_of(
+    hours: four_days("Bo", "2026-01-04", 12) + four_days("Ann", "2026-01-04", 12),
+    rates: "Ann,2025-01-01,20.00\nBo,2025-01-01,18.00\nCy,2025-01-01,10.00\n",
+    bonuses: """
+      Bo,Q1,2026-01-01,2026-03-31,48.00,hours
+      Ann,Q1,2026-01-04,2026-01-11,96.00,hours
+
+      """,
+    ledger: """
+      1,2026-02-02T09:00:00.000Z,Bo,2026-01-04,36.00,36.00,40.0000,0.2500
+      1,2026-02-02T09:00:00.000Z,Ann,2026-01-04,40.00,40.00,40.0000,0.2500
+
+      """,
+  )
+  with_files(files, () => {
+    expect output_of("preview pay --threshold 40 --extra 0.5 --week-start sunday") == """
+      Hours beyond 40 earn an extra 0.5 of the regular rate. Workweeks start on sunday.
+
+      Employee  Premium due  Payroll paid  Adjusted  Overpaid   Owed
+      Ann             88.00          0.00     40.00      0.00  48.00
+      Bo              76.00          0.00     36.00      0.00  40.00
+      Cy               0.00          0.00      0.00      0.00   0.00
+      Total          164.00          0.00     76.00      0.00  88.00
+
+      Warning: Ann was last approved with --threshold 40 --extra 0.25; this run reprices every past week
+      Warning: Bo was last approved with --threshold 40 --extra 0.25; this run reprices every past week
+      Warning: Ann has no row in payments.csv for 1 of the weeks owed, starting with 2026-01-04; is a payment missing?
+      Warning: Bo has no row in payments.csv for 1 of the weeks owed, starting with 2026-01-04; is a payment missing?
+      Warning: Ann's bonus Q1 covers weeks before or after their hours; are some hours missing?
+      Warning: Bo's bonus Q1 covers weeks before or after their hours; are some hours missing?
+      Warning: Cy has a rate or a bonus but no hours; is the name misspelled?
+      To record this, run approve with the same options and --code 249a31a4e2
+
+      """
+
+    expect output_of("explain pay --threshold 40 --extra 0.5 --week-start sunday --employee Bo")
+      == """
+        Hours beyond 40 earn an extra 0.5 of the regular rate. Workweeks start on sunday.
+
+        Bo, week of 2026-01-04
+          48 hours at 18.00, from 2026-01-04     864.00
+          Share of bonus Q1                       48.00
+          Regular rate, over 48 hours             19.00
+          Premium due, an extra 0.5 for 8 hours   76.00
+          Earlier adjustments paid                36.00
+          Owed                                    40.00
+
+        Employee  Premium due  Payroll paid  Adjusted  Overpaid   Owed
+        Bo              76.00          0.00     36.00      0.00  40.00
+        Total           76.00          0.00     36.00      0.00  40.00
+
+        Warning: Bo was last approved with --threshold 40 --extra 0.25; this run reprices every past week
+        Warning: Bo has no row in payments.csv for 1 of the weeks owed, starting with 2026-01-04; is a payment missing?
+        Warning: Bo's bonus Q1 covers weeks before or after their hours; are some hours missing?
+        Warning: Cy has a rate or a bonus but no hours; is the name misspelled?
+        To record this, run approve with the same options and --code cf51b305aa
+
+        """
+  })
+}

@@ -1,5 +1,5 @@
 // Finds records that may be right, but would give a wrong answer if they're a slip.
-import time
+import time { Date }
 import ./bonus { Bonus }
 import ./overtime { Policy }
 import ./records { Employee }
@@ -7,7 +7,9 @@ import ./statement { Line, Statement }
 
 // The slips that would overpay these employees, a kind at a time.
 pub fn likely_slips(statements: [Statement], policy: Policy) -> List<Text> {
-  statements.filter_map(each => other_numbers(each, policy)) + statements.flat_map(missing_hours)
+  statements.filter_map(each => other_numbers(each, policy))
+    + statements.filter_map(no_payment)
+    + statements.flat_map(missing_hours)
 }
 
 pub fn names_without_hours(employees: [Employee]) -> List<Text> {
@@ -28,6 +30,21 @@ fn other_numbers(statement: Statement, policy: Policy) -> Text? {
   threshold = approved.threshold.text().without_trailing_zeros()
   extra = approved.extra.text().without_trailing_zeros()
   "{statement.employee} was last approved with --threshold {threshold} --extra {extra}; this run reprices every past week"
+}
+
+fn no_payment(statement: Statement) -> Text? {
+  weeks = owed_without_payment_row(statement.lines)
+  earliest = try weeks.min()
+  "{statement.employee} has no row in payments.csv for {weeks.size} of the weeks owed, starting with {earliest}; is a payment missing?"
+}
+
+// If payroll did pay for these weeks, an approval would pay that again.
+fn owed_without_payment_row(lines: [Line]) -> List<Date> {
+  lines.filter_map(line => if line.owed > 0 and not line.week.has_payment_row {
+    line.week.start
+  } else {
+    none
+  })
 }
 
 fn missing_hours(statement: Statement) -> List<Text> {

@@ -4,8 +4,8 @@ import ./overtime { Policy }
 const usual = Policy { threshold: 40, extra: 0.5 }
 const rates = "Ann,0001-01-01,20\nBo,0001-01-01,20\n"
 
-fn slips(hours: Str, bonuses: Str = "", ledger: Str = "") -> List<Text> {
-  employees = records.read(files_of(hours, rates, bonuses, ledger: ledger), :monday)
+fn slips(hours: Str, bonuses: Str = "", payments: Str = "", ledger: Str = "") -> List<Text> {
+  employees = records.read(files_of(hours, rates, bonuses, payments, ledger), :monday)
   likely_slips(employees.map(employee => statement.recalculate(employee, usual)), usual)
 }
 
@@ -57,4 +57,40 @@ test "the latest approval has the highest number, and is the later row on a tie"
   expect slips_after([(2, "35,0.5"), (2, "40,0.5"), (1, "30,0.5")]).is_empty()
   expect slips_after([(2, "40,0.5"), (1, "30,0.5"), (2, "35,0.5")])
     == repriced("--threshold 35 --extra 0.5")
+}
+
+// Each of these weeks is due 80.00.
+const two_long_weeks =
+  "Ann,2026-01-12,24\nAnn,2026-01-13,24\nAnn,2026-01-05,24\nAnn,2026-01-06,24\n"
+
+fn no_row(count: Int, earliest: Str) -> List<Text> {
+  [
+    "Ann has no row in payments.csv for {count} of the weeks owed, starting with {earliest}; is a payment missing?",
+  ]
+}
+
+test "any row that names the week will do" {
+  row = each("Ann,2026-01-05,0.00\n", "Ann,2026-01-05,5\n", "Ann,2026-01-05,5\nAnn,2026-01-05,-5\n")
+  expect slips(two_long_weeks, payments: row) == no_row(1, "2026-01-12")
+}
+
+test "a row of 0 for another name or date is accepted, but is for no week" {
+  row = each(
+    "",
+    "Bo,2026-01-05,0\n",
+    "ann,2026-01-05,0\n",
+    "Ann,2026-01-06,0\n",
+    "Ann,2026-01-19,0\n",
+  )
+  expect slips(two_long_weeks, payments: row) == no_row(2, "2026-01-05")
+}
+
+test "a ledger row won't do, but a week that's owed nothing isn't counted" {
+  expect slips(two_long_weeks, ledger: "1,then,Ann,2026-01-05,79.99,80,40,0.5\n")
+    == no_row(2, "2026-01-05")
+  expect slips(two_long_weeks, ledger: "1,then,Ann,2026-01-05,80,80,40,0.5\n")
+    == no_row(1, "2026-01-12")
+
+  // The second week is covered by what the first doesn't need.
+  expect slips(two_long_weeks, ledger: "1,then,Ann,2026-01-05,160,160,40,0.5\n").is_empty()
 }
