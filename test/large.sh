@@ -28,6 +28,7 @@ awk 'BEGIN {
 set -- pay --threshold 40 --extra 0.5
 "$PROGRAM" preview "$@" > preview
 grep -q '^Total .* 960000\.00$' preview
+[ "$(grep -c '^Warning: ' preview)" = 0 ]
 [ "$("$PROGRAM" explain "$@" | grep -c '^  Owed  *10\.00$')" = 96000 ]
 
 code=$(sed -n '$s/.* //p' preview)
@@ -39,3 +40,12 @@ wait "$other"
 [ "$(cat first second | grep -c '^Recorded approval 1 ')" = 1 ]
 [ "$(awk -F, 'NR > 1 { total += $5 } END { print total }' pay/ledger.csv)" = 960000 ]
 [ "$("$PROGRAM" preview "$@" | tail -n 1)" = 'Nothing is owed.' ]
+
+# Everyone now has all three slips: a new threshold, no payments and a bonus that starts too early.
+echo employee,week,premium > pay/payments.csv
+awk 'BEGIN { for (e = 0; e < 2000; e++) print "E" e ",Early,2025-12-01,2026-01-31,10," }' >> pay/bonuses.csv
+"$PROGRAM" preview pay --threshold 35 --extra 0.5 > preview
+[ "$(grep -c '^Warning: .* last approved with --threshold 40 --extra 0\.5;' preview)" = 2000 ]
+[ "$(grep -c '^Warning: .* for 48 of the weeks owed, starting with 2026-01-05;' preview)" = 2000 ]
+[ "$(grep -c '^Warning: .* bonus Early covers weeks ' preview)" = 2000 ]
+[ "$(grep -c '^Warning: ' preview)" = 6000 ]
