@@ -54,11 +54,12 @@ spec fn have_distinct_names(employees: [Employee]) -> Bool {
   }
 }
 
-// The employee has their own bonuses, and their weeks in order of date. A week is only left out if
-// it would have no days and no money. Every week has days, so money that names no worked week can't
-// match, and has to be refused.
+// The employee has their own bonuses and latest approval, and their weeks in order of date. A week
+// is only left out if it would have no days and no money. Every week has days, so money that names
+// no worked week can't match, and has to be refused.
 spec fn Employee.matches(self, rows: Rows, first_day: Weekday) -> Bool {
   @bonuses == bonuses_of(rows.bonuses, @name)
+    and is_latest(@latest_approval, rows.ledger, @name)
     and (every week in @weeks {
       not week.days.is_empty() and week.matches(rows, @name, first_day)
     })
@@ -80,6 +81,7 @@ spec fn has_nothing(rows: Rows, name: Str, first_day: Weekday) -> Bool {
 spec fn Week.matches(self, rows: Rows, name: Str, first_day: Weekday) -> Bool {
   @has_days(rows.hours, rows.rates, name, first_day)
     and @payroll_paid.units == payroll_cents(rows.payments, name, @start)
+    and @has_payment_row == (not @days.is_empty() and names_week(rows.payments, name, @start))
     and @adjusted.units == ledger_cents(rows.ledger, name, @start)
 }
 
@@ -111,6 +113,26 @@ spec fn payroll_cents(rows: [PaymentRow], name: Str, start: Date) -> Int {
   } else {
     0
   })
+}
+
+spec fn names_week(rows: [PaymentRow], name: Str, start: Date) -> Bool {
+  any row in rows { row.employee.text == name and row.week == start }
+}
+
+// It's from the employee's row with the highest approval number, and the later row on a tie.
+spec fn is_latest(approval: Approval?, rows: [ledger.Entry], name: Str) -> Bool {
+  latest = approval else return every row in rows { row.employee.text != name }
+  any at, row in rows {
+    row.employee.text == name
+      and row.approval == latest.number
+      and row.threshold == latest.policy.threshold
+      and row.extra == latest.policy.extra
+      and every other_at, other in rows {
+        if other.employee.text == name {
+          other.approval < row.approval or (other.approval == row.approval and other_at <= at)
+        }
+      }
+  }
 }
 
 spec fn ledger_cents(rows: [ledger.Entry], name: Str, start: Date) -> Int {

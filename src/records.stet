@@ -169,7 +169,7 @@ fn Drafts.add_rate(edit self, row: RateRow, line: Int) {
 
 fn Drafts.add_hours(edit self, row: HoursRow, line: Int) {
   claim every rows: Rows {
-    if succeeds and (old self).matches(rows) {
+    if succeeds and (old self).matches(rows) and rows.payments.is_empty() {
       @matches(Rows { ..rows, hours: rows.hours + [row] })
     }
   }
@@ -219,7 +219,9 @@ fn Drafts.add_hours(edit self, row: HoursRow, line: Int) {
   // No other week has been made.
   prove @has_weeks_of(old self, row.employee.text, start)
   prove every rows: Rows {
-    if (old self).matches(rows) { @matches(Rows { ..rows, hours: rows.hours + [row] }) }
+    if (old self).matches(rows) and rows.payments.is_empty() {
+      @matches(Rows { ..rows, hours: rows.hours + [row] })
+    }
   } by {
     @gains_day(old self, rows, row, day, start, now)
   }

@@ -124,6 +124,9 @@ fn add_shares(edit by_week: List<List<Share>>, name: Str, amounts: [Money]) {
 
 pub fn recalculate(employee: Employee, policy: Policy) -> Statement {
   claim if succeeds { result.employee == employee.name }
+  claim if succeeds {
+    result.bonuses == employee.bonuses and result.latest_approval == employee.latest_approval
+  }
 
   // Every week is there, with its premium and all that has been paid for it.
   claim if succeeds {

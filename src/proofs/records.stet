@@ -14,6 +14,7 @@ spec fn Drafts.matches(self, rows: Rows) -> Bool {
 spec fn Draft.matches(self, rows: Rows, name: Str, first_day: Weekday) -> Bool {
   @rates == rates_of(rows.rates, name)
     and @bonuses == bonuses_of(rows.bonuses, name)
+    and is_latest(@latest_approval, rows.ledger, name)
     and every start: Date {
       @weeks.has(start) == (@week(start).days.size > 0)
         and @week(start).start == start
@@ -26,6 +27,7 @@ spec fn Drafts.has_replaced(self, was: Drafts, employee: Str, start: Date, week:
   @first_day == was.first_day and every name: Text {
     @draft(name).rates == was.draft(name).rates
       and @draft(name).bonuses == was.draft(name).bonuses
+      and @draft(name).latest_approval == was.draft(name).latest_approval
       and every other: Date {
         @draft(name).week(other)
           == if name == employee and other == start { week } else { was.draft(name).week(other) }
@@ -71,6 +73,7 @@ proof fn Drafts.gains_day(
 
   require week.start == start, week.days == before.days + [day]
   require week.payroll_paid == before.payroll_paid, week.adjusted == before.adjusted
+  require rows.payments.is_empty(), week.has_payment_row == before.has_payment_row
 
   spec more = Rows { ..rows, hours: rows.hours + [row] }
   claim @matches(more)
@@ -110,6 +113,7 @@ proof fn Drafts.lacks_day(self, rows: Rows, row: HoursRow, start: Date) {
 spec fn Week.is_reordering_of(self, was: Week) -> Bool {
   @start == was.start
     and @payroll_paid == was.payroll_paid
+    and @has_payment_row == was.has_payment_row
     and @adjusted == was.adjusted
     and is_permutation(@days, was.days)
 }
@@ -133,6 +137,7 @@ proof fn sorting_loses_nothing(
   first_day: Weekday,
 ) {
   require draft.matches(rows, employee.name, first_day), employee.bonuses == draft.bonuses
+  require employee.latest_approval == draft.latest_approval
   require is_permutation(sorted, draft.weeks.values()), employee.weeks.size == sorted.size
   require every j in 0..sorted.size {
     every i in 0..j { sorted[i].start <= sorted[j].start }
