@@ -152,6 +152,9 @@ fn approve(folder: Path, options: Options, code: Str) -> Text {
   claim io.update.calls.size <= 1
   claim before io.update(path: updated) { updated == path_of(folder, :ledger) }
 
+  // So no warning can stop an approval, or change it.
+  claim warnings.likely_slips never called and warnings.names_without_hours never called
+
   var files = read_files(folder), output = ""
   now = Clock.now()
   path = path_of(folder, :ledger)

@@ -5,8 +5,42 @@ import ./overtime { Policy }
 import ./records { Employee }
 import ./statement { Line, Statement }
 
+spec fn is_repriced(statement: Statement, policy: Policy) -> Bool {
+  statement.latest_approval is some(latest)
+    and (latest.policy.threshold != policy.threshold or latest.policy.extra != policy.extra)
+}
+
+spec fn lacks_payment(line: Line) -> Bool { line.owed > 0 and not line.week.has_payment_row }
+
+// No week starts by the bonus's first day, or none ends on or after its last.
+spec fn outruns(earned: Bonus, lines: [Line]) -> Bool {
+  earned.amount > 0
+    and not (lines.any(line => line.week.start <= earned.from)
+      and lines.any(line => time.epoch_day(line.week.start) + 6 >= time.epoch_day(earned.to)))
+}
+
 // The slips that would overpay these employees, a kind at a time.
 pub fn likely_slips(statements: [Statement], policy: Policy) -> List<Text> {
+  // There's a warning for each slip, and no other.
+  claim result.size
+    == statements.count(each => is_repriced(each, policy))
+      + statements.count(each => each.lines.any(line => lacks_payment(line)))
+      + statements.sum(each => each.bonuses.count(earned => outruns(earned, each.lines)))
+
+  // A preview with no warning offers no money for a week that payroll hasn't reported on, or at
+  // numbers that the employee's last approval didn't use.
+  claim if result.is_empty() {
+    every each in statements {
+      every line in each.lines {
+        line.owed <= 0
+          or (line.week.has_payment_row and (each.latest_approval?.policy else policy) == policy)
+      }
+    }
+  }
+
+  // Looking for them can't stop a preview.
+  claim never panics
+
   statements.filter_map(each => other_numbers(each, policy))
     + statements.filter_map(no_payment)
     + statements.flat_map(missing_hours)
@@ -24,6 +58,8 @@ pub fn names_without_hours(employees: [Employee]) -> List<Text> {
 }
 
 fn other_numbers(statement: Statement, policy: Policy) -> Text? {
+  claim (result is not none) == is_repriced(statement, policy)
+
   approved = try statement.latest_approval?.policy
   if approved == policy { return none }
 
@@ -33,6 +69,8 @@ fn other_numbers(statement: Statement, policy: Policy) -> Text? {
 }
 
 fn no_payment(statement: Statement) -> Text? {
+  claim (result is not none) == statement.lines.any(line => lacks_payment(line))
+
   weeks = owed_without_payment_row(statement.lines)
   earliest = try weeks.min()
   "{statement.employee} has no row in payments.csv for {weeks.size} of the weeks owed, starting with {earliest}; is a payment missing?"
@@ -40,6 +78,8 @@ fn no_payment(statement: Statement) -> Text? {
 
 // If payroll did pay for these weeks, an approval would pay that again.
 fn owed_without_payment_row(lines: [Line]) -> List<Date> {
+  claim result == lines.filter(line => lacks_payment(line)).map(line => line.week.start)
+
   lines.filter_map(line => if line.owed > 0 and not line.week.has_payment_row {
     line.week.start
   } else {
@@ -48,6 +88,8 @@ fn owed_without_payment_row(lines: [Line]) -> List<Date> {
 }
 
 fn missing_hours(statement: Statement) -> List<Text> {
+  claim result.size == statement.bonuses.count(earned => outruns(earned, statement.lines))
+
   var found = List<Text>()
   for earned in statement.bonuses {
     if not is_beyond_hours(earned, statement.lines) { continue }
@@ -61,6 +103,16 @@ fn missing_hours(statement: Statement) -> List<Text> {
 
 // If some of a bonus's weeks were left out of the hours file, the others get too much of it.
 fn is_beyond_hours(earned: Bonus, lines: [Line]) -> Bool {
+  claim result == outruns(earned, lines)
+
+  // Without a warning, no day that earned the bonus is before or after all of the employee's weeks.
+  claim every day: Date {
+    if not result and earned.amount > 0 and earned.from <= day <= earned.to {
+      lines.any(line => line.week.start <= day)
+        and lines.any(line => time.epoch_day(day) <= time.epoch_day(line.week.start) + 6)
+    }
+  }
+
   starts_before = lines.all(line => earned.from < line.week.start)
   ends_after = lines.all(line => time.days_between(line.week.start, earned.to) >= 7)
   earned.amount > 0 and (starts_before or ends_after)
