@@ -38,6 +38,18 @@ but `approve` quietly, with 141.
 An approval that fails or is killed may still have been recorded. Run it again, and if nothing is owed
 by then, its rows in ledger.csv say what to pay.
 
+## Warnings
+
+An approval is never taken back, so `preview` and `explain` point out likely slips. A warning changes
+no figure or code, and never stops an approval. NOTES.md has the exact rules.
+
+| It warns that | If that's no slip |
+|-|-|
+| An employee was last approved with another `--threshold` or `--extra`. A run's numbers reprice every past week. | Approve it. For a policy that only applies from now on, start a new folder. |
+| A week that's owed something has no row in payments.csv. | Add a row of 0.00, to say that payroll paid nothing. |
+| A bonus covers weeks before or after its employee's hours, so all of it goes to the weeks that are there. A gap between two weeks is taken as leave. | Add a row of 0 hours in the bonus's first or last week. That day needs a rate too. |
+| A name has a rate or a bonus but no hours, and may be misspelled. | Ignore it. |
+
 ## The files
 
 `overtime init FOLDER` creates these CSV files. Dates are written as 2026-01-05.
@@ -100,6 +112,8 @@ printed and the entries that are saved. They cover every run that accepts the re
 - **Approving.** An approval makes one entry for each week in which a chosen employee is owed
   something, for just that amount, and no others. It adds nothing without the code for what's owed
   now, and the ledger that it saves starts with all of the old one.
+- **Warnings.** For the chosen employees, as many warnings are found as the first three rules call
+  for, given the files' rows, and finding them can't crash. `approve` never looks for them.
 - **Files.** `preview` and `explain` write no file, `init` replaces none, and `approve` only updates
   the ledger, at most once.
 
@@ -114,13 +128,14 @@ not, the program stops and saves nothing.
 - That good records are accepted, and the other refusals in NOTES.md, such as of a repeated rate date.
 - Which weeks get a bonus's odd cents, and that the earliest weeks are paid first when earlier
   adjustments cover part of what's unpaid.
-- All that is printed, including the regular rate, the columns' totals and the warnings.
+- All that is printed, including the regular rate, the columns' totals and the warnings' words,
+  figures and order. So is the warning of a name with no hours.
 - That the approval code changes when what's owed does.
 - That an approval is saved whole or not at all. The tests run two at once, and try kills, power cuts
   and disk failures during one.
 - That the clerk is sent to the ledger if an approval was recorded and its receipt wasn't printed.
 
 A plain model follows random histories of two employees, with days and weeks off, raises, revised
-bonuses, recoveries and `--employee`. It says which are refused, and is compared with the ledger's
-rows and with all that the commands print, apart from the warnings and the wording of refusals. A
-script runs a year of 2,000 employees, for which a preview takes under a second.
+bonuses, recoveries, new thresholds and fractions, and `--employee`. It says which are refused, and is
+compared with the ledger's rows and with all that the commands print, apart from the wording of
+refusals. A script runs a year of 2,000 employees, for which a preview takes under a second.
