@@ -80,9 +80,10 @@ spec fn has_nothing(rows: Rows, name: Str, first_day: Weekday) -> Bool {
 // The week has each of this employee's rows that belongs in it, once, and nothing else.
 spec fn Week.matches(self, rows: Rows, name: Str, first_day: Weekday) -> Bool {
   @has_days(rows.hours, rows.rates, name, first_day)
-    and @payroll_paid.units == payroll_cents(rows.payments, name, @start)
-    and @has_payment_row == (not @days.is_empty() and names_week(rows.payments, name, @start))
-    and @adjusted.units == ledger_cents(rows.ledger, name, @start)
+    and @premium.by_payroll.units == payroll_cents(rows.payments, name, @start)
+    and @premium.has_payroll_row
+      == (not @days.is_empty() and names_week(rows.payments, name, @start))
+    and @premium.by_ledger.units == ledger_cents(rows.ledger, name, @start)
 }
 
 // Each day carries the rate that applies to its own date, so a raise reaches no earlier hours.

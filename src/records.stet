@@ -17,13 +17,14 @@ import ./workweek { Weekday }
 // The text of each file.
 pub data Files { hours: Text, rates: Text, bonuses: Text, payments: Text, ledger: Text }
 
-pub data Week {
-  start: Date,
-  days: List<RatedDay> = [],
-  payroll_paid: Money = 0,
-  has_payment_row: Bool = false,  // Even one of 0, or some that add up to 0.
-  adjusted: Unsigned = 0,
+// What has been paid for one week.
+pub data Paid {
+  by_payroll: Money = 0,
+  has_payroll_row: Bool = false,  // Even one of 0, or some that add up to 0.
+  by_ledger: Unsigned = 0,
 }
+
+pub data Week { start: Date, days: List<RatedDay> = [], premium: Paid = Paid {} }
 
 // An approval in the ledger, and the two numbers that it was worked out with.
 pub data Approval { number: ApprovalNumber, policy: Policy }
@@ -264,9 +265,9 @@ fn Drafts.add_payment(edit self, row: PaymentRow, line: Int) {
   // A row of 0 loses no money if it matches no week.
   if row.premium == 0 and @week_of(row.employee.text, row.week) is none { return }
 
-  edit week = @paid_week(row.employee.text, row.week, :payments, line)
-  week.payroll_paid += row.premium
-  week.has_payment_row = true
+  edit paid = @paid_week(row.employee.text, row.week, :payments, line).premium
+  paid.by_payroll += row.premium
+  paid.has_payroll_row = true
 }
 
 fn Drafts.add_adjustment(edit self, row: ledger.Entry, line: Int) {
@@ -276,7 +277,7 @@ fn Drafts.add_adjustment(edit self, row: ledger.Entry, line: Int) {
     }
   }
 
-  @paid_week(row.employee.text, row.week, :ledger, line).adjusted += row.amount
+  @paid_week(row.employee.text, row.week, :ledger, line).premium.by_ledger += row.amount
 
   // A spreadsheet may have sorted the ledger, so the last row needn't be the latest.
   edit draft = @by_name.get(row.employee.text) else panic("the employee has that week")
@@ -351,7 +352,7 @@ fn Draft.finish(self, name: Str) -> Employee {
   spec sorted = weeks
   for edit week in weeks {
     week.days.sort_by(day => day.date)
-    if week.payroll_paid + week.adjusted < 0 {
+    if week.premium.by_payroll + week.premium.by_ledger < 0 {
       message = "more was taken back from {name} than was paid for the week of {week.start}"
       fail Problem { sheet: :payments, message }
     }

@@ -27,9 +27,7 @@ test "rows in any order are gathered into sorted weeks, at each day's rate" {
       RatedDay { date: date("2026-01-05"), hours: 8, rate: 20 },
       RatedDay { date: date("2026-01-11"), hours: 7, rate: 22 },
     ],
-    payroll_paid: 25,
-    has_payment_row: true,
-    adjusted: 5,
+    premium: Paid { by_payroll: 25, has_payroll_row: true, by_ledger: 5 },
   }
 }
 

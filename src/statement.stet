@@ -133,8 +133,8 @@ pub fn recalculate(employee: Employee, policy: Policy) -> Statement {
     result.lines.size == employee.weeks.size and every at, line in result.lines {
       line.week == employee.weeks[at]
         and line.account.due == overtime.premium(line.week.days, total_of(line.shares), policy)
-        and line.account.payroll_paid == line.week.payroll_paid
-        and line.account.adjusted == line.week.adjusted
+        and line.account.payroll_paid == line.week.premium.by_payroll
+        and line.account.adjusted == line.week.premium.by_ledger
     }
   }
 
@@ -178,7 +178,7 @@ pub fn recalculate(employee: Employee, policy: Policy) -> Statement {
   accounts = List.filled_by(shares.size, at => {
     week = employee.weeks[at]
     due = overtime.premium(week.days, total_of(shares[at]), policy)
-    Account { due, payroll_paid: week.payroll_paid, adjusted: week.adjusted }
+    Account { due, payroll_paid: week.premium.by_payroll, adjusted: week.premium.by_ledger }
   })
 
   owed = settle.owed(accounts)

@@ -10,7 +10,9 @@ spec fn is_repriced(statement: Statement, policy: Policy) -> Bool {
     and (latest.policy.threshold != policy.threshold or latest.policy.extra != policy.extra)
 }
 
-spec fn lacks_payment(line: Line) -> Bool { line.owed > 0 and not line.week.has_payment_row }
+spec fn lacks_payment(line: Line) -> Bool {
+  line.owed > 0 and not line.week.premium.has_payroll_row
+}
 
 // No week starts by the bonus's first day, or none ends on or after its last.
 spec fn outruns(earned: Bonus, lines: [Line]) -> Bool {
@@ -33,7 +35,8 @@ pub fn likely_slips(statements: [Statement], policy: Policy) -> List<Text> {
     every each in statements {
       every line in each.lines {
         line.owed <= 0
-          or (line.week.has_payment_row and (each.latest_approval?.policy else policy) == policy)
+          or (line.week.premium.has_payroll_row
+            and (each.latest_approval?.policy else policy) == policy)
       }
     }
   }
@@ -80,7 +83,7 @@ fn no_payment(statement: Statement) -> Text? {
 fn owed_without_payment_row(lines: [Line]) -> List<Date> {
   claim result == lines.filter(line => lacks_payment(line)).map(line => line.week.start)
 
-  lines.filter_map(line => if line.owed > 0 and not line.week.has_payment_row {
+  lines.filter_map(line => if line.owed > 0 and not line.week.premium.has_payroll_row {
     line.week.start
   } else {
     none

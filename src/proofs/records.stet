@@ -72,8 +72,7 @@ proof fn Drafts.gains_day(
   spec before = was.draft(row.employee.text).week(start)
 
   require week.start == start, week.days == before.days + [day]
-  require week.payroll_paid == before.payroll_paid, week.adjusted == before.adjusted
-  require rows.payments.is_empty(), week.has_payment_row == before.has_payment_row
+  require rows.payments.is_empty(), week.premium == before.premium
 
   spec more = Rows { ..rows, hours: rows.hours + [row] }
   claim @matches(more)
@@ -111,11 +110,7 @@ proof fn Drafts.lacks_day(self, rows: Rows, row: HoursRow, start: Date) {
 }
 
 spec fn Week.is_reordering_of(self, was: Week) -> Bool {
-  @start == was.start
-    and @payroll_paid == was.payroll_paid
-    and @has_payment_row == was.has_payment_row
-    and @adjusted == was.adjusted
-    and is_permutation(@days, was.days)
+  @start == was.start and @premium == was.premium and is_permutation(@days, was.days)
 }
 
 proof fn reordered_week_matches(week: Week, was: Week, rows: Rows, name: Str, first_day: Weekday) {
