@@ -2,7 +2,8 @@
 import csv
 import time { Date }
 import ./names { Name }
-import ./overtime { ExtraFraction }
+import ./overtime { ExtraFraction, Policy }
+import ./settle { Kind }
 import ./sheet { Problem }
 import ./units { Amount, Money, WeekHours }
 
@@ -10,7 +11,8 @@ pub type Adjustment = Amount where it > 0, "must be above 0"
 pub type ApprovalNumber = Int where it > 0, "must be above 0"
 
 // `due`, `threshold` and `extra` are there for an audit: the week's whole premium at the time, and
-// the numbers that it was worked out with. A preview warns if it has other numbers.
+// the numbers that it was worked out with. A preview warns if it has other numbers. A row of back
+// pay has neither number, and its `due` is the week's wages.
 pub data Entry {
   approval: ApprovalNumber,
   approved_at: Text,
@@ -18,11 +20,22 @@ pub data Entry {
   week: Date,
   amount: Adjustment,
   due: Money,
-  threshold: WeekHours,
-  extra: ExtraFraction,
+  threshold: WeekHours?,
+  extra: ExtraFraction?,
 }
+  where (threshold is none) == (extra is none),
+    "needs both threshold and extra, or neither if it's back pay"
 
 pub Entry is csv.Csv { is_saved = true }
+
+// Returns none for back pay.
+pub fn Entry.policy(self) -> Policy? { Policy { threshold: try @threshold, extra: try @extra } }
+
+pub fn Entry.kind(self) -> Kind {
+  claim (result == :wages) == (@threshold is none and @extra is none)
+
+  if @policy() is none { :wages } else { :premium }
+}
 
 pub fn next_approval(ledger: Str) -> ApprovalNumber {
   // No approval's number is used twice.

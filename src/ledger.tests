@@ -20,6 +20,14 @@ test "approvals are numbered on from the highest" {
   ) == 8
 }
 
+expect next_approval(files_of(ledger: "7,then,A,2026-01-05,1,1,,").ledger) == 8
+
+test "a row of back pay leaves both numbers blank" {
+  entry = Entry { ..entry_for("Ann"), threshold: none, extra: none }
+  expect with_entries(files_of().ledger, [entry])
+    == files_of(ledger: "8,now,Ann,2026-01-05,1.50,9.00,,\n").ledger
+}
+
 test "new rows follow a ledger that a spreadsheet has saved" {
   saved = "\u{feff}Employee,Week,Amount,Note,approval,approved_at,due,threshold,extra\r\nBo,2026-01-05,2,sent,7,then,2,40,0.5"
   expect with_entries(saved, [entry_for("Lee, Ann")])

@@ -83,7 +83,8 @@ spec fn Week.matches(self, rows: Rows, name: Str, first_day: Weekday) -> Bool {
     and @premium.by_payroll.units == payroll_cents(rows.payments, name, @start)
     and @premium.has_payroll_row
       == (not @days.is_empty() and names_week(rows.payments, name, @start))
-    and @premium.by_ledger.units == ledger_cents(rows.ledger, name, @start)
+    and @premium.by_ledger.units == ledger_cents(rows.ledger, :premium, name, @start)
+    and @wages.by_ledger.units == ledger_cents(rows.ledger, :wages, name, @start)
 }
 
 // Each day carries the rate that applies to its own date, so a raise reaches no earlier hours.
@@ -120,28 +121,28 @@ spec fn names_week(rows: [PaymentRow], name: Str, start: Date) -> Bool {
   any row in rows { row.employee.text == name and row.week == start }
 }
 
-// It's from the employee's row with the highest approval number, and the later row on a tie.
+// It's from the employee's premium row with the highest approval number, and the later on a tie.
 spec fn is_latest(approval: Approval?, rows: [ledger.Entry], name: Str) -> Bool {
-  latest = approval else return every row in rows { row.employee.text != name }
+  latest = approval else return every row in rows { not pays(row, :premium, name) }
   any at, row in rows {
-    row.employee.text == name
+    pays(row, :premium, name)
       and row.approval == latest.number
       and row.threshold == latest.policy.threshold
       and row.extra == latest.policy.extra
       and every other_at, other in rows {
-        if other.employee.text == name {
+        if pays(other, :premium, name) {
           other.approval < row.approval or (other.approval == row.approval and other_at <= at)
         }
       }
   }
 }
 
-spec fn ledger_cents(rows: [ledger.Entry], name: Str, start: Date) -> Int {
-  rows.sum(row => if row.employee.text == name and row.week == start {
-    row.amount.units
-  } else {
-    0
-  })
+spec fn pays(row: ledger.Entry, kind: Kind, name: Str) -> Bool {
+  row.employee.text == name and row.kind() == kind
+}
+
+spec fn ledger_cents(rows: [ledger.Entry], kind: Kind, name: Str, start: Date) -> Int {
+  rows.sum(row => if pays(row, kind, name) and row.week == start { row.amount.units } else { 0 })
 }
 
 spec fn rates_of(rows: [RateRow], name: Str) -> [RateChange] {

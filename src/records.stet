@@ -9,7 +9,7 @@ import ./ledger { ApprovalNumber }
 import ./names { Name }
 import ./overtime { Policy, RatedDay }
 import ./rates { RateChange }
-import ./settle { Unsigned }
+import ./settle { Kind, Unsigned }
 import ./sheet { Problem, Sheet }
 import ./units { Amount, DayHours, HourlyRate, Money }
 import ./workweek { Weekday }
@@ -17,16 +17,28 @@ import ./workweek { Weekday }
 // The text of each file.
 pub data Files { hours: Text, rates: Text, bonuses: Text, payments: Text, ledger: Text }
 
-// What has been paid for one week.
+// What has been paid toward one week's premium, or toward its wages.
 pub data Paid {
   by_payroll: Money = 0,
   has_payroll_row: Bool = false,  // Even one of 0, or some that add up to 0.
   by_ledger: Unsigned = 0,
 }
 
-pub data Week { start: Date, days: List<RatedDay> = [], premium: Paid = Paid {} }
+pub data Week {
+  start: Date,
+  days: List<RatedDay> = [],
+  premium: Paid = Paid {},
+  wages: Paid = Paid {},
+}
 
-// An approval in the ledger, and the two numbers that it was worked out with.
+pub fn Week.paid(self, kind: Kind) -> edit Paid {
+  match kind {
+    :premium => @premium
+    :wages => @wages
+  }
+}
+
+// An approval of some premium in the ledger, and the two numbers that it was worked out with.
 pub data Approval { number: ApprovalNumber, policy: Policy }
 
 // The weeks, and their days, are in order of date.
@@ -277,12 +289,12 @@ fn Drafts.add_adjustment(edit self, row: ledger.Entry, line: Int) {
     }
   }
 
-  @paid_week(row.employee.text, row.week, :ledger, line).premium.by_ledger += row.amount
+  @paid_week(row.employee.text, row.week, :ledger, line).paid(row.kind()).by_ledger += row.amount
+  policy = row.policy() else return
 
   // A spreadsheet may have sorted the ledger, so the last row needn't be the latest.
   edit draft = @by_name.get(row.employee.text) else panic("the employee has that week")
   if draft.latest_approval is some(known) and known.number > row.approval { return }
-  policy = Policy { threshold: row.threshold, extra: row.extra }
   draft.latest_approval = Approval { number: row.approval, policy }
 }
 

@@ -73,6 +73,26 @@ test "no more can be taken back than was paid" {
     == "payments.csv: more was taken back from Ann than was paid for the week of 2026-01-05"
 }
 
+test "back pay in the ledger is kept apart from the premium" {
+  rows = "1,then,Ann,2026-01-05,2,2,40,0.5\n2,then,Ann,2026-01-05,30,160,,\n3,then,Ann,2026-01-05,4,164, , \n"
+  ann = read(files_of(day, rate, ledger: rows), :monday)[0]
+  expect (ann.weeks[0].premium.by_ledger, ann.weeks[0].wages.by_ledger) == (2, 34)
+  expect ann.latest_approval?.number == 1
+  expect complaint(files_of(day, rate, payments: "Ann,2026-01-05,-2.01\n", ledger: rows))
+    == "payments.csv: more was taken back from Ann than was paid for the week of 2026-01-05"
+}
+
+test "a ledger row with just one of the two numbers is refused" {
+  numbers = each("40,", ",0.5")
+  expect complaint(files_of(day, rate, ledger: "1,then,Ann,2026-01-05,2,2,{numbers}\n"))
+    == "ledger.csv, line 2: the row needs both threshold and extra, or neither if it's back pay"
+}
+
+test "back pay needs a week with hours, as any ledger row does" {
+  expect complaint(files_of(day, rate, ledger: "1,then,Ann,2026-01-12,2,2,,\n"))
+    == "ledger.csv, line 2: Ann has no hours in the week of 2026-01-12; if that's right, add a row of 0 hours"
+}
+
 test "a no-break space after a name doesn't make a second employee or bonus" {
   rates = rate + "Ann\u{a0},2026-01-06,22\n"
   employees = read(files_of(day + "Ann\u{a0},2026-01-06,8\n", rates), :monday)

@@ -6,7 +6,11 @@ import ./units { Money }
 
 pub type Unsigned = Money where it >= 0
 
-// One week's overtime premium. `adjusted` is what the ledger has paid for that week.
+// The two kinds of pay are settled alike, but never count toward each other. What the ledger pays
+// toward wages is called back pay.
+pub type Kind = premium | wages
+
+// One week's premium, or its wages. `adjusted` is what the ledger has paid toward that.
 pub data Account { due: Unsigned, payroll_paid: Money, adjusted: Unsigned }
 
 // What the ledger has yet to pay for this week. It's negative if the ledger has paid too much.

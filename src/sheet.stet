@@ -75,8 +75,9 @@ pub fn Reader.next(edit self) -> Row? {
 
     if is_blank(@reader.row) { continue }
     row = decode<Row>(@reader) catch bad {
+      culprit = if bad.column.is_empty() { "the row" } else { bad.column }
       hint = if bad.hint.is_empty() { "" } else { " ({bad.hint})" }
-      fail Problem { sheet: @sheet, line: bad.line, message: "{bad.column} {bad.message}{hint}" }
+      fail Problem { sheet: @sheet, line: bad.line, message: "{culprit} {bad.message}{hint}" }
     }
 
     @seen = proof_only(@seen + [row])

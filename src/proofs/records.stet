@@ -72,7 +72,7 @@ proof fn Drafts.gains_day(
   spec before = was.draft(row.employee.text).week(start)
 
   require week.start == start, week.days == before.days + [day]
-  require rows.payments.is_empty(), week.premium == before.premium
+  require rows.payments.is_empty(), week.premium == before.premium, week.wages == before.wages
 
   spec more = Rows { ..rows, hours: rows.hours + [row] }
   claim @matches(more)
@@ -110,7 +110,10 @@ proof fn Drafts.lacks_day(self, rows: Rows, row: HoursRow, start: Date) {
 }
 
 spec fn Week.is_reordering_of(self, was: Week) -> Bool {
-  @start == was.start and @premium == was.premium and is_permutation(@days, was.days)
+  @start == was.start
+    and @premium == was.premium
+    and @wages == was.wages
+    and is_permutation(@days, was.days)
 }
 
 proof fn reordered_week_matches(week: Week, was: Week, rows: Rows, name: Str, first_day: Weekday) {
