@@ -10,12 +10,14 @@ pub fn files_of(
   bonuses: Str = "",
   payments: Str = "",
   ledger: Str = "",
+  wages: Str? = none,
 ) -> Files {
   Files {
     hours: "employee,date,hours\n{hours}",
     rates: "employee,effective,rate\n{rates}",
     bonuses: "employee,bonus,from,to,amount,method\n{bonuses}",
     payments: "employee,week,premium\n{payments}",
+    wages: wages.map(rows => "employee,week,wages\n{rows}"),
     ledger: "approval,approved_at,employee,week,amount,due,threshold,extra\n{ledger}",
   }
 }

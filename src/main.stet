@@ -16,7 +16,7 @@ import ./warnings
 import ./workweek { Weekday }
 
 // Recalculates past overtime after backdated raises and bonuses. FOLDER holds hours.csv, rates.csv,
-// bonuses.csv, payments.csv and ledger.csv.
+// bonuses.csv, payments.csv, wages.csv and ledger.csv.
 type Command =
   | init(folder: cli.File)  // create any of those files that are missing, with just their headers
   | preview(folder: cli.File, Options)  // show what each employee is owed

@@ -8,6 +8,7 @@ const hours: [u8] = embed "../example/hours.csv"
 const rates: [u8] = embed "../example/rates.csv"
 const bonuses: [u8] = embed "../example/bonuses.csv"
 const payments: [u8] = embed "../example/payments.csv"
+const wages: [u8] = embed "../example/wages.csv"
 const empty_ledger: [u8] = embed "../example/ledger.csv"
 
 const usual = "pay --threshold 40 --extra 0.5"
@@ -21,6 +22,7 @@ fn with_example(scene: fn()) {
       ("pay/rates.csv", rates),
       ("pay/bonuses.csv", bonuses),
       ("pay/payments.csv", payments),
+      ("pay/wages.csv", wages),
       ("pay/ledger.csv", empty_ledger),
     ],
     scene,
@@ -283,12 +285,14 @@ test "an approval that's run again points to what the first one recorded" with s
 
 test "init makes a folder that owes nothing, and overwrites no file" with scenarios {
   with_example(() => {
-    expect run_command("init new").stdout.count("Created") == 5
+    created = ["hours", "rates", "bonuses", "payments", "wages", "ledger"]
+    expect run_command("init new").stdout == created.map(file => "Created {file}.csv\n").join("")
+    expect read_file("new/wages.csv") == "employee,week,wages\n"
     expect run_command("preview new --threshold 40 --extra 0.5").stdout
       .ends_with("Nothing is owed.\n")
 
     _ = run_command(approval_of(usual))
-    expect run_command("init pay").stdout.count("Kept") == 5
+    expect run_command("init pay").stdout.count("Kept") == 6
     expect recorded().size == 2
   })
 }

@@ -6,8 +6,11 @@ pub spec data Rows {
   hours: List<HoursRow> = [],
   bonuses: List<BonusRow> = [],
   payments: List<PaymentRow> = [],
+  wages: List<WagesRow> = [],
   ledger: List<ledger.Entry> = [],
 }
+
+spec fn Rows.lack_payroll(self) -> Bool { @payments.is_empty() and @wages.is_empty() }
 
 pub spec fn rows_in(files: Files) -> Rows {
   Rows {
@@ -15,6 +18,7 @@ pub spec fn rows_in(files: Files) -> Rows {
     hours: sheet.rows_in<HoursRow>(files.hours),
     bonuses: sheet.rows_in<BonusRow>(files.bonuses),
     payments: sheet.rows_in<PaymentRow>(files.payments),
+    wages: if files.wages is some(text) { sheet.rows_in<WagesRow>(text) } else { [] },
     ledger: sheet.rows_in<ledger.Entry>(files.ledger),
   }
 }
@@ -25,6 +29,7 @@ pub spec fn are_readable(files: Files) -> Bool {
     and sheet.is_readable<HoursRow>(files.hours)
     and sheet.is_readable<BonusRow>(files.bonuses)
     and sheet.is_readable<PaymentRow>(files.payments)
+    and (if files.wages is some(text) { sheet.is_readable<WagesRow>(text) } else { true })
     and sheet.is_readable<ledger.Entry>(files.ledger)
 }
 
@@ -36,6 +41,13 @@ pub spec fn repeat_no_day(rows: [HoursRow]) -> Bool {
 spec fn is_new_day(row: HoursRow, earlier: [HoursRow]) -> Bool {
   every other in earlier {
     other.employee.text != row.employee.text or other.date != row.date
+  }
+}
+
+// Each week that has had back pay has a row of wages.
+pub spec fn cover_all_back_pay(wages: [WagesRow], entries: [ledger.Entry]) -> Bool {
+  every entry in entries {
+    entry.kind() != :wages or has_wages_for(wages, entry.employee.text, entry.week)
   }
 }
 
@@ -84,6 +96,8 @@ spec fn Week.matches(self, rows: Rows, name: Str, first_day: Weekday) -> Bool {
     and @premium.has_payroll_row
       == (not @days.is_empty() and names_week(rows.payments, name, @start))
     and @premium.by_ledger.units == ledger_cents(rows.ledger, :premium, name, @start)
+    and @wages.by_payroll.units == wages_cents(rows.wages, name, @start)
+    and @wages.has_payroll_row == (not @days.is_empty() and has_wages_for(rows.wages, name, @start))
     and @wages.by_ledger.units == ledger_cents(rows.ledger, :wages, name, @start)
 }
 
@@ -118,6 +132,14 @@ spec fn payroll_cents(rows: [PaymentRow], name: Str, start: Date) -> Int {
 }
 
 spec fn names_week(rows: [PaymentRow], name: Str, start: Date) -> Bool {
+  any row in rows { row.employee.text == name and row.week == start }
+}
+
+spec fn wages_cents(rows: [WagesRow], name: Str, start: Date) -> Int {
+  rows.sum(row => if row.employee.text == name and row.week == start { row.wages.units } else { 0 })
+}
+
+spec fn has_wages_for(rows: [WagesRow], name: Str, start: Date) -> Bool {
   any row in rows { row.employee.text == name and row.week == start }
 }
 

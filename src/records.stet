@@ -1,4 +1,4 @@
-// Gathers the five files into each employee's workweeks. It refuses records that contradict each
+// Gathers the files into each employee's workweeks. It refuses records that contradict each
 // other, since guessing could pay something twice.
 part matching, proofs/records
 
@@ -14,8 +14,15 @@ import ./sheet { Problem, Sheet }
 import ./units { Amount, DayHours, HourlyRate, Money }
 import ./workweek { Weekday }
 
-// The text of each file.
-pub data Files { hours: Text, rates: Text, bonuses: Text, payments: Text, ledger: Text }
+// The text of each file. `wages` is none unless the clerk has asked for back pay.
+pub data Files {
+  hours: Text,
+  rates: Text,
+  bonuses: Text,
+  payments: Text,
+  wages: Text? = none,
+  ledger: Text,
+}
 
 // What has been paid toward one week's premium, or toward its wages.
 pub data Paid {
@@ -41,6 +48,9 @@ pub fn Week.paid(self, kind: Kind) -> edit Paid {
 // An approval of some premium in the ledger, and the two numbers that it was worked out with.
 pub data Approval { number: ApprovalNumber, policy: Policy }
 
+// Back pay is only worked out for a week that has a row in wages.csv.
+pub fn Week.is_checked(self) -> Bool { @wages.has_payroll_row }
+
 // The weeks, and their days, are in order of date.
 pub type Employee {
   pub readonly name: Text,
@@ -63,11 +73,13 @@ data BonusRow {
 }
 
 data PaymentRow { employee: Name, week: Date, premium: Amount }
+data WagesRow { employee: Name, week: Date, wages: Amount }
 
 HoursRow is csv.Csv
 RateRow is csv.Csv
 BonusRow is csv.Csv
 PaymentRow is csv.Csv
+WagesRow is csv.Csv
 
 // The first line of a new file.
 pub fn header(of: Sheet) -> Text {
@@ -76,6 +88,7 @@ pub fn header(of: Sheet) -> Text {
     :rates => csv.column_names<RateRow>()
     :bonuses => csv.column_names<BonusRow>()
     :payments => csv.column_names<PaymentRow>()
+    :wages => csv.column_names<WagesRow>()
     :ledger => csv.column_names<ledger.Entry>()
   }
 
@@ -100,6 +113,9 @@ pub fn read(files: Files, first_day: Weekday) -> List<Employee> {
   }
 
   claim if succeeds { repeat_no_day(rows_in(files).hours) }
+  claim if succeeds and files.wages is not none {
+    cover_all_back_pay(rows_in(files).wages, rows_in(files).ledger)
+  }
 
   gather(files, first_day).finish()
 }
@@ -108,6 +124,7 @@ fn gather(files: Files, first_day: Weekday) -> Drafts {
   spec rows = rows_in(files)
   claim if succeeds { result.first_day == first_day and result.matches(rows) }
   claim if succeeds { are_readable(files) and repeat_no_day(rows.hours) }
+  claim if succeeds and files.wages is not none { cover_all_back_pay(rows.wages, rows.ledger) }
 
   var drafts = Drafts { first_day }
 
@@ -144,9 +161,20 @@ fn gather(files: Files, first_day: Weekday) -> Drafts {
   while payments.next() is some(row) {
     invariant payments.all() == rows.payments
     invariant payments.is_rest_readable() == sheet.is_readable<PaymentRow>(files.payments)
-    invariant drafts.matches(Rows { ..rows, payments: payments.seen, ledger: [] })
+    invariant drafts.matches(Rows { ..rows, payments: payments.seen, wages: [], ledger: [] })
 
     drafts.add_payment(row, payments.line())
+  }
+
+  if files.wages is some(text) {
+    var wages = sheet.reader_of<WagesRow>(:wages, text)
+    while wages.next() is some(row) {
+      invariant wages.all() == rows.wages
+      invariant wages.is_rest_readable() == sheet.is_readable<WagesRow>(text)
+      invariant drafts.matches(Rows { ..rows, wages: wages.seen, ledger: [] })
+
+      drafts.add_wages(row, wages.line())
+    }
   }
 
   var entries = sheet.reader_of<ledger.Entry>(:ledger, files.ledger)
@@ -154,7 +182,9 @@ fn gather(files: Files, first_day: Weekday) -> Drafts {
     invariant entries.all() == rows.ledger
     invariant entries.is_rest_readable() == sheet.is_readable<ledger.Entry>(files.ledger)
     invariant drafts.matches(Rows { ..rows, ledger: entries.seen })
+    invariant if files.wages is not none { cover_all_back_pay(rows.wages, entries.seen) }
 
+    if files.wages is not none { drafts.refuse_unchecked(row, entries.line()) }
     drafts.add_adjustment(row, entries.line())
   }
 
@@ -182,7 +212,7 @@ fn Drafts.add_rate(edit self, row: RateRow, line: Int) {
 
 fn Drafts.add_hours(edit self, row: HoursRow, line: Int) {
   claim every rows: Rows {
-    if succeeds and (old self).matches(rows) and rows.payments.is_empty() {
+    if succeeds and (old self).matches(rows) and rows.lack_payroll() {
       @matches(Rows { ..rows, hours: rows.hours + [row] })
     }
   }
@@ -232,7 +262,7 @@ fn Drafts.add_hours(edit self, row: HoursRow, line: Int) {
   // No other week has been made.
   prove @has_weeks_of(old self, row.employee.text, start)
   prove every rows: Rows {
-    if (old self).matches(rows) and rows.payments.is_empty() {
+    if (old self).matches(rows) and rows.lack_payroll() {
       @matches(Rows { ..rows, hours: rows.hours + [row] })
     }
   } by {
@@ -274,12 +304,45 @@ fn Drafts.add_payment(edit self, row: PaymentRow, line: Int) {
     }
   }
 
-  // A row of 0 loses no money if it matches no week.
-  if row.premium == 0 and @week_of(row.employee.text, row.week) is none { return }
+  @add_payroll(:premium, row.employee.text, row.week, row.premium, line)
+}
 
-  edit paid = @paid_week(row.employee.text, row.week, :payments, line).premium
-  paid.by_payroll += row.premium
+fn Drafts.add_wages(edit self, row: WagesRow, line: Int) {
+  claim every rows: Rows {
+    if succeeds and (old self).matches(rows) {
+      @matches(Rows { ..rows, wages: rows.wages + [row] })
+    }
+  }
+
+  @add_payroll(:wages, row.employee.text, row.week, row.wages, line)
+}
+
+fn Drafts.add_payroll(edit self, kind: Kind, employee: Str, start: Date, amount: Money, line: Int) {
+  // A row of 0 loses no money if it matches no week.
+  if amount == 0 and @week_of(employee, start) is none { return }
+
+  edit paid = @paid_week(employee, start, payroll_sheet(kind), line).paid(kind)
+  paid.by_payroll += amount
   paid.has_payroll_row = true
+}
+
+table payroll_sheet(kind: Kind) -> Sheet {
+  :premium => :payments
+  :wages   => :wages
+}
+
+// Back pay for a week that isn't checked would go uncounted, and another week could be paid it
+// again.
+fn Drafts.refuse_unchecked(self, row: ledger.Entry, line: Int) {
+  claim every rows: Rows {
+    if succeeds and @matches(rows) { cover_all_back_pay(rows.wages, [row]) }
+  }
+
+  if row.kind() != :wages { return }
+  if @week_of(row.employee.text, row.week) is some(week) and week.is_checked() { return }
+
+  message = "{row.employee} has back pay for the week of {row.week}, so that week needs hours and a row in wages.csv"
+  fail Problem { sheet: :ledger, line, message }
 }
 
 fn Drafts.add_adjustment(edit self, row: ledger.Entry, line: Int) {
@@ -364,9 +427,11 @@ fn Draft.finish(self, name: Str) -> Employee {
   spec sorted = weeks
   for edit week in weeks {
     week.days.sort_by(day => day.date)
-    if week.premium.by_payroll + week.premium.by_ledger < 0 {
-      message = "more was taken back from {name} than was paid for the week of {week.start}"
-      fail Problem { sheet: :payments, message }
+    for kind in Kind.all {
+      if week.paid(kind).by_payroll + week.paid(kind).by_ledger < 0 {
+        message = "more was taken back from {name} than was paid for the week of {week.start}"
+        fail Problem { sheet: payroll_sheet(kind), message }
+      }
     }
   }
 

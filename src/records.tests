@@ -93,6 +93,47 @@ test "back pay needs a week with hours, as any ledger row does" {
     == "ledger.csv, line 2: Ann has no hours in the week of 2026-01-12; if that's right, add a row of 0 hours"
 }
 
+test "a ledger without the two numbers' columns isn't taken for back pay" {
+  text = "approval,approved_at,employee,week,amount,due\n1,then,Ann,2026-01-05,2,2\n"
+  expect complaint(Files { ..files_of(day, rate), ledger: text })
+    == "ledger.csv: the header has no column named threshold"
+}
+
+test "rows of wages add up, and even one of 0 has its week checked" {
+  hours = day + "Ann,2026-01-12,8\nAnn,2026-01-19,8\n"
+  wages =
+    "Ann,2026-01-05,170\nAnn,2026-01-12,0\nAnn,2026-01-05,-10\nAnn,2026-01-20,0\nCy,2026-01-19,0\n"
+  [ann] = read(files_of(hours, rate, wages: wages), :monday) else panic("Cy's row is for no week")
+
+  expect ann.weeks.map(week => "{week.wages.by_payroll} {week.is_checked()}")
+    == ["160.00 true", "0.00 true", "0.00 false"]
+  expect ann.weeks.all(week => week.premium == Paid {})
+}
+
+test "wages that match no week are refused, and not dropped" {
+  expect complaint(files_of(day, rate, wages: "ann,2026-01-05,5\n"))
+    == "wages.csv, line 2: ann has no hours in the week of 2026-01-05; if that's right, add a row of 0 hours"
+  expect complaint(files_of(day, rate, wages: "Ann,2026-01-06,5\n"))
+    == "wages.csv, line 2: 2026-01-06 doesn't start a workweek, since those start on monday (see --week-start)"
+  expect complaint(Files { ..files_of(day, rate), wages: "" })
+    == "wages.csv: the header has no column named employee"
+}
+
+test "no more wages can be taken back than the week's wages and back pay" {
+  rows = "1,then,Ann,2026-01-05,50,50,40,0.5\n1,then,Ann,2026-01-05,2,160,,\n"
+  (premium, wages) = ("Ann,2026-01-05,50\n", "Ann,2026-01-05,10\nAnn,2026-01-05,")
+  expect complaint(files_of(day, rate, "", premium, rows, wages + "-12\n")) == "accepted"
+  expect complaint(files_of(day, rate, "", premium, rows, wages + "-12.01\n"))
+    == "wages.csv: more was taken back from Ann than was paid for the week of 2026-01-05"
+}
+
+test "when wages are read, back pay needs a checked week" {
+  hours = day + each("", "Ann,2026-01-12,8\n")
+  wages = each("", "Ann,2026-01-05,160\n", "Bo,2026-01-12,0\n", "Ann,2026-01-13,0\n")
+  expect complaint(files_of(hours, rate, ledger: "1,then,Ann,2026-01-12,2,2,,\n", wages: wages))
+    == "ledger.csv, line 2: Ann has back pay for the week of 2026-01-12, so that week needs hours and a row in wages.csv"
+}
+
 test "a no-break space after a name doesn't make a second employee or bonus" {
   rates = rate + "Ann\u{a0},2026-01-06,22\n"
   employees = read(files_of(day + "Ann\u{a0},2026-01-06,8\n", rates), :monday)
@@ -117,19 +158,20 @@ fn gap_text(gap: Gap) -> Text {
 }
 
 // Every column that holds a name has its own padding.
-fn padded_files(padding: [Padding; 6]) -> Files {
-  padded = padding[..5].map(each => each.around("Zoë Lee"))
+fn padded_files(padding: [Padding; 7]) -> Files {
+  padded = padding[..6].map(each => each.around("Zoë Lee"))
   files_of(
     hours: "{padded[0]},2026-01-05,8\n",
     rates: "{padded[1]},2026-01-01,20\n",
-    bonuses: "{padded[2]},{padding[5].around("Q1 sales")},2026-01-01,2026-03-31,100,\n",
+    bonuses: "{padded[2]},{padding[6].around("Q1 sales")},2026-01-01,2026-03-31,100,\n",
     payments: "{padded[3]},2026-01-05,30\n",
     ledger: "1,then,{padded[4]},2026-01-05,2,0,40,0.5\n",
+    wages: "{padded[5]},2026-01-05,160\n",
   )
 }
 
-test "no spaces around a name change what's read, in any file" (padding: [Padding; 6]) {
+test "no spaces around a name change what's read, in any file" (padding: [Padding; 7]) {
   employees = read(padded_files(padding), :monday)
-  expect employees == read(padded_files([Padding {}; 6]), :monday)
+  expect employees == read(padded_files([Padding {}; 7]), :monday)
   expect employees.map(each => "{each.name}: {each.bonuses[0].name}") == ["Zoë Lee: Q1 sales"]
 }

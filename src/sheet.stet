@@ -6,6 +6,7 @@ pub table Sheet | file: Str {
   rates         | "rates.csv"
   bonuses       | "bonuses.csv"
   payments      | "payments.csv"
+  wages         | "wages.csv"
   ledger        | "ledger.csv"
 }
 

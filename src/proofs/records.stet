@@ -72,7 +72,7 @@ proof fn Drafts.gains_day(
   spec before = was.draft(row.employee.text).week(start)
 
   require week.start == start, week.days == before.days + [day]
-  require rows.payments.is_empty(), week.premium == before.premium, week.wages == before.wages
+  require rows.lack_payroll(), week.premium == before.premium, week.wages == before.wages
 
   spec more = Rows { ..rows, hours: rows.hours + [row] }
   claim @matches(more)
