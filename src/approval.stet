@@ -13,11 +13,11 @@ import ./units { Money }
 pub data Pending { employee: Text, week: Date, amount: Money, due: Money }
 
 spec fn owed_weeks(employee: Text, lines: [Line]) -> [Pending] {
-  lines.filter(line => line.owed != 0).map(line => Pending {
+  lines.filter(line => line.premium.owed != 0).map(line => Pending {
     employee,
     week: line.week.start,
-    amount: line.owed,
-    due: line.account.due,
+    amount: line.premium.owed,
+    due: line.premium.account.due,
   })
 }
 
@@ -28,12 +28,12 @@ pub fn pending(statements: [Statement]) -> List<Pending> {
   var all = List<Pending>()
   for statement in statements {
     for line in statement.lines {
-      if line.owed == 0 { continue }
+      if line.premium.owed == 0 { continue }
       all.push(Pending {
         employee: statement.employee,
         week: line.week.start,
-        amount: line.owed,
-        due: line.account.due,
+        amount: line.premium.owed,
+        due: line.premium.account.due,
       })
     }
   }

@@ -41,24 +41,24 @@ fn premium_rows(line: Line, policy: Policy) -> List<Row> {
 
   beyond = hours_text(overtime.overtime_hours(days, policy))
   extra = policy.extra.text().without_trailing_zeros()
-  rows.push(row("Premium due, an extra {extra} for {beyond}", line.account.due.text()))
+  rows.push(row("Premium due, an extra {extra} for {beyond}", line.premium.account.due.text()))
   rows
 }
 
 fn payment_rows(line: Line) -> List<Row> {
-  account = line.account
+  account = line.premium.account
   var rows = List<Row>()
   for (label, amount) in [
     ("Payroll paid", account.payroll_paid),
     ("Overpaid by payroll", account.payroll_overpaid()),
     ("Earlier adjustments paid", account.adjusted),
     ("Adjustments that this week doesn't need", max(-account.gap(), 0)),
-    ("Covered by other weeks' adjustments", max(account.gap(), 0) - line.owed),
+    ("Covered by other weeks' adjustments", max(account.gap(), 0) - line.premium.owed),
   ] {
     if amount != 0 { rows.push(row(label, amount.text())) }
   }
 
-  rows.push(row("Owed", line.owed.text()))
+  rows.push(row("Owed", line.premium.owed.text()))
   rows
 }
 

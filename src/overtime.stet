@@ -13,7 +13,7 @@ pub data RatedDay { date: Date, hours: DayHours, rate: HourlyRate }
 // This has the places of hours and of a rate together, so their product is exact.
 pub type Earnings = Decimal(8)
 
-const earnings_units_per_cent = 1_000_000
+pub const earnings_units_per_cent = 1_000_000
 const fraction_units = 10_000
 const rate_units = 10_000
 

@@ -35,24 +35,26 @@ fn totals_row(title: Str, statements: [Statement]) -> List<Text> {
     "{account_total(statements, account => account.due)}",
     "{account_total(statements, account => account.payroll_paid)}",
     "{account_total(statements, account => account.adjusted)}",
-    "{statements.sum(each => each.payroll_overpaid() + each.ledger_overpaid())}",
-    "{statements.sum(each => each.owed())}",
+    "{statements.sum(each => each.payroll_overpaid(:premium) + each.ledger_overpaid(:premium))}",
+    "{statements.sum(each => each.owed(:premium))}",
   ]
 }
 
 fn account_total(statements: [Statement], column: fn(Account) -> Money) -> Money {
-  statements.sum(each => each.lines.sum(line => column(line.account)))
+  statements.sum(each => each.lines.sum(line => column(line.premium.account)))
 }
 
 fn overpayments(statement: Statement) -> Text {
   var notes = ""
-  if statement.payroll_overpaid() > 0 {
-    notes.add("{statement.employee}: payroll overpaid {statement.payroll_overpaid()}, ")
+  if statement.payroll_overpaid(:premium) > 0 {
+    notes.add("{statement.employee}: payroll overpaid {statement.payroll_overpaid(:premium)}, ")
     notes.add("which isn't deducted from other weeks.\n")
   }
 
-  if statement.ledger_overpaid() > 0 {
-    notes.add("{statement.employee}: earlier adjustments overpaid {statement.ledger_overpaid()}, ")
+  if statement.ledger_overpaid(:premium) > 0 {
+    notes.add(
+      "{statement.employee}: earlier adjustments overpaid {statement.ledger_overpaid(:premium)}, "
+    )
     notes.add("which will count toward later ones.\n")
   }
 

@@ -1,16 +1,28 @@
-// Recalculates one employee's overtime from scratch, and sets it against what has been paid.
+// Recalculates one employee's overtime and wages from scratch, and sets them against what has been
+// paid.
 import ./bonus { Bonus }
 import ./overtime { Policy }
 import ./records { Approval, Employee, Week }
-import ./settle { Account, Unsigned }
+import ./settle { Account, Kind, Unsigned }
 import ./sheet { Problem }
 import ./units { Money }
+import ./wages
 
 // The part of one bonus that a week earned.
 pub data Share { bonus: Text, amount: Unsigned }
 
-// One workweek of a statement.
-pub data Line { week: Week, shares: List<Share>, account: Account, owed: Money }
+// One week's premium or wages, and what's still to be paid for that.
+pub data Balance { account: Account, owed: Money }
+
+// One workweek of a statement. If the week isn't checked, every figure in `wages` is 0.
+pub data Line { week: Week, shares: List<Share>, premium: Balance, wages: Balance }
+
+pub fn Line.balance(self, kind: Kind) -> Balance {
+  match kind {
+    :premium => @premium
+    :wages => @wages
+  }
+}
 
 pub data Statement {
   employee: Text,
@@ -132,14 +144,32 @@ pub fn recalculate(employee: Employee, policy: Policy) -> Statement {
   claim if succeeds {
     result.lines.size == employee.weeks.size and every at, line in result.lines {
       line.week == employee.weeks[at]
-        and line.account.due == overtime.premium(line.week.days, total_of(line.shares), policy)
-        and line.account.payroll_paid == line.week.premium.by_payroll
-        and line.account.adjusted == line.week.premium.by_ledger
+        and line.premium.account.due
+          == overtime.premium(line.week.days, total_of(line.shares), policy)
+        and line.premium.account.payroll_paid == line.week.premium.by_payroll
+        and line.premium.account.adjusted == line.week.premium.by_ledger
     }
   }
 
+  // A checked week has its wages too. Any other counts toward no figure, and is offered nothing.
   claim if succeeds {
-    result.lines.map(line => line.owed) == settle.owed(result.lines.map(line => line.account))
+    every line in result.lines {
+      if line.week.wages.has_payroll_row {
+        line.wages.account.due == wages.due(line.week.days)
+          and line.wages.account.payroll_paid == line.week.wages.by_payroll
+          and line.wages.account.adjusted == line.week.wages.by_ledger
+      } else {
+        line.wages == Balance { account: Account { due: 0, payroll_paid: 0, adjusted: 0 }, owed: 0 }
+      }
+    }
+  }
+
+  // Each kind is settled from its own accounts alone.
+  claim every kind: Kind {
+    if succeeds {
+      result.lines.map(line => line.balance(kind).owed)
+        == settle.owed(result.lines.map(line => line.balance(kind).account))
+    }
   }
 
   // The bonuses are all there, to the cent, and only in weeks that earned them.
@@ -167,12 +197,16 @@ pub fn recalculate(employee: Employee, policy: Policy) -> Statement {
 
   // Every cent beyond what's due is reported as overpaid, and no other is. Nobody gets another
   // adjustment while the earlier ones have overpaid them.
-  claim if succeeds {
-    result.payroll_overpaid().units + result.ledger_overpaid().units
-      == surplus(result.lines) + result.owed().units
+  claim every kind: Kind {
+    if succeeds {
+      result.payroll_overpaid(kind).units + result.ledger_overpaid(kind).units
+        == surplus(result.lines, kind) + result.owed(kind).units
+    }
   }
 
-  claim if succeeds { result.owed() == 0 or result.ledger_overpaid() == 0 }
+  claim every kind: Kind {
+    if succeeds { result.owed(kind) == 0 or result.ledger_overpaid(kind) == 0 }
+  }
 
   shares = shares_by_week(employee)
   accounts = List.filled_by(shares.size, at => {
@@ -182,12 +216,19 @@ pub fn recalculate(employee: Employee, policy: Policy) -> Statement {
   })
 
   owed = settle.owed(accounts)
-  lines = List.filled_by(shares.size, at => {
-    Line { week: employee.weeks[at], shares: shares[at], account: accounts[at], owed: owed[at] }
+  wage_accounts = employee.weeks.map(week => wage_account(week))
+  back_pay = settle.owed(wage_accounts)
+  lines = List.filled_by(shares.size, at => Line {
+    week: employee.weeks[at],
+    shares: shares[at],
+    premium: Balance { account: accounts[at], owed: owed[at] },
+    wages: Balance { account: wage_accounts[at], owed: back_pay[at] },
   })
 
-  proof figures_balance(lines)
-  prove lines.sum(line => line.owed.units) == owed.sum(amount => amount.units)
+  proof figures_balance(lines, :premium)
+  proof figures_balance(lines, :wages)
+  prove lines.sum(line => line.premium.owed.units) == owed.sum(amount => amount.units)
+  prove lines.sum(line => line.wages.owed.units) == back_pay.sum(amount => amount.units)
   Statement {
     employee: employee.name,
     lines,
@@ -196,35 +237,44 @@ pub fn recalculate(employee: Employee, policy: Policy) -> Statement {
   }
 }
 
-pub fn Statement.owed(self) -> Money {
-  claim result.units == @lines.sum(line => line.owed.units)
+fn wage_account(week: Week) -> Account {
+  if not week.is_checked() { return Account { due: 0, payroll_paid: 0, adjusted: 0 } }
 
-  @lines.sum(line => line.owed)
+  paid = week.wages
+  Account { due: wages.due(week.days), payroll_paid: paid.by_payroll, adjusted: paid.by_ledger }
 }
 
-pub fn Statement.payroll_overpaid(self) -> Money {
-  claim result.units
-    == @lines.sum(line => max(line.account.payroll_paid.units - line.account.due.units, 0))
+pub fn Statement.owed(self, kind: Kind) -> Money {
+  claim result.units == @lines.sum(line => line.balance(kind).owed.units)
 
-  @lines.sum(line => line.account.payroll_overpaid())
+  @lines.sum(line => line.balance(kind).owed)
 }
 
-pub fn Statement.ledger_overpaid(self) -> Money {
-  claim result.units == max(-settle.outstanding(@lines.map(line => line.account)), 0)
+pub fn Statement.payroll_overpaid(self, kind: Kind) -> Money {
+  claim result.units == @lines.sum(line => payroll_excess(line.balance(kind).account))
 
-  settle.ledger_overpaid(@lines.map(line => line.account))
+  @lines.sum(line => line.balance(kind).account.payroll_overpaid())
 }
+
+pub fn Statement.ledger_overpaid(self, kind: Kind) -> Money {
+  claim result.units == max(-settle.outstanding(@lines.map(line => line.balance(kind).account)), 0)
+
+  settle.ledger_overpaid(@lines.map(line => line.balance(kind).account))
+}
+
+spec fn payroll_excess(a: Account) -> Int { max(a.payroll_paid.units - a.due.units, 0) }
 
 // What has been paid beyond what's due, in cents.
-spec fn surplus(lines: [Line]) -> Int {
-  lines.sum(
-    line => line.account.payroll_paid.units + line.account.adjusted.units - line.account.due.units
-  )
+spec fn surplus(lines: [Line], kind: Kind) -> Int {
+  lines.sum(line => {
+    a = line.balance(kind).account
+    a.payroll_paid.units + a.adjusted.units - a.due.units
+  })
 }
 
-proof fn figures_balance(lines: [Line]) {
-  claim surplus(lines) + settle.outstanding(lines.map(line => line.account))
-    == lines.sum(line => max(line.account.payroll_paid.units - line.account.due.units, 0))
+proof fn figures_balance(lines: [Line], kind: Kind) {
+  claim surplus(lines, kind) + settle.outstanding(lines.map(line => line.balance(kind).account))
+    == lines.sum(line => payroll_excess(line.balance(kind).account))
 
-  if lines.size > 0 { figures_balance(lines[1..]) }
+  if lines.size > 0 { figures_balance(lines[1..], kind) }
 }

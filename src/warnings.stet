@@ -11,7 +11,7 @@ spec fn is_repriced(statement: Statement, policy: Policy) -> Bool {
 }
 
 spec fn lacks_payment(line: Line) -> Bool {
-  line.owed > 0 and not line.week.premium.has_payroll_row
+  line.premium.owed > 0 and not line.week.premium.has_payroll_row
 }
 
 // No week starts by the bonus's first day, or none ends on or after its last.
@@ -34,7 +34,7 @@ pub fn likely_slips(statements: [Statement], policy: Policy) -> List<Text> {
   claim if result.is_empty() {
     every each in statements {
       every line in each.lines {
-        line.owed <= 0
+        line.premium.owed <= 0
           or (line.week.premium.has_payroll_row
             and (each.latest_approval?.policy else policy) == policy)
       }
@@ -83,7 +83,7 @@ fn no_payment(statement: Statement) -> Text? {
 fn owed_without_payment_row(lines: [Line]) -> List<Date> {
   claim result == lines.filter(line => lacks_payment(line)).map(line => line.week.start)
 
-  lines.filter_map(line => if line.owed > 0 and not line.week.premium.has_payroll_row {
+  lines.filter_map(line => if line.premium.owed > 0 and not line.week.premium.has_payroll_row {
     line.week.start
   } else {
     none
