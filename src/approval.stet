@@ -5,35 +5,48 @@ import time { Date }
 import ./ledger { Adjustment, ApprovalNumber, Entry }
 import ./names { Name }
 import ./overtime { Policy }
+import ./settle { Kind }
 import ./sheet { Problem }
 import ./statement { Line, Statement }
 import ./units { Money }
 
 // An adjustment that's waiting for approval.
-pub data Pending { employee: Text, week: Date, amount: Money, due: Money }
+pub data Pending { kind: Kind, employee: Text, week: Date, amount: Money, due: Money }
 
-spec fn owed_weeks(employee: Text, lines: [Line]) -> [Pending] {
-  lines.filter(line => line.premium.owed != 0).map(line => Pending {
+spec fn owed_weeks(kind: Kind, employee: Text, lines: [Line]) -> [Pending] {
+  lines.filter(line => line.balance(kind).owed != 0).map(line => Pending {
+    kind,
     employee,
     week: line.week.start,
-    amount: line.premium.owed,
-    due: line.premium.account.due,
+    amount: line.balance(kind).owed,
+    due: line.balance(kind).account.due,
   })
 }
 
+// Everyone's premium comes before anyone's back pay, both in the code and in the ledger.
 pub fn pending(statements: [Statement]) -> List<Pending> {
-  // There's one for each week that's owed something, for just that amount, and there are no others.
-  claim result == statements.flat_map(statement => owed_weeks(statement.employee, statement.lines))
+  // There's one for each week and kind that's owed something, for just that amount, and no others.
+  claim result
+    == statements.flat_map(each => owed_weeks(:premium, each.employee, each.lines))
+      + statements.flat_map(each => owed_weeks(:wages, each.employee, each.lines))
+
+  pending_of(:premium, statements) + pending_of(:wages, statements)
+}
+
+fn pending_of(kind: Kind, statements: [Statement]) -> List<Pending> {
+  claim result == statements.flat_map(each => owed_weeks(kind, each.employee, each.lines))
 
   var all = List<Pending>()
   for statement in statements {
     for line in statement.lines {
-      if line.premium.owed == 0 { continue }
+      balance = line.balance(kind)
+      if balance.owed == 0 { continue }
       all.push(Pending {
+        kind,
         employee: statement.employee,
         week: line.week.start,
-        amount: line.premium.owed,
-        due: line.premium.account.due,
+        amount: balance.owed,
+        due: balance.account.due,
       })
     }
   }
@@ -46,16 +59,19 @@ pub fn pending(statements: [Statement]) -> List<Pending> {
 pub fn code_for(adjustments: [Pending]) -> Text {
   var digest = sha256.Sha256.new()
   for each in adjustments {
-    digest.add("{each.employee}\t{each.week}\t{each.amount}\t{each.due}\n")
+    mark = if each.kind == :wages { "\twages" } else { "" }
+    digest.add("{each.employee}\t{each.week}\t{each.amount}\t{each.due}{mark}\n")
   }
 
   codec.hex(digest.digest()[..5])
 }
 
-// Each adjustment has one entry, which pays the same employee the same amount for the same week.
+// Each adjustment has one entry, which pays the same employee the same amount for the same week,
+// as the same kind of pay.
 pub spec fn are_recorded(adjustments: [Pending], entries: [Entry]) -> Bool {
   entries.size == adjustments.size and every at, each in adjustments {
-    entries[at].employee.text == each.employee
+    entries[at].kind() == each.kind
+      and entries[at].employee.text == each.employee
       and entries[at].week == each.week
       and entries[at].amount == each.amount
       and entries[at].due == each.due
@@ -73,8 +89,8 @@ pub fn entries_for(
   claim if succeeds {
     every entry in result {
       entry.approval == approval
-        and entry.threshold == policy.threshold
-        and entry.extra == policy.extra
+        and (entry.kind() == :wages
+          or (entry.threshold == policy.threshold and entry.extra == policy.extra))
     }
   }
 
@@ -88,7 +104,7 @@ pub fn entries_for(
       message: "{each.employee} is owed over a billion for the week of {each.week}, which is too much to record",
     },
     due: each.due,
-    threshold: policy.threshold,
-    extra: policy.extra,
+    threshold: if each.kind == :premium { policy.threshold } else { none },
+    extra: if each.kind == :premium { policy.extra } else { none },
   })
 }
