@@ -28,6 +28,7 @@ data Options {
   extra: ExtraFraction,  // the extra fraction of the regular rate, such as 0.5 for time and a half
   week_start: Weekday = :monday,  // the first day of each workweek
   employees: List<Name>,  // only this employee, or each of these if it's repeated
+  back_pay: Bool,  // also pay the ordinary wages that are owed, for the weeks in wages.csv
 }
 
 data Consent {
@@ -57,12 +58,15 @@ claim never uses files except [files.read, init, approve]
 
 fn path_of(folder: Path, sheet: Sheet) -> Path { "{folder}/{sheet.file}" }
 
-fn read_files(folder: Path) -> Files {
+fn read_files(folder: Path, options: Options) -> Files {
+  claim if succeeds { (result.wages is not none) == options.back_pay }
+
   Files {
     hours: io.read_text(path_of(folder, :hours)),
     rates: io.read_text(path_of(folder, :rates)),
     bonuses: io.read_text(path_of(folder, :bonuses)),
     payments: io.read_text(path_of(folder, :payments)),
+    wages: if options.back_pay { io.read_text(path_of(folder, :wages)) } else { none },
     ledger: read_ledger(folder),
   }
 }
@@ -132,7 +136,7 @@ fn pending(files: Files, options: Options) -> List<approval.Pending> {
 fn preview(folder: Path, options: Options, by_week: Bool) -> Text {
   claim never uses files except [files.read]
 
-  employees = records.read(read_files(folder), options.week_start)
+  employees = records.read(read_files(folder, options), options.week_start)
   odd_names = warnings.names_without_hours(employees)
   statements = chosen_statements(employees, options)
   doubts = warnings.likely_slips(statements, options.policy()) + odd_names
@@ -142,7 +146,8 @@ fn preview(folder: Path, options: Options, by_week: Bool) -> Text {
     for each in statements { output.add(explanation.explain(each, options.policy())) }
   }
 
-  output.add("{report.summary(statements)}\n")
+  output.add("{report.summary(statements, :premium)}\n")
+  if options.back_pay { output.add("{report.summary(statements, :wages)}\n") }
   for doubt in doubts { output.add("Warning: {doubt}\n") }
   output + report.next_step(approval.pending(statements))
 }
@@ -155,7 +160,7 @@ fn approve(folder: Path, options: Options, code: Str) -> Text {
   // So no warning can stop an approval, or change it.
   claim warnings.likely_slips never called and warnings.names_without_hours never called
 
-  var files = read_files(folder), output = ""
+  var files = read_files(folder, options), output = ""
   now = Clock.now()
   path = path_of(folder, :ledger)
 
@@ -215,7 +220,7 @@ fn record_owed(edit files: Files, options: Options, code: Str, now: Moment) -> T
   // A ledger that didn't read back as paid would have the next run pay again.
   if not pending(files, options).is_empty() { panic("the new ledger doesn't settle what's owed") }
 
-  report.receipt(number, adjustments)
+  report.receipt(number, adjustments, options.back_pay)
 }
 
 // Returns what to print.

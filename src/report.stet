@@ -2,7 +2,7 @@
 import unicode { Align }
 import ./approval { Pending }
 import ./overtime { Policy }
-import ./settle { Account }
+import ./settle { Account, Kind }
 import ./statement { Statement }
 import ./units { Money }
 import ./workweek { Weekday }
@@ -14,48 +14,60 @@ pub fn heading(policy: Policy, first_day: Weekday) -> Text {
 }
 
 // A row for each employee, and then a sentence for each overpayment.
-pub fn summary(statements: [Statement]) -> Text {
+pub fn summary(statements: [Statement], kind: Kind) -> Text {
   var rows: List<List<Text>> = [
-    ["Employee", "Premium due", "Payroll paid", "Adjusted", "Overpaid", "Owed"],
+    ["Employee", due_title(kind), "Payroll paid", "Adjusted", "Overpaid", "Owed"],
   ]
   for at, statement in statements {
-    rows.push(totals_row(statement.employee, statements[at..at + 1]))
+    rows.push(totals_row(statement.employee, statements[at..at + 1], kind))
   }
 
-  rows.push(totals_row("Total", statements))
+  rows.push(totals_row("Total", statements, kind))
 
   table = unicode.format_table(rows, [:left, :right, :right, :right, :right, :right])
-  notes = statements.map(statement => overpayments(statement)).join("")
+  notes = statements.map(statement => overpayments(statement, kind)).join("")
   if notes.is_empty() { table } else { "{table}\n{notes}" }
 }
 
-fn totals_row(title: Str, statements: [Statement]) -> List<Text> {
+table due_title(kind: Kind) -> Str {
+  :premium => "Premium due"
+  :wages   => "Wages due"
+}
+
+fn totals_row(title: Str, statements: [Statement], kind: Kind) -> List<Text> {
   [
     title,
-    "{account_total(statements, account => account.due)}",
-    "{account_total(statements, account => account.payroll_paid)}",
-    "{account_total(statements, account => account.adjusted)}",
-    "{statements.sum(each => each.payroll_overpaid(:premium) + each.ledger_overpaid(:premium))}",
-    "{statements.sum(each => each.owed(:premium))}",
+    "{account_total(statements, kind, account => account.due)}",
+    "{account_total(statements, kind, account => account.payroll_paid)}",
+    "{account_total(statements, kind, account => account.adjusted)}",
+    "{statements.sum(each => each.payroll_overpaid(kind) + each.ledger_overpaid(kind))}",
+    "{statements.sum(each => each.owed(kind))}",
   ]
 }
 
-fn account_total(statements: [Statement], column: fn(Account) -> Money) -> Money {
-  statements.sum(each => each.lines.sum(line => column(line.premium.account)))
+fn account_total(statements: [Statement], kind: Kind, column: fn(Account) -> Money) -> Money {
+  statements.sum(each => each.lines.sum(line => column(line.balance(kind).account)))
 }
 
-fn overpayments(statement: Statement) -> Text {
+fn overpayments(statement: Statement, kind: Kind) -> Text {
+  (in_what, earlier, later) = match kind {
+    :premium => ("", "adjustments", "ones")
+    :wages => (" in wages", "back pay", "back pay")
+  }
+
   var notes = ""
-  if statement.payroll_overpaid(:premium) > 0 {
-    notes.add("{statement.employee}: payroll overpaid {statement.payroll_overpaid(:premium)}, ")
+  if statement.payroll_overpaid(kind) > 0 {
+    notes.add(
+      "{statement.employee}: payroll overpaid {statement.payroll_overpaid(kind)}{in_what}, "
+    )
     notes.add("which isn't deducted from other weeks.\n")
   }
 
-  if statement.ledger_overpaid(:premium) > 0 {
+  if statement.ledger_overpaid(kind) > 0 {
     notes.add(
-      "{statement.employee}: earlier adjustments overpaid {statement.ledger_overpaid(:premium)}, "
+      "{statement.employee}: earlier {earlier} overpaid {statement.ledger_overpaid(kind)}, "
     )
-    notes.add("which will count toward later ones.\n")
+    notes.add("which will count toward later {later}.\n")
   }
 
   notes
@@ -74,12 +86,26 @@ pub const nothing_recorded = """
   """
 
 // What to pay each employee, now that these adjustments are in the ledger.
-pub fn receipt(number: Int, adjustments: [Pending]) -> Text {
-  var rows: List<List<Text>> = [["Employee", "To pay"]]
-  for own in adjustments.chunks_by(each => each.employee[..]) {
-    rows.push([own[0].employee, "{own.sum(each => each.amount)}"])
+pub fn receipt(number: Int, adjustments: [Pending], by_kind: Bool) -> Text {
+  var rows: List<List<Text>> = [
+    if by_kind { ["Employee", "Premium", "Back pay", "To pay"] } else { ["Employee", "To pay"] },
+  ]
+
+  // An employee's back pay isn't next to their premium until they're sorted.
+  by_name = adjustments.sorted_by(each => each.employee[..])
+  for own in by_name.chunks_by(each => each.employee[..]) {
+    rows.push(receipt_row(own[0].employee, own, by_kind))
   }
 
-  rows.push(["Total", "{adjustments.sum(each => each.amount)}"])
-  "Recorded approval {number} in ledger.csv.\n\n{unicode.format_table(rows, [:left, :right])}"
+  rows.push(receipt_row("Total", adjustments, by_kind))
+  table = unicode.format_table(rows, [:left, :right, :right, :right])
+  "Recorded approval {number} in ledger.csv.\n\n{table}"
+}
+
+fn receipt_row(title: Str, adjustments: [Pending], by_kind: Bool) -> List<Text> {
+  total = adjustments.sum(each => each.amount)
+  if not by_kind { return [title, "{total}"] }
+
+  back_pay = adjustments.sum(each => if each.kind == :wages { each.amount } else { 0 })
+  [title, "{total - back_pay}", "{back_pay}", "{total}"]
 }
