@@ -1,7 +1,7 @@
 // Shows the arithmetic behind a statement, week by week.
 import unicode
 import ./overtime { Earnings, Policy }
-import ./statement { Line, Statement }
+import ./statement { Balance, Line, Statement }
 import ./units { Hours }
 
 type Row = List<Text>
@@ -10,7 +10,8 @@ pub fn explain(statement: Statement, policy: Policy) -> Text {
   var rows = List<Row>()
   for line in statement.lines {
     rows.push(["{statement.employee}, week of {line.week.start}"])
-    rows.append(earning_rows(line) + premium_rows(line, policy) + payment_rows(line))
+    rows.append(earning_rows(line) + premium_rows(line, policy))
+    rows.append(payment_rows(line.premium, premium_labels) + wage_rows(line))
     rows.push([])
   }
 
@@ -45,20 +46,46 @@ fn premium_rows(line: Line, policy: Policy) -> List<Row> {
   rows
 }
 
-fn payment_rows(line: Line) -> List<Row> {
-  account = line.premium.account
+fn wage_rows(line: Line) -> List<Row> {
+  if not line.week.is_checked() { return [] }
+  [row("Wages due", line.wages.account.due.text())] + payment_rows(line.wages, wage_labels)
+}
+
+// What one kind of pay calls the figures of a balance.
+data Labels { paid: Str, overpaid: Str, adjusted: Str, spare: Str, covered: Str, owed: Str }
+
+const premium_labels = Labels {
+  paid: "Payroll paid",
+  overpaid: "Overpaid by payroll",
+  adjusted: "Earlier adjustments paid",
+  spare: "Adjustments that this week doesn't need",
+  covered: "Covered by other weeks' adjustments",
+  owed: "Owed",
+}
+
+const wage_labels = Labels {
+  paid: "Wages paid by payroll",
+  overpaid: "Wages overpaid by payroll",
+  adjusted: "Earlier back pay",
+  spare: "Back pay that this week doesn't need",
+  covered: "Covered by other weeks' back pay",
+  owed: "Back pay owed",
+}
+
+fn payment_rows(balance: Balance, labels: Labels) -> List<Row> {
+  account = balance.account
   var rows = List<Row>()
   for (label, amount) in [
-    ("Payroll paid", account.payroll_paid),
-    ("Overpaid by payroll", account.payroll_overpaid()),
-    ("Earlier adjustments paid", account.adjusted),
-    ("Adjustments that this week doesn't need", max(-account.gap(), 0)),
-    ("Covered by other weeks' adjustments", max(account.gap(), 0) - line.premium.owed),
+    (labels.paid, account.payroll_paid),
+    (labels.overpaid, account.payroll_overpaid()),
+    (labels.adjusted, account.adjusted),
+    (labels.spare, max(-account.gap(), 0)),
+    (labels.covered, max(account.gap(), 0) - balance.owed),
   ] {
     if amount != 0 { rows.push(row(label, amount.text())) }
   }
 
-  rows.push(row("Owed", line.premium.owed.text()))
+  rows.push(row(labels.owed, balance.owed.text()))
   rows
 }
 

@@ -31,6 +31,32 @@ test "a week says when it's covered by an adjustment that another no longer need
     """
 }
 
+test "only a checked week has wages, and it always says what's due and what's owed" {
+  policy = Policy { threshold: 40, extra: 0.5 }
+  files = files_of(
+    hours: "Ann,2026-01-05,0\nAnn,2026-01-12,1\n",
+    rates: "Ann,2026-01-01,20\n",
+    wages: "Ann,2026-01-05,0\n",
+  )
+
+  expect explain(statement.recalculate(records.read(files, :monday)[0], policy), policy) == """
+    Ann, week of 2026-01-05
+      0 hours at 20.00, from 2026-01-05       0.00
+      Premium due, an extra 0.5 for 0 hours   0.00
+      Owed                                    0.00
+      Wages due                               0.00
+      Back pay owed                           0.00
+
+    Ann, week of 2026-01-12
+      1 hour at 20.00, from 2026-01-12       20.00
+      Regular rate, over 1 hour              20.00
+      Premium due, an extra 0.5 for 0 hours   0.00
+      Owed                                    0.00
+
+
+    """
+}
+
 test "the highest bonuses on the fewest hours can be explained" {
   policy = Policy { threshold: 40, extra: 0.5 }
   bonuses = List.filled_by(100, n => "Ann,B{n},2026-01-05,2026-01-05,1000000000,\n").join("")
