@@ -139,7 +139,8 @@ fn preview(folder: Path, options: Options, by_week: Bool) -> Text {
   employees = records.read(read_files(folder, options), options.week_start)
   odd_names = warnings.names_without_hours(employees)
   statements = chosen_statements(employees, options)
-  doubts = warnings.likely_slips(statements, options.policy()) + odd_names
+  unchecked: List<Text> = if options.back_pay { warnings.unchecked_wages(statements) } else { [] }
+  doubts = warnings.likely_slips(statements, options.policy()) + unchecked + odd_names
 
   var output = "{report.heading(options.policy(), options.week_start)}\n"
   if by_week {
@@ -159,6 +160,7 @@ fn approve(folder: Path, options: Options, code: Str) -> Text {
 
   // So no warning can stop an approval, or change it.
   claim warnings.likely_slips never called and warnings.names_without_hours never called
+  claim warnings.unchecked_wages never called
 
   var files = read_files(folder, options), output = ""
   now = Clock.now()

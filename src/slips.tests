@@ -1,5 +1,5 @@
-// The owner's cases for the warnings, with all that the real commands print.
-import server/scenarios { run_command }
+// The owner's cases for the warnings and for back pay, with all that the real commands print.
+import server/scenarios { run_command, write_file }
 import ./main
 import ./helpers { date, files_of }
 import ./records { Files }
@@ -15,7 +15,10 @@ fn with_files(files: Files, scene: fn()) {
       ("pay/payments.csv", files.payments.bytes),
       ("pay/ledger.csv", files.ledger.bytes),
     ],
-    scene,
+    () => {
+      if files.wages is some(text) { write_file("pay/wages.csv", text) }
+      scene()
+    },
   )
 }
 
@@ -228,5 +231,193 @@ test "warnings come a kind at a time, and a name with no hours comes last" with 
         To record this, run approve with the same options and --code cf51b305aa
 
         """
+  })
+}
+
+test "back pay is explained for the checked weeks, and the others are counted" with scenarios {
+  files = files_of(
+    hours: """
+      Ann,2026-01-05,10
+      Ann,2026-01-06,10
+      Ann,2026-01-07,10
+      Ann,2026-01-08,10
+      Ann,2026-01-09,4
+      Ann,2026-01-12,8
+      Ann,2026-01-13,8
+      Ann,2026-01-14,8
+      Ann,2026-01-15,8
+      Ann,2026-01-16,8
+      Ann,2026-01-19,8
+      Ann,2026-01-20,8
+      Ann,2026-01-21,8
+      Ann,2026-01-22,8
+      Ann,2026-01-23,8
+      Ann,2026-01-26,8
+      Ann,2026-02-02,8
+      Ann,2026-02-09,0
+
+      """,
+    rates: "Ann,2025-06-01,20.00\nAnn,2026-01-12,22.00\n",
+    payments: "Ann,2026-01-05,30.00\n",
+    ledger: "1,2026-02-02T09:00:00.000Z,Ann,2026-01-05,88.00,968.00,,\n",
+    wages: """
+      Ann,2026-01-05,880.00
+      Ann,2026-01-12,800.00
+      Ann,2026-01-19,500.00
+      Ann,2026-01-19,300.00
+      Ann,2026-01-26,180.00
+
+      """,
+  )
+  with_files(files, () => {
+    expect output_of("explain pay --threshold 40 --extra 0.5 --back-pay") == """
+      Hours beyond 40 earn an extra 0.5 of the regular rate. Workweeks start on monday.
+
+      Ann, week of 2026-01-05
+        44 hours at 20.00, from 2026-01-05     880.00
+        Regular rate, over 44 hours             20.00
+        Premium due, an extra 0.5 for 4 hours   40.00
+        Payroll paid                            30.00
+        Owed                                    10.00
+        Wages due                              880.00
+        Wages paid by payroll                  880.00
+        Earlier back pay                        88.00
+        Back pay that this week doesn't need    88.00
+        Back pay owed                            0.00
+
+      Ann, week of 2026-01-12
+        40 hours at 22.00, from 2026-01-12     880.00
+        Regular rate, over 40 hours             22.00
+        Premium due, an extra 0.5 for 0 hours    0.00
+        Owed                                     0.00
+        Wages due                              880.00
+        Wages paid by payroll                  800.00
+        Covered by other weeks' back pay         8.00
+        Back pay owed                           72.00
+
+      Ann, week of 2026-01-19
+        40 hours at 22.00, from 2026-01-19     880.00
+        Regular rate, over 40 hours             22.00
+        Premium due, an extra 0.5 for 0 hours    0.00
+        Owed                                     0.00
+        Wages due                              880.00
+        Wages paid by payroll                  800.00
+        Covered by other weeks' back pay        80.00
+        Back pay owed                            0.00
+
+      Ann, week of 2026-01-26
+        8 hours at 22.00, from 2026-01-26      176.00
+        Regular rate, over 8 hours              22.00
+        Premium due, an extra 0.5 for 0 hours    0.00
+        Owed                                     0.00
+        Wages due                              176.00
+        Wages paid by payroll                  180.00
+        Wages overpaid by payroll                4.00
+        Back pay owed                            0.00
+
+      Ann, week of 2026-02-02
+        8 hours at 22.00, from 2026-02-02      176.00
+        Regular rate, over 8 hours              22.00
+        Premium due, an extra 0.5 for 0 hours    0.00
+        Owed                                     0.00
+
+      Ann, week of 2026-02-09
+        0 hours at 22.00, from 2026-02-09        0.00
+        Premium due, an extra 0.5 for 0 hours    0.00
+        Owed                                     0.00
+
+      Employee  Premium due  Payroll paid  Adjusted  Overpaid   Owed
+      Ann             40.00         30.00      0.00      0.00  10.00
+      Total           40.00         30.00      0.00      0.00  10.00
+
+      Employee  Wages due  Payroll paid  Adjusted  Overpaid   Owed
+      Ann         2816.00       2660.00     88.00      4.00  72.00
+      Total       2816.00       2660.00     88.00      4.00  72.00
+
+      Ann: payroll overpaid 4.00 in wages, which isn't deducted from other weeks.
+
+      Warning: Ann has no row in wages.csv for 1 of the weeks worked, starting with 2026-02-02; those wages weren't checked
+      To record this, run approve with the same options and --code 7ea20dcb85
+
+      """
+  })
+}
+
+test "unchecked wages come before a name with no hours, and the rest concern the premium"
+    with scenarios {
+  files = files_of(
+    hours: """
+      Ann,2026-01-05,10
+      Ann,2026-01-06,10
+      Ann,2026-01-07,10
+      Ann,2026-01-08,10
+      Ann,2026-01-09,10
+      Bo,2026-01-05,9
+      Bo,2026-01-06,9
+      Bo,2026-01-07,9
+      Bo,2026-01-08,9
+      Bo,2026-01-09,9
+      Cy,2026-01-05,7.25
+      Cy,2026-01-06,7.25
+      Cy,2026-01-12,1
+      Di,2026-01-05,8
+      Di,2026-01-12,8
+
+      """,
+    rates: """
+      Ann,2025-06-01,20.00
+      Bo,2025-06-01,18.00
+      Cy,2025-06-01,15.01
+      Di,2025-06-01,20.00
+      Ed,2025-06-01,20.00
+
+      """,
+    payments: "Ann,2026-01-05,100.00\n",
+    ledger: """
+      1,2026-02-02T09:00:00.000Z,Ann,2026-01-05,50.00,150.00,35.0000,0.5000
+      2,2026-02-09T09:00:00.000Z,Ann,2026-01-05,20.00,970.00,,
+      2,2026-02-09T09:00:00.000Z,Bo,2026-01-05,20.00,830.00,,
+
+      """,
+    wages: """
+      Ann,2026-01-05,950.00
+      Bo,2026-01-05,810.00
+      Bo,2026-01-05,-15.00
+      Cy,2026-01-05,217.50
+      Cy,2026-01-12,0.00
+
+      """,
+  )
+  with_files(files, () => {
+    expect output_of("preview pay --threshold 40 --extra 0.5 --back-pay") == """
+      Hours beyond 40 earn an extra 0.5 of the regular rate. Workweeks start on monday.
+
+      Employee  Premium due  Payroll paid  Adjusted  Overpaid   Owed
+      Ann            100.00        100.00     50.00     50.00   0.00
+      Bo              45.00          0.00      0.00      0.00  45.00
+      Cy               0.00          0.00      0.00      0.00   0.00
+      Di               0.00          0.00      0.00      0.00   0.00
+      Ed               0.00          0.00      0.00      0.00   0.00
+      Total          145.00        100.00     50.00     50.00  45.00
+
+      Ann: earlier adjustments overpaid 50.00, which will count toward later ones.
+
+      Employee  Wages due  Payroll paid  Adjusted  Overpaid   Owed
+      Ann         1000.00        950.00     20.00      0.00  30.00
+      Bo           810.00        795.00     20.00      5.00   0.00
+      Cy           232.66        217.50      0.00      0.00  15.16
+      Di             0.00          0.00      0.00      0.00   0.00
+      Ed             0.00          0.00      0.00      0.00   0.00
+      Total       2042.66       1962.50     40.00      5.00  45.16
+
+      Bo: earlier back pay overpaid 5.00, which will count toward later back pay.
+
+      Warning: Ann was last approved with --threshold 35 --extra 0.5; this run reprices every past week
+      Warning: Bo has no row in payments.csv for 1 of the weeks owed, starting with 2026-01-05; is a payment missing?
+      Warning: Di has no row in wages.csv for 2 of the weeks worked, starting with 2026-01-05; those wages weren't checked
+      Warning: Ed has a rate or a bonus but no hours; is the name misspelled?
+      To record this, run approve with the same options and --code 3850e75550
+
+      """
   })
 }

@@ -49,6 +49,18 @@ pub fn likely_slips(statements: [Statement], policy: Policy) -> List<Text> {
     + statements.flat_map(missing_hours)
 }
 
+spec fn is_unchecked(line: Line) -> Bool {
+  not line.week.wages.has_payroll_row and line.week.days.any(day => day.hours > 0)
+}
+
+// The employees who may be owed wages that a run with --back-pay doesn't show.
+pub fn unchecked_wages(statements: [Statement]) -> List<Text> {
+  claim result.size == statements.count(each => each.lines.any(line => is_unchecked(line)))
+  claim never panics
+
+  statements.filter_map(no_wages)
+}
+
 pub fn names_without_hours(employees: [Employee]) -> List<Text> {
   var found = List<Text>()
   for employee in employees {
@@ -87,6 +99,23 @@ fn owed_without_payment_row(lines: [Line]) -> List<Date> {
     line.week.start
   } else {
     none
+  })
+}
+
+fn no_wages(statement: Statement) -> Text? {
+  claim (result is not none) == statement.lines.any(line => is_unchecked(line))
+
+  weeks = worked_without_wages_row(statement.lines)
+  earliest = try weeks.min()
+  "{statement.employee} has no row in wages.csv for {weeks.size} of the weeks worked, starting with {earliest}; those wages weren't checked"
+}
+
+fn worked_without_wages_row(lines: [Line]) -> List<Date> {
+  claim result == lines.filter(line => is_unchecked(line)).map(line => line.week.start)
+
+  lines.filter_map(line => {
+    was_worked = line.week.days.any(day => day.hours > 0)
+    if was_worked and not line.week.is_checked() { line.week.start } else { none }
   })
 }
 

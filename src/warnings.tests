@@ -94,3 +94,22 @@ test "a ledger row won't do, but a week that's owed nothing isn't counted" {
   // The second week is covered by what the first doesn't need.
   expect slips(two_long_weeks, ledger: "1,then,Ann,2026-01-05,160,160,40,0.5\n").is_empty()
 }
+
+test "back pay is nobody's latest approval" {
+  expect slips_after([(1, ",")]).is_empty()
+  expect slips_after([(1, "35,0.5"), (1, ","), (2, ",")]) == repriced("--threshold 35 --extra 0.5")
+}
+
+test "the weeks that were worked and have no wages are counted" {
+  hours =
+    two_long_weeks + "Ann,2025-12-29,0\nAnn,2026-01-19,0\nAnn,2026-01-20,0.0001\nBo,2026-01-05,0\n"
+  files = files_of(
+    hours,
+    rates,
+    wages: each("Ann,2026-01-05,0\n", "Ann,2026-01-05,5\nAnn,2026-01-13,0\n"),
+  )
+  statements = records.read(files, :monday).map(employee => statement.recalculate(employee, usual))
+  expect unchecked_wages(statements) == [
+    "Ann has no row in wages.csv for 2 of the weeks worked, starting with 2026-01-12; those wages weren't checked",
+  ]
+}
