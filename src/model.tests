@@ -30,9 +30,17 @@ type Correction =
   | pay(WeekIndex, Cents)
   | recover(WeekIndex, Cents)
   | recover_part(WeekIndex, Percent)  // Of all that the week was paid, so it's never too much.
+  | pay_wages(WeekIndex, Cents)
+  | recover_wages(WeekIndex, Percent, extra_cent: Bool)  // Of the week's wages and back pay.
+  | forget_wages(WeekIndex)                              // Its rows in wages.csv are deleted.
 
 // An approval is for one employee, or for all of them.
-type Step = correct(Person, Correction) | change_rules(Rules) | approve(only: Person?)
+type Step =
+  | correct(Person, Correction)
+  | change_rules(Rules)
+  | use_back_pay(Bool)
+  | approve(only: Person?)
+
 type Steps = List<Step> where it.size <= 20
 
 data Rules { threshold: Threshold, percent: Percent }
@@ -41,6 +49,7 @@ data Payment { week: Int, cents: Int }
 
 // One employee's records. Day 0 is Wednesday 2026-01-07, which starts a workweek. They start with
 // long days and a bonus over all of the weeks, so that most corrections change what's owed.
+// The first week's wages are too little for Ann and too much for Bo, and the last isn't checked.
 data Worker {
   name: Text,
   first_rate: Int,
@@ -50,6 +59,12 @@ data Worker {
   payments: List<Payment> = [],
   adjusted: [Int; week_count] = [0; week_count],
   approved_with: Rules? = none,
+  wages: List<Payment> = [
+    Payment { week: 0, cents: 120_000 },
+    Payment { week: 1, cents: 0 },
+    Payment { week: 2, cents: 110_000 },
+  ],
+  back_paid: [Int; week_count] = [0; week_count],
 }
 
 fn Worker.days_in(self, week: Int) -> List<Int> {
@@ -115,8 +130,37 @@ fn Worker.owed(self, rules: Rules) -> List<Int> {
   owed
 }
 
+fn Worker.is_checked(self, week: Int) -> Bool {
+  not @days_in(week).is_empty() and @wages.any(paid => paid.week == week)
+}
+
+fn Worker.wages_paid(self, week: Int) -> Int {
+  @wages.filter(paid => paid.week == week).sum(paid => paid.cents)
+}
+
+fn Worker.wages_due(self, week: Int) -> Int {
+  if not @is_checked(week) { return 0 }
+  (@days_in(week).sum(day => @worked([day]) * @rate(day)) + 2) / 4
+}
+
+fn Worker.unpaid_wages(self) -> List<Int> {
+  all_weeks.map(week => max(@wages_due(week) - @wages_paid(week), 0))
+}
+
+fn Worker.back_pay(self) -> List<Int> {
+  unpaid = @unpaid_wages()
+  var left = unpaid.sum() - @back_paid.sum(), owed = List<Int>()
+  for week in all_weeks {
+    owed.push(max(min(unpaid[week] - @back_paid[week], left), 0))
+    left -= owed[week]
+  }
+
+  owed
+}
+
 type Model {
   rules: Rules,
+  uses_back_pay: Bool,
   workers: List<Worker> = [
     Worker { name: "Ann", first_rate: 2001 },
     Worker { name: "Bo", first_rate: 1750 },
@@ -127,6 +171,10 @@ type Model {
 
 fn is_chosen(worker: Worker, only: Person?) -> Bool { only is none or only?.title == worker.name }
 
+fn Model.to_pay(self, worker: Worker) -> Int {
+  worker.owed(@rules).sum() + if @uses_back_pay { worker.back_pay().sum() } else { 0 }
+}
+
 // The file that a command has to complain of, or none if it has to accept the records.
 fn Model.file_at_fault(self, only: Person?) -> Str? {
   if @workers.any(
@@ -135,12 +183,26 @@ fn Model.file_at_fault(self, only: Person?) -> Str? {
     return "payments.csv"
   }
 
-  if @workers.any(w => all_weeks.any(week => w.adjusted[week] > 0 and w.days_in(week).is_empty())) {
-    return "ledger.csv"
+  if @uses_back_pay
+      and @workers.any(
+        w => w.wages.any(paid => paid.cents != 0 and w.days_in(paid.week).is_empty())
+      ) {
+    return "wages.csv"
   }
 
-  if @workers.any(w => all_weeks.any(week => w.payroll(week) + w.adjusted[week] < 0)) {
-    return "payments.csv"
+  for w in @workers {
+    for week in all_weeks {
+      has_no_hours = w.adjusted[week] + w.back_paid[week] > 0 and w.days_in(week).is_empty()
+      has_no_wages = @uses_back_pay and w.back_paid[week] > 0 and not w.is_checked(week)
+      if has_no_hours or has_no_wages { return "ledger.csv" }
+    }
+  }
+
+  for w in @workers {
+    for week in all_weeks {
+      if w.payroll(week) + w.adjusted[week] < 0 { return "payments.csv" }
+      if @uses_back_pay and w.wages_paid(week) + w.back_paid[week] < 0 { return "wages.csv" }
+    }
   }
 
   chosen = @workers.filter(worker => is_chosen(worker, only))
@@ -165,6 +227,16 @@ fn Model.approve(edit self, only: Person?) {
     }
   }
 
+  for edit worker in @workers {
+    if not @uses_back_pay or not is_chosen(worker, only) { continue }
+    for week, amount in worker.back_pay() {
+      if amount == 0 { continue }
+      worker.back_paid[week] += amount
+      money = "{hundredths(amount)},{hundredths(worker.wages_due(week))}"
+      @ledger.push("{@approvals + 1},{worker.name},{date_of(7 * week)},{money},,")
+    }
+  }
+
   if @ledger.size > rows_before { @approvals += 1 }
 }
 
@@ -183,6 +255,13 @@ fn Worker.correct(edit self, correction: Correction) {
     :recover_part(week, percent) => {
       @payments.push(Payment { week, cents: -(@payroll(week) + @adjusted[week]) * percent / 100 })
     }
+    :pay_wages(week, cents) => @wages.push(Payment { week, cents })
+    :recover_wages(week, percent, extra_cent) => {
+      cents = (@wages_paid(week) + @back_paid[week]) * percent / 100
+        + if extra_cent { 1 } else { 0 }
+      @wages.push(Payment { week, cents: -cents })
+    }
+    :forget_wages(week) => @wages.retain(paid => paid.week != week)
   }
 }
 
@@ -206,7 +285,7 @@ fn hours_text(quarters: Int) -> Text {
 
 // The employees' hours and rates are mixed together, and run backward.
 fn Model.write_files(self) {
-  var hours = "", rates = "", bonuses = "", payments = ""
+  var hours = "", rates = "", bonuses = "", payments = "", wages = ""
   for worker in @workers {
     rates.add("{worker.name},2020-01-01,{hundredths(worker.first_rate)}\n")
     for slot, bonus in worker.bonuses {
@@ -217,6 +296,10 @@ fn Model.write_files(self) {
 
     for paid in worker.payments {
       payments.add("{worker.name},{date_of(7 * paid.week)},{hundredths(paid.cents)}\n")
+    }
+
+    for paid in worker.wages {
+      wages.add("{worker.name},{date_of(7 * paid.week)},{hundredths(paid.cents)}\n")
     }
   }
 
@@ -233,6 +316,7 @@ fn Model.write_files(self) {
   write_file("pay/rates.csv", files.rates)
   write_file("pay/bonuses.csv", files.bonuses)
   write_file("pay/payments.csv", files.payments)
+  write_file("pay/wages.csv", "employee,week,wages\n{wages}")
 }
 
 fn ledger_without_times() -> List<Text> {
@@ -275,6 +359,41 @@ fn summary(workers: [Worker], rules: Rules) -> List<Text> {
     ] {
       if cents == 0 { continue }
       lines.push("{worker.name}: {who} overpaid {hundredths(cents)}, which {effect}.")
+    }
+  }
+
+  lines
+}
+
+fn Worker.wages_overpaid(self) -> Int {
+  all_weeks.sum(week => max(@wages_paid(week) - @wages_due(week), 0))
+}
+
+fn Worker.back_pay_overpaid(self) -> Int { max(@back_paid.sum() - @unpaid_wages().sum(), 0) }
+
+fn wages_row(title: Str, workers: [Worker]) -> Text {
+  figures = [
+    workers.sum(w => all_weeks.sum(week => w.wages_due(week))),
+    workers.sum(w => w.wages.sum(paid => paid.cents)),
+    workers.sum(w => w.back_paid.sum()),
+    workers.sum(w => w.wages_overpaid() + w.back_pay_overpaid()),
+    workers.sum(w => max(w.unpaid_wages().sum() - w.back_paid.sum(), 0)),
+  ]
+  "{title} {figures.map(hundredths).join(" ")}"
+}
+
+fn wages_summary(workers: [Worker]) -> List<Text> {
+  var lines: List<Text> = ["Employee Wages due Payroll paid Adjusted Overpaid Owed"]
+  for worker in workers { lines.push(wages_row(worker.name, [worker])) }
+  lines.push(wages_row("Total", workers))
+  for worker in workers {
+    for (who, cents, effect) in [
+      ("payroll", worker.wages_overpaid(), " in wages, which isn't deducted from other weeks"),
+      ("earlier back pay", worker.back_pay_overpaid(), ", which will count toward later back pay"),
+    ] {
+      if cents != 0 {
+        lines.push("{worker.name}: {who} overpaid {hundredths(cents)}{effect}.")
+      }
     }
   }
 
@@ -327,6 +446,25 @@ fn Worker.explain_week(self, week: Int, rules: Rules) -> List<Text> {
   lines
 }
 
+fn Worker.explain_wages(self, week: Int) -> List<Text> {
+  if not @is_checked(week) { return [] }
+
+  (due, unpaid, owed) = (@wages_due(week), @unpaid_wages()[week], @back_pay()[week])
+  var lines: List<Text> = ["Wages due {hundredths(due)}"]
+  for (label, cents) in [
+    ("Wages paid by payroll", @wages_paid(week)),
+    ("Wages overpaid by payroll", max(@wages_paid(week) - due, 0)),
+    ("Earlier back pay", @back_paid[week]),
+    ("Back pay that this week doesn't need", max(@back_paid[week] - unpaid, 0)),
+    ("Covered by other weeks' back pay", max(unpaid - @back_paid[week] - owed, 0)),
+  ] {
+    if cents != 0 { lines.push("{label} {hundredths(cents)}") }
+  }
+
+  lines.push("Back pay owed {hundredths(owed)}")
+  lines
+}
+
 fn Worker.other_numbers(self, rules: Rules) -> List<Text> {
   was = @approved_with else return []
   if was == rules { return [] }
@@ -357,10 +495,18 @@ fn Worker.missing_hours(self) -> List<Text> {
   lines
 }
 
+fn Worker.no_wages(self) -> List<Text> {
+  weeks = all_weeks.filter(week => @worked(@days_in(week)) > 0 and not @is_checked(week))
+  if weeks.is_empty() { return [] }
+  which = "{weeks.size} of the weeks worked, starting with {date_of(7 * weeks[0])}"
+  ["{@name} has no row in wages.csv for {which}; those wages weren't checked"]
+}
+
 fn Model.warnings(self, chosen: [Worker]) -> List<Text> {
   var lines = chosen.flat_map(worker => worker.other_numbers(@rules))
     + chosen.flat_map(worker => worker.no_payment(@rules))
     + chosen.flat_map(worker => worker.missing_hours())
+  if @uses_back_pay { lines.append(chosen.flat_map(worker => worker.no_wages())) }
   for worker in @workers {
     if worker.quarters.any(day => day is not none) { continue }
     lines.push("{worker.name} has a rate or a bonus but no hours; is the name misspelled?")
@@ -372,17 +518,26 @@ fn Model.warnings(self, chosen: [Worker]) -> List<Text> {
 fn Model.report(self, weeks: [Text], workers: [Worker], code: Str) -> List<Text> {
   policy = "{shortest(@rules.threshold * 25)} earn an extra {shortest(@rules.percent)}"
   heading = "Hours beyond {policy} of the regular rate. Workweeks start on wednesday."
-  next_step = if workers.any(worker => worker.owed(@rules).sum() > 0) {
+  next_step = if workers.any(worker => @to_pay(worker) > 0) {
     "To record this, run approve with the same options and --code {code}"
   } else {
     "Nothing is owed."
   }
 
-  [heading] + weeks + summary(workers, @rules) + @warnings(workers) + [next_step]
+  wages: List<Text> = if @uses_back_pay { wages_summary(workers) } else { [] }
+  [heading] + weeks + summary(workers, @rules) + wages + @warnings(workers) + [next_step]
 }
 
-fn receipt(number: Int, workers: [Worker], rules: Rules) -> List<Text> {
-  paid = workers.filter(worker => worker.owed(rules).sum() > 0)
+fn Model.receipt_row(self, title: Str, workers: [Worker]) -> Text {
+  premium = workers.sum(worker => worker.owed(@rules).sum())
+  if not @uses_back_pay { return "{title} {hundredths(premium)}" }
+
+  back_pay = workers.sum(worker => worker.back_pay().sum())
+  "{title} {[premium, back_pay, premium + back_pay].map(hundredths).join(" ")}"
+}
+
+fn Model.receipt(self, workers: [Worker]) -> List<Text> {
+  paid = workers.filter(worker => @to_pay(worker) > 0)
   if paid.is_empty() {
     return [
       "Nothing is owed, so nothing was recorded.",
@@ -390,12 +545,10 @@ fn receipt(number: Int, workers: [Worker], rules: Rules) -> List<Text> {
     ]
   }
 
-  var lines: List<Text> = ["Recorded approval {number} in ledger.csv.", "Employee To pay"]
-  for worker in paid {
-    lines.push("{worker.name} {hundredths(worker.owed(rules).sum())}")
-  }
-
-  lines.push("Total {hundredths(paid.sum(worker => worker.owed(rules).sum()))}")
+  titles = if @uses_back_pay { "Employee Premium Back pay To pay" } else { "Employee To pay" }
+  var lines: List<Text> = ["Recorded approval {@approvals + 1} in ledger.csv.", titles]
+  for worker in paid { lines.push(@receipt_row(worker.name, [worker])) }
+  lines.push(@receipt_row("Total", paid))
   lines
 }
 
@@ -410,6 +563,7 @@ fn Model.check_approval(edit self, only: Person?) {
   var options = "pay --week-start wednesday --threshold {hundredths(@rules.threshold * 25)}"
   options.add(" --extra {hundredths(@rules.percent)}")
   if only is some(person) { options.add(" --employee {person.title}") }
+  if @uses_back_pay { options.add(" --back-pay") }
 
   @write_files()
   preview = run_command("preview {options}")
@@ -422,25 +576,37 @@ fn Model.check_approval(edit self, only: Person?) {
     expect explanation == preview and approval == preview
   } else {
     chosen = @workers.filter(worker => is_chosen(worker, only))
-    weeks = chosen.flat_map(worker => all_weeks.flat_map(week => worker.explain_week(week, @rules)))
+    var weeks = List<Text>()
+    for worker in chosen {
+      for week in all_weeks {
+        weeks.append(worker.explain_week(week, @rules))
+        if @uses_back_pay { weeks.append(worker.explain_wages(week)) }
+      }
+    }
+
     expect lines_of(preview) == @report([], chosen, code)
     expect lines_of(explanation) == @report(weeks, chosen, code)
-    expect lines_of(approval) == receipt(@approvals + 1, chosen, @rules)
+    expect lines_of(approval) == @receipt(chosen)
     @approve(only)
   }
 
   expect ledger_without_times() == @ledger
 }
 
-fn check_history(steps: [Step], rules: Rules = Rules { threshold: 160, percent: 50 }) {
+fn check_history(
+  steps: [Step],
+  rules: Rules = Rules { threshold: 160, percent: 50 },
+  uses_back_pay: Bool = false,
+) {
   scenarios.run(main.main, autostart: false, () => {
-    var model = Model { rules }
+    var model = Model { rules, uses_back_pay }
     var accepted = copy model.workers
     expect run_command("init pay").exit_code == 0
     for step in steps + [Step.approve(none)] {
       match step {
         :correct(person, correction) => model.workers[Int(person)].correct(correction)
         :change_rules(changed) => model.rules = changed
+        :use_back_pay(is_on) => model.uses_back_pay = is_on
         :approve(only) => {
           model.check_approval(only)
 
@@ -460,6 +626,7 @@ fn Model.restore(edit self, earlier: [Worker]) {
       ..was,
       adjusted: @workers[at].adjusted,
       approved_with: @workers[at].approved_with,
+      back_paid: @workers[at].back_paid,
     }
   }
 }
@@ -467,6 +634,12 @@ fn Model.restore(edit self, earlier: [Worker]) {
 test "a random history matches a plain model" (steps: Steps, rules: Rules) with scenarios {
   set_time_limit(120s)
   check_history(steps, rules)
+}
+
+test "a random history that starts with --back-pay matches the model" (steps: Steps, rules: Rules)
+    with scenarios {
+  set_time_limit(120s)
+  check_history(steps, rules, uses_back_pay: true)
 }
 
 test "a week without work inside a bonus's period matches the model" with scenarios {
@@ -515,5 +688,29 @@ test "approvals with other numbers match the model" with scenarios {
     :approve(none),
     :change_rules(Rules { threshold: each(140, 160, 180), percent: each(25, 75) }),
     :approve(:ann),
+  ])
+}
+
+test "back pay that's no longer needed, and its recovery, match the model" with scenarios {
+  check_history([
+    :use_back_pay(true),
+    :approve(none),
+    :correct(:ann, :raise(7, 1900)),
+    :approve(:ann),
+    :correct(:ann, :pay_wages(3, each(0, 100_000))),
+    :correct(:ann, :recover_wages(1, each(10, 100), extra_cent: each(false, true))),
+  ])
+}
+
+test "approvals with and without --back-pay match the model" with scenarios {
+  check_history([
+    :approve(:bo),
+    :use_back_pay(true),
+    :change_rules(Rules { threshold: 180, percent: 50 }),
+    :approve(none),
+    :correct(:bo, each(:forget_wages(1), :week_off(1, has_rows: false), :raise(3, 2500))),
+    :use_back_pay(false),
+    :approve(none),
+    :use_back_pay(true),
   ])
 }
