@@ -4,8 +4,9 @@ set -eu
 
 "$PROGRAM" init pay > /dev/null
 
-# Everyone works 45 hours a week for 48 weeks from Monday 2026-01-05, and was paid overtime at
-# 20.00. They now have a backdated raise to 22.00, and a bonus for every 12 weeks.
+# Everyone works 45 hours a week for 48 weeks from Monday 2026-01-05, and was paid wages and
+# overtime at 20.00. They now have a backdated raise to 22.00, and a bonus for every 12 weeks.
+# wages.csv leaves out the first week.
 awk 'BEGIN {
   split("31 28 31 30 31 30 31 31 30 31 30 31", length_of)
   for (month = 1; month <= 12; month++)
@@ -18,6 +19,7 @@ awk 'BEGIN {
       monday = 4 + 7 * week
       for (day = 0; day < 5; day++) print "E" employee "," dates[monday + day] ",9" >> "pay/hours.csv"
       print "E" employee "," dates[monday] ",50" >> "pay/payments.csv"
+      if (week > 0) print "E" employee "," dates[monday] ",900" >> "pay/wages.csv"
       if (week % 12 == 0)
         print "E" employee ",B" week "," dates[monday] "," dates[monday + 83] ",1080," >> "pay/bonuses.csv"
     }
@@ -49,3 +51,17 @@ awk 'BEGIN { for (e = 0; e < 2000; e++) print "E" e ",Early,2025-12-01,2026-01-3
 [ "$(grep -c '^Warning: .* for 48 of the weeks owed, starting with 2026-01-05;' preview)" = 2000 ]
 [ "$(grep -c '^Warning: .* bonus Early covers weeks ' preview)" = 2000 ]
 [ "$(grep -c '^Warning: ' preview)" = 6000 ]
+
+# One approval pays that premium, and 90.00 of back pay for each of the 47 checked weeks.
+set -- pay --threshold 35 --extra 0.5 --back-pay
+premium=$(sed -n 's/^Total .* //p' preview)
+"$PROGRAM" preview "$@" > preview
+[ "$(sed -n 's/^Total .* //p' preview | tr '\n' ' ')" = "$premium 8460000.00 " ]
+[ "$(grep -c '^Warning: .* wages.csv for 1 of the weeks worked, starting with 2026-01-05;' preview)" = 2000 ]
+[ "$("$PROGRAM" explain "$@" | grep -c '^  Back pay owed  *90\.00$')" = 94000 ]
+
+"$PROGRAM" approve "$@" --code "$(sed -n '$s/.* //p' preview)" > receipt
+[ "$(grep -c '^E[0-9]*  *[0-9.]*  *4230\.00 ' receipt)" = 2000 ]
+[ "$(awk '/^Total/ { print $2, $3 }' receipt)" = "$premium 8460000.00" ]
+[ "$(grep -c '^2,.*,90\.00,990\.00,,$' pay/ledger.csv)" = 94000 ]
+[ "$("$PROGRAM" preview "$@" | tail -n 1)" = 'Nothing is owed.' ]

@@ -30,6 +30,11 @@ if [ -w /dev/full ]; then
   expect_text pay/ledger.csv 'Ann,2026-01-05,24.52'
 fi
 
+# README.md's example of back pay.
+cp -R "$(dirname "$0")/../example" both
+expect_exit 0 "$PROGRAM" approve both --threshold 40 --extra 0.5 --back-pay --code b2aa86340d
+expect_text out 'Ann         38.78    230.00  268.78'
+
 expect_exit 2 "$PROGRAM" preview missing --threshold 40 --extra 0.5
 expect_text err 'no such file or folder'
 
