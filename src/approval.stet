@@ -30,6 +30,14 @@ pub fn pending(statements: [Statement]) -> List<Pending> {
     == statements.flat_map(each => owed_weeks(:premium, each.employee, each.lines))
       + statements.flat_map(each => owed_weeks(:wages, each.employee, each.lines))
 
+  // What's offered as back pay is for a week that's owed wages.
+  claim every adjustment in result {
+    adjustment.kind == :premium or any each in statements {
+      each.employee == adjustment.employee
+        and any line in each.lines { line.week.start == adjustment.week and line.wages.owed != 0 }
+    }
+  }
+
   pending_of(:premium, statements) + pending_of(:wages, statements)
 }
 

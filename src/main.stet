@@ -130,7 +130,30 @@ fn pending(files: Files, options: Options) -> List<approval.Pending> {
       and result == approval.pending(chosen_statements(employees, options))
   }
 
-  approval.pending(chosen_statements(records.read(files, options.week_start), options))
+  // No back pay is offered for a week without a row in wages.csv, or if that file wasn't read.
+  claim if succeeds {
+    every each in result {
+      each.kind == :premium
+        or records.has_wages_for(records.rows_in(files).wages, each.employee, each.week)
+    }
+  }
+
+  employees = records.read(files, options.week_start)
+  spec wages = records.rows_in(files).wages
+  prove every employee in employees {
+    every week in employee.weeks {
+      if week.is_checked() { records.has_wages_for(wages, employee.name, week.start) }
+    }
+  }
+
+  statements = chosen_statements(employees, options)
+  prove every each in statements {
+    every line in each.lines {
+      if line.wages.owed != 0 { records.has_wages_for(wages, each.employee, line.week.start) }
+    }
+  }
+
+  approval.pending(statements)
 }
 
 fn preview(folder: Path, options: Options, by_week: Bool) -> Text {

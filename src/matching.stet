@@ -139,7 +139,7 @@ spec fn wages_cents(rows: [WagesRow], name: Str, start: Date) -> Int {
   rows.sum(row => if row.employee.text == name and row.week == start { row.wages.units } else { 0 })
 }
 
-spec fn has_wages_for(rows: [WagesRow], name: Str, start: Date) -> Bool {
+pub spec fn has_wages_for(rows: [WagesRow], name: Str, start: Date) -> Bool {
   any row in rows { row.employee.text == name and row.week == start }
 }
 

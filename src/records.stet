@@ -353,6 +353,18 @@ fn Drafts.add_adjustment(edit self, row: ledger.Entry, line: Int) {
   }
 
   @paid_week(row.employee.text, row.week, :ledger, line).paid(row.kind()).by_ledger += row.amount
+
+  // Only that week has changed, and it has gained just this row.
+  spec now = @draft(row.employee.text).week(row.week)
+  prove @has_replaced(old self, row.employee.text, row.week, now)
+  prove every rows: Rows {
+    if (old self).matches(rows) {
+      @has_matching_weeks(Rows { ..rows, ledger: rows.ledger + [row] })
+    }
+  } by {
+    @gains_adjustment(old self, rows, row, now)
+  }
+
   policy = row.policy() else return
 
   // A spreadsheet may have sorted the ledger, so the last row needn't be the latest.

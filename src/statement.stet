@@ -18,6 +18,9 @@ pub data Balance { account: Account, owed: Money }
 pub data Line { week: Week, shares: List<Share>, premium: Balance, wages: Balance }
 
 pub fn Line.balance(self, kind: Kind) -> Balance {
+  // Other claims use this too, so they wouldn't notice if it mixed the two kinds up.
+  claim result == if kind == :wages { @wages } else { @premium }
+
   match kind {
     :premium => @premium
     :wages => @wages

@@ -94,6 +94,28 @@ proof fn Drafts.gains_day(
   }
 }
 
+spec fn Drafts.has_matching_weeks(self, rows: Rows) -> Bool {
+  every name: Text {
+    every start: Date { @draft(name).week(start).matches(rows, name, @first_day) }
+  }
+}
+
+proof fn Drafts.gains_adjustment(self, was: Drafts, rows: Rows, row: ledger.Entry, week: Week) {
+  require was.matches(rows), @has_replaced(was, row.employee.text, row.week, week)
+
+  spec before = was.draft(row.employee.text).week(row.week)
+
+  require week.start == before.start, week.days == before.days
+  require every kind: Kind {
+    week.paid(kind).by_payroll == before.paid(kind).by_payroll
+      and week.paid(kind).has_payroll_row == before.paid(kind).has_payroll_row
+      and week.paid(kind).by_ledger.units
+        == before.paid(kind).by_ledger.units + if kind == row.kind() { row.amount.units } else { 0 }
+  }
+
+  claim @has_matching_weeks(Rows { ..rows, ledger: rows.ledger + [row] })
+}
+
 // An earlier row for this day would have put the day in its week.
 proof fn Drafts.lacks_day(self, rows: Rows, row: HoursRow, start: Date) {
   spec week = @draft(row.employee.text).week(start)
