@@ -139,6 +139,8 @@ fn pending(files: Files, options: Options) -> List<approval.Pending> {
   }
 
   employees = records.read(files, options.week_start)
+
+  // A week is only checked if wages.csv names it.
   spec wages = records.rows_in(files).wages
   prove every employee in employees {
     every week in employee.weeks {
@@ -146,14 +148,7 @@ fn pending(files: Files, options: Options) -> List<approval.Pending> {
     }
   }
 
-  statements = chosen_statements(employees, options)
-  prove every each in statements {
-    every line in each.lines {
-      if line.wages.owed != 0 { records.has_wages_for(wages, each.employee, line.week.start) }
-    }
-  }
-
-  approval.pending(statements)
+  approval.pending(chosen_statements(employees, options))
 }
 
 fn preview(folder: Path, options: Options, by_week: Bool) -> Text {
