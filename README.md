@@ -4,8 +4,9 @@ A payroll command that recalculates past overtime after backdated raises and bon
 what each employee is still owed, explains it week by week, and records approved adjustments in a
 ledger.
 
-It deals only with the overtime **premium**, which is the extra fraction of the regular rate (the
-"half" in "time and a half"). Ordinary back pay, the bonuses themselves and taxes are left to payroll.
+It deals with the overtime **premium**, which is the extra fraction of the regular rate (the "half"
+in "time and a half"), and with `--back-pay`, the ordinary **wages** too. The bonuses themselves and
+taxes are left to payroll.
 
 ## Running it
 
@@ -38,6 +39,40 @@ but `approve` quietly, with 141.
 An approval that fails or is killed may still have been recorded. Run it again, and if nothing is owed
 by then, its rows in ledger.csv say what to pay.
 
+## Back pay
+
+A backdated raise owes ordinary wages too. With `--back-pay`, each command also checks the weeks that
+have a row in wages.csv, and one code and one approval cover both kinds of pay.
+
+    cp -R example tmp/both
+
+    overtime preview tmp/both --threshold 40 --extra 0.5 --back-pay
+    overtime explain tmp/both --threshold 40 --extra 0.5 --back-pay --employee Ann
+    overtime approve tmp/both --threshold 40 --extra 0.5 --back-pay --code b2aa86340d
+
+After the premium's table and notes, the preview prints:
+
+    Employee  Wages due  Payroll paid  Adjusted  Overpaid    Owed
+    Ann         2930.00       2700.00      0.00      0.00  230.00
+    Bo           792.00        800.00      0.00      8.00    0.00
+    Total       3722.00       3500.00      0.00      8.00  230.00
+
+    Bo: payroll overpaid 8.00 in wages, which isn't deducted from other weeks.
+
+    To record this, run approve with the same options and --code b2aa86340d
+
+The approval prints:
+
+    Recorded approval 1 in ledger.csv.
+
+    Employee  Premium  Back pay  To pay
+    Ann         38.78    230.00  268.78
+    Total       38.78    230.00  268.78
+
+**Back pay is never copied into wages.csv,** by the program or by you. The ledger already counts it as
+paid. Without the option, wages.csv isn't read, and back pay counts toward no figure. In an older
+folder, `init` adds wages.csv and keeps the other files.
+
 ## Warnings
 
 An approval is never taken back, so `preview` and `explain` point out likely slips. A warning changes
@@ -46,8 +81,9 @@ no figure or code, and never stops an approval. NOTES.md has the exact rules.
 | It warns that | If that's no slip |
 |-|-|
 | An employee was last approved with another `--threshold` or `--extra`. A run's numbers reprice every past week. | Approve it. For a policy that only applies from now on, start a new folder. |
-| A week that's owed something has no row in payments.csv. | Add a row of 0.00, to say that payroll paid nothing. |
+| A week that's owed some premium has no row in payments.csv. | Add a row of 0.00, to say that payroll paid nothing. |
 | A bonus covers weeks before or after its employee's hours, so all of it goes to the weeks that are there. A gap between two weeks is taken as leave. | Add a row of 0 hours in the bonus's first or last week. That day needs a rate too. |
+| With `--back-pay`, a week that was worked has no row in wages.csv, so its wages weren't checked. | Ignore it, or add what payroll paid. A row of 0.00 means that all of the week's wages are owed. |
 | A name has a rate or a bonus but no hours, and may be misspelled. | Ignore it. |
 
 ## The files
@@ -60,16 +96,17 @@ no figure or code, and never stops an approval. NOTES.md has the exact rules.
 | rates.csv | employee, effective, rate | An hourly rate, from that date on. A raise is a new row. |
 | bonuses.csv | employee, bonus, from, to, amount, method | `bonus` is its name, and `from` and `to` are the first and last days that earned it. To revise one, change its row. |
 | payments.csv | employee, week, premium | The premium alone that payroll paid. `week` is the workweek's first date. Rows add up, and a negative one is money that was recovered. |
-| ledger.csv | | Written by `approve`. Each row's `amount` is money to pay. |
+| wages.csv | employee, week, wages | The straight-time pay that payroll paid for all of the week's hours, without premium or bonuses. It follows the rules of payments.csv. |
+| ledger.csv | | Written by `approve`. Each row's `amount` is money to pay. A row whose `threshold` and `extra` are blank is back pay. |
 
-Keep the hours of every week that a payment, an adjustment or a bonus covers. There are three slips
-that the program can't notice:
+Keep the hours of every week that a payment, an adjustment or a bonus covers, and the wages of every
+week that has had back pay. There are three slips that the program can't notice:
 
 - **Deleted ledger rows.** What they paid is owed again.
 - **A ledger that `init` made anew,** in place of a lost one. All that the old one paid is owed again,
   so restore it from a backup.
-- **Adjustments copied into payments.csv.** They already count as paid, so they then count twice, and
-  later overtime is short by that much.
+- **Adjustments copied into payments.csv, or back pay into wages.csv.** They already count as paid,
+  so they then count twice, and later overtime or back pay is short by that much.
 
 ## How it works out what's owed
 
@@ -83,6 +120,9 @@ that the program can't notice:
 - **Owed:** what payroll left unpaid in each week, less all of the employee's earlier adjustments.
 - **Overpayments** are reported and never taken back. What payroll overpaid doesn't reduce another
   week. An adjustment that its own week no longer needs does, so moving a bonus doesn't pay it twice.
+- **Wages due:** each day's hours at that day's rate, without bonuses, rounded once for each week as
+  the premium is. They're owed and overpaid by the two rules above, but apart from the premium, so
+  neither ever counts toward the other.
 
 ## What's proved and what's tested
 
@@ -97,22 +137,26 @@ printed and the entries that are saved. They cover every run that accepts the re
 - **Hours.** Each row lands once, in its employee's workweek that holds its date. Its day carries
   the latest of that employee's rates that had taken effect, so a raise reaches no earlier hours.
   Records with two rows for the same employee and day aren't accepted.
-- **Payments.** What a week counts as paid is the sum of the rows that name it, in payments.csv and
-  in the ledger. If either sum isn't 0 and the week has no row of hours, the records aren't accepted.
+- **Payments.** What a week counts as premium paid is the sum of the rows that name it in payments.csv,
+  and of the ledger's premium rows. Its wages paid come likewise from wages.csv and the back pay rows
+  alone. If any of those sums isn't 0 and the week has no row of hours, the records aren't accepted.
 - **Bonuses.** Each bonus's shares add up to the cent, and go only to weeks with work in its period.
   Each share is less than a cent from that week's exact part, by the bonus's method.
 - **Premium.** A week's premium is the formula above to the nearest cent, and 0 up to the threshold.
-- **Owed.** What's owed is exactly what payroll left unpaid, less every adjustment, or 0 if that's
-  less. With it, the employee has had at least what's due in total. No week's payment is negative, or
-  takes that week above what it's due. Once those payments count as adjustments, the same weekly
-  figures owe nothing more.
-- **Overpaid.** Payroll's figure is what it paid above each week's premium, and the ledger's is what
-  its adjustments paid above all that payroll left unpaid. So for each employee, paid plus owed equals
-  due plus overpaid.
-- **Approving.** An approval makes one entry for each week in which a chosen employee is owed
-  something, for just that amount, and no others. It adds nothing without the code for what's owed
-  now, and the ledger that it saves starts with all of the old one.
-- **Warnings.** For the chosen employees, as many warnings are found as the first three rules call
+- **Wages.** A week with a row in wages.csv is due its hours at their rates, to the nearest cent. Any
+  other week counts toward no figure of wages, and is offered no back pay. If wages.csv is read and a
+  week that has had back pay has no row there, the records aren't accepted.
+- **Owed.** For each kind by itself, what's owed is exactly what payroll left unpaid, less every
+  adjustment of that kind, or 0 if that's less. With it, the employee has had at least what's due in
+  total. No week's payment is negative, or takes that week above what it's due. Once those payments
+  count as adjustments, the same weekly figures owe nothing more.
+- **Overpaid.** Payroll's figure is what it paid above what each week is due, and the ledger's is what
+  its adjustments paid above all that payroll left unpaid. So for each employee and kind, paid plus
+  owed equals due plus overpaid.
+- **Approving.** An approval makes one entry for each week and kind in which a chosen employee is owed
+  something, for just that amount, and no others, with the premium's first. It adds nothing without
+  the code for what's owed now, and the ledger that it saves starts with all of the old one.
+- **Warnings.** For the chosen employees, as many warnings are found as the first four rules call
   for, given the files' rows, and finding them can't crash. `approve` never looks for them.
 - **Files.** `preview` and `explain` write no file, `init` replaces none, and `approve` only updates
   the ledger, at most once.
@@ -126,16 +170,19 @@ not, the program stops and saves nothing.
 - Reading the files, and turning their text into rows, names, dates and numbers.
 - That each command hands its files and options to the proved code, and saves the ledger it made.
 - That good records are accepted, and the other refusals in NOTES.md, such as of a repeated rate date.
+- That the premium's figures are the same with and without `--back-pay`. The proofs keep wages out of
+  them, but leave open which weeks get a bonus's odd cents.
 - Which weeks get a bonus's odd cents, and that the earliest weeks are paid first when earlier
   adjustments cover part of what's unpaid.
 - All that is printed, including the regular rate, the columns' totals and the warnings' words,
   figures and order. So is the warning of a name with no hours.
 - That the approval code changes when what's owed does.
-- That an approval is saved whole or not at all. The tests run two at once, and try kills, power cuts
-  and disk failures during one.
+- That an approval, with both its kinds, is saved whole or not at all. The tests run two at once, and
+  try kills, power cuts and disk failures during one.
 - That the clerk is sent to the ledger if an approval was recorded and its receipt wasn't printed.
 
 A plain model follows random histories of two employees, with days and weeks off, raises, revised
-bonuses, recoveries, new thresholds and fractions, and `--employee`. It says which are refused, and is
-compared with the ledger's rows and with all that the commands print, apart from the wording of
-refusals. A script runs a year of 2,000 employees, for which a preview takes under a second.
+bonuses, wages, recoveries, new thresholds and fractions, `--employee`, and `--back-pay` on and off. It
+says which are refused, and is compared with the ledger's rows and with all that the commands print,
+apart from the code and the wording of refusals. A script runs a year of 2,000 employees, for which a
+preview takes under a second.
