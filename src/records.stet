@@ -355,6 +355,7 @@ fn Drafts.add_adjustment(edit self, row: ledger.Entry, line: Int) {
   @paid_week(row.employee.text, row.week, :ledger, line).paid(row.kind()).by_ledger += row.amount
 
   // Only that week has changed, and it has gained just this row.
+  spec paid = self
   spec now = @draft(row.employee.text).week(row.week)
   prove @has_replaced(old self, row.employee.text, row.week, now)
   prove every rows: Rows {
@@ -365,12 +366,29 @@ fn Drafts.add_adjustment(edit self, row: ledger.Entry, line: Int) {
     @gains_adjustment(old self, rows, row, now)
   }
 
-  policy = row.policy() else return
-
-  // A spreadsheet may have sorted the ledger, so the last row needn't be the latest.
   edit draft = @by_name.get(row.employee.text) else panic("the employee has that week")
-  if draft.latest_approval is some(known) and known.number > row.approval { return }
-  draft.latest_approval = Approval { number: row.approval, policy }
+  draft.latest_approval = later_approval(draft.latest_approval, row)
+
+  // No week has changed since.
+  prove every name: Text { identical(@draft(name).weeks, paid.draft(name).weeks) }
+  prove every rows: Rows {
+    if (old self).matches(rows) {
+      @has_matching_weeks(Rows { ..rows, ledger: rows.ledger + [row] })
+    }
+  }
+}
+
+// A spreadsheet may have sorted the ledger, so the last row needn't be the latest.
+fn later_approval(known: Approval?, row: ledger.Entry) -> Approval? {
+  claim every rows: Rows {
+    if is_latest(known, rows.ledger, row.employee.text) {
+      is_latest(result, rows.ledger + [row], row.employee.text)
+    }
+  }
+
+  policy = row.policy() else return known
+  if known is some(latest) and latest.number > row.approval { return known }
+  Approval { number: row.approval, policy }
 }
 
 // Finds the week that a payment was for. A payment that matched no week would go uncounted, and

@@ -15,11 +15,15 @@ spec fn Draft.matches(self, rows: Rows, name: Str, first_day: Weekday) -> Bool {
   @rates == rates_of(rows.rates, name)
     and @bonuses == bonuses_of(rows.bonuses, name)
     and is_latest(@latest_approval, rows.ledger, name)
-    and every start: Date {
-      @weeks.has(start) == (@week(start).days.size > 0)
-        and @week(start).start == start
-        and @week(start).matches(rows, name, first_day)
-    }
+    and @has_matching_weeks(rows, name, first_day)
+}
+
+spec fn Draft.has_matching_weeks(self, rows: Rows, name: Str, first_day: Weekday) -> Bool {
+  every start: Date {
+    @weeks.has(start) == (@week(start).days.size > 0)
+      and @week(start).start == start
+      and @week(start).matches(rows, name, first_day)
+  }
 }
 
 // The only change since `was` is that this week of this employee's is now `week`.
@@ -95,13 +99,14 @@ proof fn Drafts.gains_day(
 }
 
 spec fn Drafts.has_matching_weeks(self, rows: Rows) -> Bool {
-  every name: Text {
-    every start: Date { @draft(name).week(start).matches(rows, name, @first_day) }
-  }
+  every name: Text { @draft(name).has_matching_weeks(rows, name, @first_day) }
 }
 
 proof fn Drafts.gains_adjustment(self, was: Drafts, rows: Rows, row: ledger.Entry, week: Week) {
   require was.matches(rows), @has_replaced(was, row.employee.text, row.week, week)
+
+  require @has_weeks_of(was, row.employee.text, row.week),
+    was.draft(row.employee.text).weeks.has(row.week)
 
   spec before = was.draft(row.employee.text).week(row.week)
 
