@@ -1,16 +1,19 @@
 # Notes
 
 ## Open questions about the spec
-- Without `--back-pay`, should a back pay row in the ledger stop a command if its week has no hours?
-  The ticket only says that it counts toward no figure. It does stop it, as any other ledger row
-  would, since it means that hours were lost or that `--week-start` is wrong.
+- With `--from`, should an included week's spare adjustment show as overpaid if an earlier week uses
+  it up? It does, with the usual note that it "will count toward later ones", since the ticket has
+  the tables and notes cover only included weeks. A run without the option shows no such overpayment.
+  No payment depends on this.
 
 ## Rules that must always hold
 1. Nothing is paid twice. Every earlier adjustment counts as paid, so after an approval the same
-   records owe nothing more.
+   records owe nothing more with the same options. That includes adjustments for the weeks that
+   `--from` leaves out.
 2. Nobody is left short. After an approval, an employee has had at least the overtime that's due,
    and no money is ever taken back. After one with `--back-pay`, they've also had at least the wages
-   due for their checked weeks, which are those with a row in wages.csv.
+   due for their checked weeks, which are those with a row in wages.csv. After one with `--from`,
+   all that they can still lack is what's owed for earlier weeks, and a run without it offers that.
 3. A bonus is spread only over the weeks in which it was earned, and its shares add up to the cent,
    even after it's revised.
 4. A raise affects only the hours from its effective date onward.
@@ -26,6 +29,9 @@
 10. No back pay is ever offered for a week without a row in wages.csv.
 11. A week's wages due are each day's hours at that day's rate, without bonuses, added up and rounded
     once to the nearest cent. A half cent goes up.
+12. With `--from`, nothing is ever offered or recorded for a week before the one that holds its date.
+13. `--from` changes no week's figures, and isn't remembered. An included week is owed just what a run
+    without the option would offer for it.
 
 ## Other rules
 - Names have to match exactly, in case and accents too, apart from the spaces around them, which
@@ -36,7 +42,8 @@
 - Hours on a day with no rate yet are refused, and so is a bonus above 0 with no work in its period.
 - A payment other than 0, in payments.csv or wages.csv, or a ledger row of either kind, is refused
   unless it names the first day of a week in which that employee has a row of hours. A row of 0 hours
-  will do. A payment of 0.00 that names no such week is accepted, and is for no week.
+  will do. A payment of 0.00 that names no such week is accepted, and is for no week. A back pay row
+  is held to this even without `--back-pay`.
 - A week can't have had more premium recovered than payroll and the ledger paid in premium for it,
   and the same goes for its wages and back pay.
 - wages.csv is only read with `--back-pay`, and then a missing one is exit 2.
@@ -49,10 +56,15 @@
 - With `--back-pay`, the table of wages has every included employee, but counts only checked weeks.
   The receipt has a column for each kind, and lists those with anything to be paid, in order of name.
 - A ledger that's missing or has no header is refused, and one that's a symbolic link can't be saved.
-- A mistake in any file stops the command, even with `--employee`. The exception is a bonus that
-  can't be spread, which only stops a command that includes its employee.
+- A mistake in any file stops the command, even with `--employee` or `--from`. The exception is a
+  bonus that can't be spread, which only stops a command that includes its employee.
+- With `--from`, the tables, their notes, the code and the receipt count only included weeks. An
+  employee who has none keeps a row of zeros.
+- If the workweek that holds the date of `--from` starts before the year 0, every week is included,
+  and the second line gives that date itself.
 - `preview` and `explain` print five kinds of warning, in the order below. Within a kind, employees
   are in the table's order. The first four are only for employees that the command includes.
+  With `--from`, the second and fourth count only included weeks, and the others ignore it.
   1. Other numbers: the employee's latest approval used another threshold or fraction, by value, even
      if nothing is owed. The latest is their premium row in the ledger with the highest approval
      number, and the later row on a tie.
