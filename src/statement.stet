@@ -1,5 +1,6 @@
 // Recalculates one employee's overtime and wages from scratch, and sets them against what has been
 // paid.
+import time { Date }
 import ./bonus { Bonus }
 import ./overtime { Policy }
 import ./records { Approval, Employee, Week }
@@ -30,6 +31,7 @@ pub fn Line.balance(self, kind: Kind) -> Balance {
 pub data Statement {
   employee: Text,
   lines: List<Line>,
+  week_starts: List<Date>,  // Of every week in which the employee has a row of hours.
   bonuses: List<Bonus>,
   latest_approval: Approval?,
 }
@@ -139,6 +141,7 @@ fn add_shares(edit by_week: List<List<Share>>, name: Str, amounts: [Money]) {
 
 pub fn recalculate(employee: Employee, policy: Policy) -> Statement {
   claim if succeeds { result.employee == employee.name }
+  claim if succeeds { result.week_starts == employee.weeks.map(week => week.start) }
   claim if succeeds {
     result.bonuses == employee.bonuses and result.latest_approval == employee.latest_approval
   }
@@ -235,6 +238,7 @@ pub fn recalculate(employee: Employee, policy: Policy) -> Statement {
   Statement {
     employee: employee.name,
     lines,
+    week_starts: employee.weeks.map(week => week.start),
     bonuses: employee.bonuses,
     latest_approval: employee.latest_approval,
   }

@@ -15,10 +15,10 @@ spec fn lacks_payment(line: Line) -> Bool {
 }
 
 // No week starts by the bonus's first day, or none ends on or after its last.
-spec fn outruns(earned: Bonus, lines: [Line]) -> Bool {
+spec fn outruns(earned: Bonus, week_starts: [Date]) -> Bool {
   earned.amount > 0
-    and not (lines.any(line => line.week.start <= earned.from)
-      and lines.any(line => time.epoch_day(line.week.start) + 6 >= time.epoch_day(earned.to)))
+    and not (week_starts.any(start => start <= earned.from)
+      and week_starts.any(start => time.epoch_day(start) + 6 >= time.epoch_day(earned.to)))
 }
 
 // The slips that would overpay these employees, a kind at a time.
@@ -27,7 +27,7 @@ pub fn likely_slips(statements: [Statement], policy: Policy) -> List<Text> {
   claim result.size
     == statements.count(each => is_repriced(each, policy))
       + statements.count(each => each.lines.any(line => lacks_payment(line)))
-      + statements.sum(each => each.bonuses.count(earned => outruns(earned, each.lines)))
+      + statements.sum(each => each.bonuses.count(earned => outruns(earned, each.week_starts)))
 
   // A preview with no warning offers no money for a week that payroll hasn't reported on, or at
   // numbers that the employee's last approval didn't use.
@@ -120,11 +120,11 @@ fn worked_without_wages_row(lines: [Line]) -> List<Date> {
 }
 
 fn missing_hours(statement: Statement) -> List<Text> {
-  claim result.size == statement.bonuses.count(earned => outruns(earned, statement.lines))
+  claim result.size == statement.bonuses.count(earned => outruns(earned, statement.week_starts))
 
   var found = List<Text>()
   for earned in statement.bonuses {
-    if not is_beyond_hours(earned, statement.lines) { continue }
+    if not is_beyond_hours(earned, statement.week_starts) { continue }
     found.push(
       "{statement.employee}'s bonus {earned.name} covers weeks before or after their hours; are some hours missing?"
     )
@@ -134,18 +134,18 @@ fn missing_hours(statement: Statement) -> List<Text> {
 }
 
 // If some of a bonus's weeks were left out of the hours file, the others get too much of it.
-fn is_beyond_hours(earned: Bonus, lines: [Line]) -> Bool {
-  claim result == outruns(earned, lines)
+fn is_beyond_hours(earned: Bonus, week_starts: [Date]) -> Bool {
+  claim result == outruns(earned, week_starts)
 
   // Without a warning, no day that earned the bonus is before or after all of the employee's weeks.
   claim every day: Date {
     if not result and earned.amount > 0 and earned.from <= day <= earned.to {
-      lines.any(line => line.week.start <= day)
-        and lines.any(line => time.epoch_day(day) <= time.epoch_day(line.week.start) + 6)
+      week_starts.any(start => start <= day)
+        and week_starts.any(start => time.epoch_day(day) <= time.epoch_day(start) + 6)
     }
   }
 
-  starts_before = lines.all(line => earned.from < line.week.start)
-  ends_after = lines.all(line => time.days_between(line.week.start, earned.to) >= 7)
+  starts_before = week_starts.all(start => earned.from < start)
+  ends_after = week_starts.all(start => time.days_between(start, earned.to) >= 7)
   earned.amount > 0 and (starts_before or ends_after)
 }
