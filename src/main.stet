@@ -2,6 +2,7 @@
 import cli
 import io
 import system
+import time { Date }
 import ./approval
 import ./explanation
 import ./ledger
@@ -28,6 +29,7 @@ data Options {
   extra: ExtraFraction,  // the extra fraction of the regular rate, such as 0.5 for time and a half
   week_start: Weekday = :monday,  // the first day of each workweek
   employees: List<Name>,  // only this employee, or each of these if it's repeated
+  from: Date?,  // only the workweek that holds this date, such as 2026-01-12, and later ones
   back_pay: Bool,  // also pay the ordinary wages that are owed, for the weeks in wages.csv
 }
 
@@ -42,7 +44,8 @@ Options is cli.Cli {
   threshold as "--threshold HOURS",
   extra as "--extra FRACTION",
   week_start as "--week-start",
-  employees as "--employee NAME"
+  employees as "--employee NAME",
+  from as "--from DATE"
 }
 
 fn Options.policy(self) -> Policy { Policy { threshold: @threshold, extra: @extra } }
@@ -107,8 +110,9 @@ fn chosen_statements(take employees: List<Employee>, options: Options) -> List<S
     each => options.employees.is_empty() or options.employees.any(name => name.text == each.name)
   )
   claim if succeeds {
-    result.size == chosen.size
-      and every at, employee in chosen { result[at] == statement.recalculate(employee, policy) }
+    result.size == chosen.size and every at, employee in chosen {
+      result[at] == statement.recalculate(employee, policy).limited_to(options.from)
+    }
   }
 
   for name in options.employees {
@@ -121,7 +125,9 @@ fn chosen_statements(take employees: List<Employee>, options: Options) -> List<S
     employee => options.employees.is_empty()
       or options.employees.any(name => name.text == employee.name)
   )
-  employees.map(employee => statement.recalculate(employee, options.policy()))
+  employees.map(
+    employee => statement.recalculate(employee, options.policy()).limited_to(options.from)
+  )
 }
 
 fn pending(files: Files, options: Options) -> List<approval.Pending> {
@@ -160,7 +166,9 @@ fn preview(folder: Path, options: Options, by_week: Bool) -> Text {
   unchecked: List<Text> = if options.back_pay { warnings.unchecked_wages(statements) } else { [] }
   doubts = warnings.likely_slips(statements, options.policy()) + unchecked + odd_names
 
-  var output = "{report.heading(options.policy(), options.week_start)}\n"
+  var output = report.heading(options.policy(), options.week_start)
+  if options.from is some(day) { output.add(report.included_weeks(day, options.week_start)) }
+  output.add("\n")
   if by_week {
     for each in statements { output.add(explanation.explain(each, options.policy())) }
   }

@@ -1,4 +1,5 @@
 // Lays out statements as text for the clerk.
+import time { Date }
 import unicode { Align }
 import ./approval { Pending }
 import ./overtime { Policy }
@@ -11,6 +12,12 @@ pub fn heading(policy: Policy, first_day: Weekday) -> Text {
   threshold = policy.threshold.text().without_trailing_zeros()
   extra = policy.extra.text().without_trailing_zeros()
   "Hours beyond {threshold} earn an extra {extra} of the regular rate. Workweeks start on {first_day.name}.\n"
+}
+
+pub fn included_weeks(from: Date, first_day: Weekday) -> Text {
+  // A week that starts before the year 0 has no first date to print, and can have no hours.
+  start = workweek.start_of(from, first_day) else from
+  "Only the weeks from {start} on are included.\n"
 }
 
 // A row for each employee, and then a sentence for each overpayment.

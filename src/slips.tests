@@ -1,38 +1,6 @@
 // The owner's cases for the warnings and for back pay, with all that the real commands print.
 import server/scenarios { run_command, write_file }
-import ./main
-import ./helpers { date, files_of }
-import ./records { Files }
-
-fn with_files(files: Files, scene: fn()) {
-  scenarios.run(
-    main.main,
-    autostart: false,
-    files: [
-      ("pay/hours.csv", files.hours.bytes),
-      ("pay/rates.csv", files.rates.bytes),
-      ("pay/bonuses.csv", files.bonuses.bytes),
-      ("pay/payments.csv", files.payments.bytes),
-      ("pay/ledger.csv", files.ledger.bytes),
-    ],
-    () => {
-      if files.wages is some(text) { write_file("pay/wages.csv", text) }
-      scene()
-    },
-  )
-}
-
-// Rows of hours for four days in a row.
-fn four_days(name: Str, first: Str, hours: Int) -> Text {
-  days = List.filled_by(4, at => date(first).plus_days(at) else panic("it's in 2026"))
-  days.map(day => "{name},{day},{hours}\n").join("")
-}
-
-fn output_of(command: Str) -> Text {
-  ran = run_command(command)
-  expect (ran.exit_code, ran.stderr) == (0, "")
-  ran.stdout
-}
+import ./helpers { files_of, four_days, output_of, with_files }
 
 test "each bonus that goes beyond its employee's hours is named" with scenarios {
   files = files_of(

@@ -30,7 +30,7 @@ pub fn Line.balance(self, kind: Kind) -> Balance {
 
 pub data Statement {
   employee: Text,
-  lines: List<Line>,
+  lines: List<Line>,        // For the weeks that the command includes.
   week_starts: List<Date>,  // Of every week in which the employee has a row of hours.
   bonuses: List<Bonus>,
   latest_approval: Approval?,
@@ -249,6 +249,16 @@ fn wage_account(week: Week) -> Account {
 
   paid = week.wages
   Account { due: wages.due(week.days), payroll_paid: paid.by_payroll, adjusted: paid.by_ledger }
+}
+
+// Leaves out the weeks before the one that holds `from`. The rest keep what they were owed when all
+// of the weeks were settled together, or an earlier week's spare adjustment would be paid again.
+pub fn Statement.limited_to(take self, from: Date?) -> Statement {
+  if from is some(day) {
+    @lines.retain(line => time.days_between(line.week.start, day) < 7)
+  }
+
+  self
 }
 
 pub fn Statement.owed(self, kind: Kind) -> Money {
