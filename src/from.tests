@@ -1,6 +1,6 @@
 // Runs the real commands with --from. The owner's cases come first.
-import server/scenarios { read_file, run_command }
-import ./helpers { files_of, four_days, output_of, with_files }
+import server/scenarios { read_file, run_command, write_file }
+import ./helpers { approval_of, files_of, four_days, output_of, with_files }
 import ./records { Files }
 
 const usual = "pay --threshold 40 --extra 0.5"
@@ -165,4 +165,93 @@ test "back pay for an earlier week with no hours stops the command" with scenari
       expect ran.stderr.contains("ledger.csv")
     },
   )
+}
+
+// This bonus earns Ann 9.00 of premium in her first week, or 5.00 in her last.
+fn put_bonus_on(day: Str) {
+  write_file("pay/bonuses.csv", files_of(bonuses: "Ann,Spot,{day},{day},90,\n").bonuses)
+}
+
+test "a bonus that moves into the included weeks isn't paid again" with scenarios {
+  with_files(three_weeks(), () => {
+    put_bonus_on("2026-01-05")
+    _ = output_of(approval_of(usual))
+    put_bonus_on("2026-01-19")
+
+    explanation = output_of("explain {usual} --from 2026-01-19")
+    expect explanation.contains("  Covered by other weeks' adjustments      5.00\n")
+    expect explanation.ends_with("Nothing is owed.\n") and not explanation.contains("overpaid")
+  })
+}
+
+test "an earlier week's spare back pay covers the included weeks" with scenarios {
+  // The first week needs 60.00, and the others 88.00 and 90.00.
+  with_files(three_weeks(ledger: "1,then,Ann,2026-01-05,160,1160,,\n"), () => {
+    expect output_of(approval_of("{usual} --back-pay --from 2026-01-12"))
+      .ends_with("Total        9.00     78.00   87.00\n")
+  })
+}
+
+// NOTES.md has this as an open question.
+test "an included week's spare adjustment shows as overpaid, though an earlier week uses it"
+    with scenarios {
+  with_files(three_weeks(), () => {
+    put_bonus_on("2026-01-19")
+    _ = output_of(approval_of(usual))
+    put_bonus_on("2026-01-05")
+
+    expect output_of("preview {usual} --from 2026-01-19")
+      .contains("Ann: earlier adjustments overpaid 5.00")
+    expect output_of(approval_of(usual)).ends_with("Total       4.00\n")
+  })
+}
+
+test "a bonus is still spread over earlier weeks, and their hours aren't missing" with scenarios {
+  with_files(three_weeks(bonuses: "Ann,January,2026-01-05,2026-01-25,139,\n"), () => {
+    explanation = output_of("explain {usual} --from 2026-01-19")
+    expect explanation.contains("  Share of bonus January                  45.00\n")
+    expect not explanation.contains("Warning")
+  })
+}
+
+test "other numbers and missing hours are warned of, even with no included week" with scenarios {
+  files = three_weeks(
+    bonuses: "Bo,Early,2025-12-01,2026-01-11,10,\n",
+    ledger: "1,then,Bo,2026-01-05,1,1,35,0.5\n",
+  )
+  with_files(files, () => {
+    expect output_of("preview {usual} --from 2026-01-12").contains("""
+      Warning: Bo was last approved with --threshold 35 --extra 0.5; this run reprices every past week
+      Warning: Bo's bonus Early covers weeks before or after their hours; are some hours missing?
+      To record this
+      """)
+  })
+}
+
+test "an earlier bonus that can't be spread stops the command" with scenarios {
+  with_files(three_weeks(bonuses: "Bo,Old,2025-01-01,2025-01-31,10,\n"), () => {
+    ran = run_command("preview {usual} --from 2026-01-12")
+    expect ran.exit_code == 1 and ran == run_command("preview {usual}")
+  })
+}
+
+test "the first included week follows --week-start" with scenarios {
+  with_files(three_weeks(payments: ""), () => {
+    explanation = output_of("explain {usual} --week-start sunday --from 2026-01-17")
+    expect explanation.contains(
+      "\nOnly the weeks from 2026-01-11 on are included.\n\nAnn, week of 2026-01-11\n"
+    )
+  })
+}
+
+test "the first date there is includes every week, and the last includes none" with scenarios {
+  with_files(three_weeks(), () => {
+    expect output_of("explain {usual} --from 0000-01-01") == output_of("explain {usual}")
+      .replace("monday.\n", "monday.\nOnly the weeks from 0000-01-01 on are included.\n")
+
+    ledger = read_file("pay/ledger.csv")
+    expect output_of("preview {usual} --from 9999-12-31").contains("from 9999-12-27 on")
+    expect output_of(approval_of("{usual} --from 9999-12-31")).starts_with("Nothing is owed, so")
+    expect read_file("pay/ledger.csv") == ledger
+  })
 }

@@ -53,3 +53,9 @@ pub fn output_of(command: Str) -> Text {
   expect (ran.exit_code, ran.stderr) == (0, "")
   ran.stdout
 }
+
+// The approve command for what a preview with these options shows now.
+pub fn approval_of(options: Str) -> Text {
+  (_, code) = run_command("preview {options}").stdout.trim().cut_last(' ')
+  "approve {options} --code {code else panic("a preview has spaces")}"
+}

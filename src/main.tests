@@ -3,6 +3,7 @@ import server/scenarios {
   CommandResult, check_all_or_nothing, check_concurrent, main_host, read_file, run_command,
   set_disk_fault, start_command, write_file,
 }
+import ./helpers { approval_of }
 
 const hours: [u8] = embed "../example/hours.csv"
 const rates: [u8] = embed "../example/rates.csv"
@@ -112,12 +113,6 @@ test "a reader that goes away ends the tool with 141" with scenarios {
   })
 }
 
-// The approve command for what a preview with these options shows now.
-fn approval_of(options: Str) -> Text {
-  (_, code) = run_command("preview {options}").stdout.trim().cut_last(' ')
-  "approve {options} --code {code else panic("a preview has spaces")}"
-}
-
 // The ledger's rows, as "approval employee week amount", and then "wages" for back pay.
 fn recorded() -> List<Text> {
   var rows = List<Text>()
@@ -215,7 +210,7 @@ test "an adjustment too large for the ledger is refused" with scenarios {
 
 test "two approvals at once act as if one ran after the other" with scenarios {
   with_example(() => {
-    first = approval_of("{both_owed} --employee Ann{each("", " --back-pay")}")
+    first = approval_of("{both_owed} --employee Ann{each("", " --back-pay", " --from 2026-01-12")}")
     second = each(
       first,
       approval_of("{both_owed} --employee Bo"),
