@@ -39,6 +39,7 @@ type Step =
   | correct(Person, Correction)
   | change_rules(Rules)
   | use_back_pay(Bool)
+  | use_from(Day?)
   | approve(only: Person?)
 
 type Steps = List<Step> where it.size <= 20
@@ -161,6 +162,7 @@ fn Worker.back_pay(self) -> List<Int> {
 type Model {
   rules: Rules,
   uses_back_pay: Bool,
+  from: Day?,
   workers: List<Worker> = [
     Worker { name: "Ann", first_rate: 2001 },
     Worker { name: "Bo", first_rate: 1750 },
@@ -171,8 +173,13 @@ type Model {
 
 fn is_chosen(worker: Worker, only: Person?) -> Bool { only is none or only?.title == worker.name }
 
+fn Model.included(self) -> List<Int> { all_weeks.filter(week => week >= (@from else 0) / 7) }
+
+fn sum_over(weeks: [Int], by_week: [Int]) -> Int { weeks.sum(week => by_week[week]) }
+
 fn Model.to_pay(self, worker: Worker) -> Int {
-  worker.owed(@rules).sum() + if @uses_back_pay { worker.back_pay().sum() } else { 0 }
+  sum_over(@included(), worker.owed(@rules))
+    + if @uses_back_pay { sum_over(@included(), worker.back_pay()) } else { 0 }
 }
 
 // The file that a command has to complain of, or none if it has to accept the records.
@@ -214,12 +221,12 @@ fn Model.file_at_fault(self, only: Person?) -> Str? {
 }
 
 fn Model.approve(edit self, only: Person?) {
-  rows_before = @ledger.size
+  (rows_before, included) = (@ledger.size, @included())
   policy = "{hundredths(@rules.threshold * 25)}00,{hundredths(@rules.percent)}00"
   for edit worker in @workers {
     if not is_chosen(worker, only) { continue }
     for week, amount in worker.owed(@rules) {
-      if amount == 0 { continue }
+      if amount == 0 or not included.has(week) { continue }
       worker.adjusted[week] += amount
       worker.approved_with = @rules
       money = "{hundredths(amount)},{hundredths(worker.due(week, @rules))}"
@@ -230,7 +237,7 @@ fn Model.approve(edit self, only: Person?) {
   for edit worker in @workers {
     if not @uses_back_pay or not is_chosen(worker, only) { continue }
     for week, amount in worker.back_pay() {
-      if amount == 0 { continue }
+      if amount == 0 or not included.has(week) { continue }
       worker.back_paid[week] += amount
       money = "{hundredths(amount)},{hundredths(worker.wages_due(week))}"
       @ledger.push("{@approvals + 1},{worker.name},{date_of(7 * week)},{money},,")
@@ -327,35 +334,42 @@ fn ledger_without_times() -> List<Text> {
   })
 }
 
-// What the clerk should read. Each of these functions returns lines as `lines_of` does.
+// What the clerk should read. Each of these functions returns lines as `lines_of` does, and
+// `weeks` are the included ones.
 
-fn Worker.payroll_overpaid(self, rules: Rules) -> Int {
-  all_weeks.sum(week => max(@payroll(week) - @due(week, rules), 0))
+fn Worker.payroll_overpaid(self, rules: Rules, weeks: [Int]) -> Int {
+  weeks.sum(week => max(@payroll(week) - @due(week, rules), 0))
 }
 
-fn Worker.ledger_overpaid(self, rules: Rules) -> Int {
-  max(@adjusted.sum() - @unpaid(rules).sum(), 0)
+fn Worker.ledger_overpaid(self, rules: Rules, weeks: [Int]) -> Int {
+  max(sum_over(weeks, @adjusted) - sum_over(weeks, @unpaid(rules)), 0)
 }
 
-fn summary_row(title: Str, workers: [Worker], rules: Rules) -> Text {
+// All that the employee lacks, less what the weeks that are left out have first call on.
+fn still_owed(unpaid: [Int], adjusted: [Int], weeks: [Int]) -> Int {
+  earlier = all_weeks.filter(week => not weeks.has(week))
+  max(unpaid.sum() - adjusted.sum() - earlier.sum(week => max(unpaid[week] - adjusted[week], 0)), 0)
+}
+
+fn summary_row(title: Str, workers: [Worker], rules: Rules, weeks: [Int]) -> Text {
   figures = [
-    workers.sum(w => all_weeks.sum(week => w.due(week, rules))),
-    workers.sum(w => w.payments.sum(paid => paid.cents)),
-    workers.sum(w => w.adjusted.sum()),
-    workers.sum(w => w.payroll_overpaid(rules) + w.ledger_overpaid(rules)),
-    workers.sum(w => max(w.unpaid(rules).sum() - w.adjusted.sum(), 0)),
+    workers.sum(w => weeks.sum(week => w.due(week, rules))),
+    workers.sum(w => weeks.sum(week => w.payroll(week))),
+    workers.sum(w => sum_over(weeks, w.adjusted)),
+    workers.sum(w => w.payroll_overpaid(rules, weeks) + w.ledger_overpaid(rules, weeks)),
+    workers.sum(w => still_owed(w.unpaid(rules), w.adjusted, weeks)),
   ]
   "{title} {figures.map(hundredths).join(" ")}"
 }
 
-fn summary(workers: [Worker], rules: Rules) -> List<Text> {
+fn summary(workers: [Worker], rules: Rules, weeks: [Int]) -> List<Text> {
   var lines: List<Text> = ["Employee Premium due Payroll paid Adjusted Overpaid Owed"]
-  for worker in workers { lines.push(summary_row(worker.name, [worker], rules)) }
-  lines.push(summary_row("Total", workers, rules))
+  for worker in workers { lines.push(summary_row(worker.name, [worker], rules, weeks)) }
+  lines.push(summary_row("Total", workers, rules, weeks))
   for worker in workers {
     for (who, cents, effect) in [
-      ("payroll", worker.payroll_overpaid(rules), "isn't deducted from other weeks"),
-      ("earlier adjustments", worker.ledger_overpaid(rules), "will count toward later ones"),
+      ("payroll", worker.payroll_overpaid(rules, weeks), "isn't deducted from other weeks"),
+      ("earlier adjustments", worker.ledger_overpaid(rules, weeks), "will count toward later ones"),
     ] {
       if cents == 0 { continue }
       lines.push("{worker.name}: {who} overpaid {hundredths(cents)}, which {effect}.")
@@ -365,31 +379,37 @@ fn summary(workers: [Worker], rules: Rules) -> List<Text> {
   lines
 }
 
-fn Worker.wages_overpaid(self) -> Int {
-  all_weeks.sum(week => max(@wages_paid(week) - @wages_due(week), 0))
+fn Worker.wages_overpaid(self, weeks: [Int]) -> Int {
+  weeks.sum(week => max(@wages_paid(week) - @wages_due(week), 0))
 }
 
-fn Worker.back_pay_overpaid(self) -> Int { max(@back_paid.sum() - @unpaid_wages().sum(), 0) }
+fn Worker.back_pay_overpaid(self, weeks: [Int]) -> Int {
+  max(sum_over(weeks, @back_paid) - sum_over(weeks, @unpaid_wages()), 0)
+}
 
-fn wages_row(title: Str, workers: [Worker]) -> Text {
+fn wages_row(title: Str, workers: [Worker], weeks: [Int]) -> Text {
   figures = [
-    workers.sum(w => all_weeks.sum(week => w.wages_due(week))),
-    workers.sum(w => w.wages.sum(paid => paid.cents)),
-    workers.sum(w => w.back_paid.sum()),
-    workers.sum(w => w.wages_overpaid() + w.back_pay_overpaid()),
-    workers.sum(w => max(w.unpaid_wages().sum() - w.back_paid.sum(), 0)),
+    workers.sum(w => weeks.sum(week => w.wages_due(week))),
+    workers.sum(w => weeks.sum(week => w.wages_paid(week))),
+    workers.sum(w => sum_over(weeks, w.back_paid)),
+    workers.sum(w => w.wages_overpaid(weeks) + w.back_pay_overpaid(weeks)),
+    workers.sum(w => still_owed(w.unpaid_wages(), w.back_paid, weeks)),
   ]
   "{title} {figures.map(hundredths).join(" ")}"
 }
 
-fn wages_summary(workers: [Worker]) -> List<Text> {
+fn wages_summary(workers: [Worker], weeks: [Int]) -> List<Text> {
   var lines: List<Text> = ["Employee Wages due Payroll paid Adjusted Overpaid Owed"]
-  for worker in workers { lines.push(wages_row(worker.name, [worker])) }
-  lines.push(wages_row("Total", workers))
+  for worker in workers { lines.push(wages_row(worker.name, [worker], weeks)) }
+  lines.push(wages_row("Total", workers, weeks))
   for worker in workers {
     for (who, cents, effect) in [
-      ("payroll", worker.wages_overpaid(), " in wages, which isn't deducted from other weeks"),
-      ("earlier back pay", worker.back_pay_overpaid(), ", which will count toward later back pay"),
+      ("payroll", worker.wages_overpaid(weeks), " in wages, which isn't deducted from other weeks"),
+      (
+        "earlier back pay",
+        worker.back_pay_overpaid(weeks),
+        ", which will count toward later back pay",
+      ),
     ] {
       if cents != 0 {
         lines.push("{worker.name}: {who} overpaid {hundredths(cents)}{effect}.")
@@ -472,9 +492,9 @@ fn Worker.other_numbers(self, rules: Rules) -> List<Text> {
   ["{@name} was last approved with {options}; this run reprices every past week"]
 }
 
-fn Worker.no_payment(self, rules: Rules) -> List<Text> {
+fn Worker.no_payment(self, rules: Rules, included: [Int]) -> List<Text> {
   owed = @owed(rules)
-  weeks = all_weeks.filter(week => owed[week] > 0 and @payments.all(paid => paid.week != week))
+  weeks = included.filter(week => owed[week] > 0 and @payments.all(paid => paid.week != week))
   if weeks.is_empty() { return [] }
   which = "{weeks.size} of the weeks owed, starting with {date_of(7 * weeks[0])}"
   ["{@name} has no row in payments.csv for {which}; is a payment missing?"]
@@ -495,8 +515,8 @@ fn Worker.missing_hours(self) -> List<Text> {
   lines
 }
 
-fn Worker.no_wages(self) -> List<Text> {
-  weeks = all_weeks.filter(week => @worked(@days_in(week)) > 0 and not @is_checked(week))
+fn Worker.no_wages(self, included: [Int]) -> List<Text> {
+  weeks = included.filter(week => @worked(@days_in(week)) > 0 and not @is_checked(week))
   if weeks.is_empty() { return [] }
   which = "{weeks.size} of the weeks worked, starting with {date_of(7 * weeks[0])}"
   ["{@name} has no row in wages.csv for {which}; those wages weren't checked"]
@@ -504,9 +524,12 @@ fn Worker.no_wages(self) -> List<Text> {
 
 fn Model.warnings(self, chosen: [Worker]) -> List<Text> {
   var lines = chosen.flat_map(worker => worker.other_numbers(@rules))
-    + chosen.flat_map(worker => worker.no_payment(@rules))
+    + chosen.flat_map(worker => worker.no_payment(@rules, @included()))
     + chosen.flat_map(worker => worker.missing_hours())
-  if @uses_back_pay { lines.append(chosen.flat_map(worker => worker.no_wages())) }
+  if @uses_back_pay {
+    lines.append(chosen.flat_map(worker => worker.no_wages(@included())))
+  }
+
   for worker in @workers {
     if worker.quarters.any(day => day is not none) { continue }
     lines.push("{worker.name} has a rate or a bonus but no hours; is the name misspelled?")
@@ -517,22 +540,28 @@ fn Model.warnings(self, chosen: [Worker]) -> List<Text> {
 
 fn Model.report(self, weeks: [Text], workers: [Worker], code: Str) -> List<Text> {
   policy = "{shortest(@rules.threshold * 25)} earn an extra {shortest(@rules.percent)}"
-  heading = "Hours beyond {policy} of the regular rate. Workweeks start on wednesday."
+  var heading: List<Text> = [
+    "Hours beyond {policy} of the regular rate. Workweeks start on wednesday.",
+  ]
+  if @from is some(day) {
+    heading.push("Only the weeks from {date_of(day - day % 7)} on are included.")
+  }
+
   next_step = if workers.any(worker => @to_pay(worker) > 0) {
     "To record this, run approve with the same options and --code {code}"
   } else {
     "Nothing is owed."
   }
 
-  wages: List<Text> = if @uses_back_pay { wages_summary(workers) } else { [] }
-  [heading] + weeks + summary(workers, @rules) + wages + @warnings(workers) + [next_step]
+  wages: List<Text> = if @uses_back_pay { wages_summary(workers, @included()) } else { [] }
+  heading + weeks + summary(workers, @rules, @included()) + wages + @warnings(workers) + [next_step]
 }
 
 fn Model.receipt_row(self, title: Str, workers: [Worker]) -> Text {
-  premium = workers.sum(worker => worker.owed(@rules).sum())
+  premium = workers.sum(worker => sum_over(@included(), worker.owed(@rules)))
   if not @uses_back_pay { return "{title} {hundredths(premium)}" }
 
-  back_pay = workers.sum(worker => worker.back_pay().sum())
+  back_pay = workers.sum(worker => sum_over(@included(), worker.back_pay()))
   "{title} {[premium, back_pay, premium + back_pay].map(hundredths).join(" ")}"
 }
 
@@ -564,6 +593,7 @@ fn Model.check_approval(edit self, only: Person?) {
   options.add(" --extra {hundredths(@rules.percent)}")
   if only is some(person) { options.add(" --employee {person.title}") }
   if @uses_back_pay { options.add(" --back-pay") }
+  if @from is some(day) { options.add(" --from {date_of(day)}") }
 
   @write_files()
   preview = run_command("preview {options}")
@@ -578,7 +608,7 @@ fn Model.check_approval(edit self, only: Person?) {
     chosen = @workers.filter(worker => is_chosen(worker, only))
     var weeks = List<Text>()
     for worker in chosen {
-      for week in all_weeks {
+      for week in @included() {
         weeks.append(worker.explain_week(week, @rules))
         if @uses_back_pay { weeks.append(worker.explain_wages(week)) }
       }
@@ -597,9 +627,10 @@ fn check_history(
   steps: [Step],
   rules: Rules = Rules { threshold: 160, percent: 50 },
   uses_back_pay: Bool = false,
+  from: Day? = none,
 ) {
   scenarios.run(main.main, autostart: false, () => {
-    var model = Model { rules, uses_back_pay }
+    var model = Model { rules, uses_back_pay, from }
     var accepted = copy model.workers
     expect run_command("init pay").exit_code == 0
     for step in steps + [Step.approve(none)] {
@@ -607,6 +638,7 @@ fn check_history(
         :correct(person, correction) => model.workers[Int(person)].correct(correction)
         :change_rules(changed) => model.rules = changed
         :use_back_pay(is_on) => model.uses_back_pay = is_on
+        :use_from(day) => model.from = day
         :approve(only) => {
           model.check_approval(only)
 
@@ -640,6 +672,20 @@ test "a random history that starts with --back-pay matches the model" (steps: St
     with scenarios {
   set_time_limit(120s)
   check_history(steps, rules, uses_back_pay: true)
+}
+
+test "a random history that starts with --from matches the model" (
+  steps: Steps,
+  rules: Rules,
+  from: Day,
+) with scenarios {
+  set_time_limit(120s)
+  check_history(
+    steps + [Step.approve(none), Step.use_from(none)],
+    rules,
+    uses_back_pay: true,
+    from: from,
+  )
 }
 
 test "a week without work inside a bonus's period matches the model" with scenarios {
@@ -712,5 +758,21 @@ test "approvals with and without --back-pay match the model" with scenarios {
     :use_back_pay(false),
     :approve(none),
     :use_back_pay(true),
+  ])
+}
+
+test "spare adjustments on either side of --from match the model" with scenarios {
+  check_history([
+    :use_back_pay(true),
+    :approve(none),
+    :correct(
+      :ann,
+      each(:bonus(0, 0, 6, 60_000, by_week: false), :bonus(0, 21, 27, 60_000, by_week: false)),
+    ),
+    :correct(:ann, :raise(0, each(1900, 2200))),
+    :correct(:ann, :raise(14, each(1900, 2300))),
+    :use_from(each(13, 14)),
+    :approve(none),
+    :use_from(none),
   ])
 }
