@@ -73,6 +73,37 @@ The approval prints:
 paid. Without the option, wages.csv isn't read, and back pay counts toward no figure. In an older
 folder, `init` adds wages.csv and keeps the other files.
 
+## Only the weeks from a date
+
+`--from DATE` limits a command to the whole workweek that holds that date, and all later ones. It works
+with the other options.
+
+    cp -R example tmp/recent
+
+    overtime preview tmp/recent --threshold 40 --extra 0.5 --from 2026-01-14
+    overtime explain tmp/recent --threshold 40 --extra 0.5 --from 2026-01-14
+    overtime approve tmp/recent --threshold 40 --extra 0.5 --from 2026-01-14 --code 6913253cfc
+
+The preview prints:
+
+    Hours beyond 40 earn an extra 0.5 of the regular rate. Workweeks start on monday.
+    Only the weeks from 2026-01-12 on are included.
+
+    Employee  Premium due  Payroll paid  Adjusted  Overpaid   Owed
+    Ann             64.26         50.00      0.00      0.00  14.26
+    Bo               0.00          0.00      0.00      0.00   0.00
+    Total           64.26         50.00      0.00      0.00  14.26
+
+    To record this, run approve with the same options and --code 6913253cfc
+
+The option isn't remembered, and forgives nothing. A later run without it offers the 24.52 that Ann is
+still owed for her first week.
+
+The earlier weeks are still read and worked out. So a mistake in them stops the command, they keep
+their shares of bonuses, and an adjustment that one of them no longer needs can cover an included week,
+as `explain` shows. The tables and their notes count only included weeks, so an adjustment that they
+call overpaid may be covering an earlier week. Run without the option before recovering one.
+
 ## Warnings
 
 An approval is never taken back, so `preview` and `explain` point out likely slips. A warning changes
@@ -80,7 +111,7 @@ no figure or code, and never stops an approval. NOTES.md has the exact rules.
 
 | It warns that | If that's no slip |
 |-|-|
-| An employee was last approved with another `--threshold` or `--extra`. A run's numbers reprice every past week. | Approve it. For a policy that only applies from now on, start a new folder. |
+| An employee was last approved with another `--threshold` or `--extra`. A run's numbers reprice every past week. | Approve it. For a policy that only applies from now on, start a new folder, since `--from` isn't remembered. |
 | A week that's owed some premium has no row in payments.csv. | Add a row of 0.00, to say that payroll paid nothing. |
 | A bonus covers weeks before or after its employee's hours, so all of it goes to the weeks that are there. A gap between two weeks is taken as leave. | Add a row of 0 hours in the bonus's first or last week. That day needs a rate too. |
 | With `--back-pay`, a week that was worked has no row in wages.csv, so its wages weren't checked. | Ignore it, or add what payroll paid. A row of 0.00 means that all of the week's wages are owed. |

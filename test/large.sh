@@ -65,3 +65,14 @@ premium=$(sed -n 's/^Total .* //p' preview)
 [ "$(awk '/^Total/ { print $2, $3 }' receipt)" = "$premium 8460000.00" ]
 [ "$(grep -c '^2,.*,90\.00,990\.00,,$' pay/ledger.csv)" = 94000 ]
 [ "$("$PROGRAM" preview "$@" | tail -n 1)" = 'Nothing is owed.' ]
+
+# A second raise owes each checked week 45.00 more in wages. The last 10 weeks are settled first.
+awk 'BEGIN { for (e = 0; e < 2000; e++) print "E" e ",2026-01-12,23" }' >> pay/rates.csv
+"$PROGRAM" explain "$@" --from 2026-10-01 > explanation
+[ "$(grep -c '^  Back pay owed  *45\.00$' explanation)" = 20000 ]
+
+code=$("$PROGRAM" preview "$@" --from 2026-10-01 | sed -n '$s/.* //p')
+"$PROGRAM" approve "$@" --from 2026-10-01 --code "$code" > receipt
+[ "$(awk '/^Total/ { print $3 }' receipt)" = 900000.00 ]
+[ "$(awk -F, '$1 == 3 { print $4 }' pay/ledger.csv | sort -u | sed -n 1p)" = 2026-09-28 ]
+[ "$("$PROGRAM" preview "$@" | sed -n '/^Total /s/.* //p' | tail -n 1)" = 3330000.00 ]

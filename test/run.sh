@@ -35,6 +35,13 @@ cp -R "$(dirname "$0")/../example" both
 expect_exit 0 "$PROGRAM" approve both --threshold 40 --extra 0.5 --back-pay --code b2aa86340d
 expect_text out 'Ann         38.78    230.00  268.78'
 
+# README.md's example of --from, and what it leaves owed.
+cp -R "$(dirname "$0")/../example" recent
+expect_exit 0 "$PROGRAM" approve recent --threshold 40 --extra 0.5 --from 2026-01-14 --code 6913253cfc
+expect_text out 'Total      14.26'
+expect_exit 0 "$PROGRAM" preview recent --threshold 40 --extra 0.5
+expect_text out 'Total          224.78        190.00     14.26      4.00  24.52'
+
 expect_exit 2 "$PROGRAM" preview missing --threshold 40 --extra 0.5
 expect_text err 'no such file or folder'
 
