@@ -38,6 +38,13 @@ pub fn pending(statements: [Statement]) -> List<Pending> {
     }
   }
 
+  // Nothing is offered for a week that the statements leave out.
+  claim every adjustment in result {
+    any each in statements {
+      any line in each.lines { line.week.start == adjustment.week }
+    }
+  }
+
   pending_of(:premium, statements) + pending_of(:wages, statements)
 }
 

@@ -115,6 +115,19 @@ fn chosen_statements(take employees: List<Employee>, options: Options) -> List<S
     }
   }
 
+  claim if succeeds {
+    every each in result {
+      any employee in old employees { each.owes_only_checked_weeks(employee) }
+    }
+  }
+
+  // No earlier week is explained, or counted in a table.
+  claim if succeeds {
+    every each in result {
+      every line in each.lines { workweek.is_included(line.week.start, options.from) }
+    }
+  }
+
   for name in options.employees {
     if not employees.any(employee => employee.name == name.text) {
       fail Refusal { message: "no employee is named {name}" }
@@ -142,6 +155,11 @@ fn pending(files: Files, options: Options) -> List<approval.Pending> {
       each.kind == :premium
         or records.has_wages_for(records.rows_in(files).wages, each.employee, each.week)
     }
+  }
+
+  // Nothing is offered for a week that had ended before the date of --from.
+  claim if succeeds {
+    every each in result { workweek.is_included(each.week, options.from) }
   }
 
   employees = records.read(files, options.week_start)
@@ -223,6 +241,12 @@ fn record_owed(edit files: Files, options: Options, code: Str, now: Moment) -> T
   }
 
   claim if succeeds { pending(files, options).is_empty() }
+  claim if succeeds {
+    every entry in sheet.rows_in<ledger.Entry>(files.ledger)[had.size..] {
+      workweek.is_included(entry.week, options.from)
+    }
+  }
+
   claim files == Files { ..old files, ledger: files.ledger }
 
   // Nothing is recorded without the code for what's owed now.

@@ -36,6 +36,14 @@ spec fn gap_of(a: Account) -> Int {
 
 pub spec fn outstanding(accounts: [Account]) -> Int { accounts.sum(a => gap_of(a)) }
 
+spec fn lacking(accounts: [Account]) -> Int { accounts.sum(a => max(gap_of(a), 0)) }
+
+spec fn portion(accounts: [Account], at: Int) -> Int {
+  require 0 <= at < accounts.size
+
+  max(min(gap_of(accounts[at]), outstanding(accounts) - lacking(accounts[..at])), 0)
+}
+
 // Returns what to pay for each week. If earlier adjustments cover some of the gaps, it's the
 // earliest weeks that are paid.
 pub fn owed(accounts: [Account]) -> List<Money> {
@@ -47,6 +55,9 @@ pub fn owed(accounts: [Account]) -> List<Money> {
     result[at] == 0 or 0 < result[at] <= a.due - a.payroll_paid - a.adjusted
   }
 
+  // A week gets what's left once the earlier ones have all that they lack.
+  claim every at in 0..accounts.size { result[at].units == portion(accounts, at) }
+
   // Nobody is left short.
   claim result.sum(amount => amount.units)
     >= accounts.sum(a => a.due.units - a.payroll_paid.units - a.adjusted.units)
@@ -56,6 +67,8 @@ pub fn owed(accounts: [Account]) -> List<Money> {
   for at, account in accounts {
     invariant amounts.size == at and 0 <= left.units <= accounts[at..].sum(a => max(gap_of(a), 0))
     invariant amounts.sum(amount => amount.units) + left.units == max(outstanding(accounts), 0)
+    invariant left.units == max(outstanding(accounts) - lacking(accounts[..at]), 0)
+    invariant every done in 0..at { amounts[done].units == portion(accounts, done) }
 
     amount = min(max(account.gap(), 0), left)
     amounts.push(amount)
@@ -77,6 +90,50 @@ pub proof fn nothing_is_paid_twice(before: [Account], paid: [Money], after: [Acc
   claim if paid == owed(before) { owed(after).all(amount => amount == 0) }
 
   payments_close_gaps(before, paid, after)
+}
+
+// Once the ledger holds what was owed from the week at `first` on, those weeks owe nothing more,
+// and each earlier one is owed just what it was.
+pub proof fn earlier_weeks_stay_owed(
+  before: [Account],
+  offered: [Money],
+  first: Int,
+  after: [Account],
+) {
+  require offered.size == before.size, after.size == before.size, 0 <= first <= before.size
+  require after[..first] == before[..first]
+  require every at in first..before.size {
+    after[at].due == before[at].due
+      and after[at].payroll_paid == before[at].payroll_paid
+      and after[at].adjusted == before[at].adjusted + offered[at]
+  }
+
+  claim if offered == owed(before) {
+    every at, amount in owed(after) {
+      amount == if at < first { offered[at] } else { 0 }
+    }
+  }
+
+  if every at in 0..before.size { offered[at].units == portion(before, at) } {
+    later_payments_add_up(before, first, after)
+    prove outstanding(after) == min(outstanding(before), lacking(before[..first]))
+    prove every at in 0..first { portion(after, at) == portion(before, at) }
+    prove every at in first..before.size { portion(after, at) == 0 }
+  }
+}
+
+proof fn later_payments_add_up(before: [Account], first: Int, after: [Account]) {
+  require 0 <= first <= before.size, after.size == before.size
+  require every at in first..before.size {
+    gap_of(after[at]) == gap_of(before[at]) - portion(before, at)
+  }
+
+  decreases before.size - first
+
+  claim outstanding(before[first..]) - outstanding(after[first..])
+    == max(outstanding(before) - lacking(before[..first]), 0)
+
+  if first < before.size { later_payments_add_up(before, first + 1, after) }
 }
 
 proof fn payments_close_gaps(before: [Account], paid: [Money], after: [Account]) {

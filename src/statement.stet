@@ -8,6 +8,7 @@ import ./settle { Account, Kind, Unsigned }
 import ./sheet { Problem }
 import ./units { Money }
 import ./wages
+import ./workweek
 
 // The part of one bonus that a week earned.
 pub data Share { bonus: Text, amount: Unsigned }
@@ -34,6 +35,14 @@ pub data Statement {
   week_starts: List<Date>,  // Of every week in which the employee has a row of hours.
   bonuses: List<Bonus>,
   latest_approval: Approval?,
+}
+
+// It's this employee's statement, and any back pay in it is for one of their checked weeks.
+pub spec fn Statement.owes_only_checked_weeks(self, employee: Employee) -> Bool {
+  @employee == employee.name and every line in @lines {
+    line.wages.owed == 0
+      or any week in employee.weeks { week.start == line.week.start and week.is_checked() }
+  }
 }
 
 pub fn total_of(shares: [Share]) -> Money {
@@ -170,6 +179,8 @@ pub fn recalculate(employee: Employee, policy: Policy) -> Statement {
     }
   }
 
+  claim if succeeds { result.owes_only_checked_weeks(employee) }
+
   // Each kind is settled from its own accounts alone.
   claim every kind: Kind {
     if succeeds {
@@ -254,6 +265,12 @@ fn wage_account(week: Week) -> Account {
 // Leaves out the weeks before the one that holds `from`. The rest keep what they were owed when all
 // of the weeks were settled together, or an earlier week's spare adjustment would be paid again.
 pub fn Statement.limited_to(take self, from: Date?) -> Statement {
+  claim result.lines == (old @lines).filter(line => workweek.is_included(line.week.start, from))
+  claim result == Statement { ..old self, lines: result.lines }
+  claim every employee: Employee {
+    if (old self).owes_only_checked_weeks(employee) { result.owes_only_checked_weeks(employee) }
+  }
+
   if from is some(day) {
     @lines.retain(line => time.days_between(line.week.start, day) < 7)
   }
