@@ -149,6 +149,7 @@ week that has had back pay. There are three slips that the program can't notice:
   period. `weeks` spreads it equally over the weeks with any work in that period. Odd cents go to the
   weeks that lost most by rounding down, and then to the earlier ones.
 - **Owed:** what payroll left unpaid in each week, less all of the employee's earlier adjustments.
+  With `--from`, it's the included weeks' part of that.
 - **Overpayments** are reported and never taken back. What payroll overpaid doesn't reduce another
   week. An adjustment that its own week no longer needs does, so moving a bonus doesn't pay it twice.
 - **Wages due:** each day's hours at that day's rate, without bonuses, rounded once for each week as
@@ -179,14 +180,19 @@ printed and the entries that are saved. They cover every run that accepts the re
   week that has had back pay has no row there, the records aren't accepted.
 - **Owed.** For each kind by itself, what's owed is exactly what payroll left unpaid, less every
   adjustment of that kind, or 0 if that's less. With it, the employee has had at least what's due in
-  total. No week's payment is negative, or takes that week above what it's due. Once those payments
-  count as adjustments, the same weekly figures owe nothing more.
+  total. No week's payment is negative, or takes that week above what it's due, and the earliest weeks
+  are paid first. Once those payments count as adjustments, the same weekly figures owe nothing more.
+  All of this is for the employee's whole history, before `--from` leaves any of it out.
 - **Overpaid.** Payroll's figure is what it paid above what each week is due, and the ledger's is what
-  its adjustments paid above all that payroll left unpaid. So for each employee and kind, paid plus
-  owed equals due plus overpaid.
-- **Approving.** An approval makes one entry for each week and kind in which a chosen employee is owed
-  something, for just that amount, and no others, with the premium's first. It adds nothing without
-  the code for what's owed now, and the ledger that it saves starts with all of the old one.
+  its adjustments paid above all that payroll left unpaid. Each counts only included weeks.
+  Without `--from`, paid plus owed equals due plus overpaid, for each employee and kind.
+- **From a date.** `--from` includes just the weeks that end on or after its date, each with the figures
+  that it has without the option. Nothing is offered for an earlier week. Once the included weeks'
+  payments count as adjustments, the same weekly figures owe those weeks nothing more, and each earlier
+  week just what they did before.
+- **Approving.** An approval makes one entry for each included week and kind in which a chosen employee
+  is owed something, for just that amount, and no others, with the premium's first. It adds nothing
+  without the code for what's owed now, and the ledger that it saves starts with all of the old one.
 - **Warnings.** For the chosen employees, as many warnings are found as the first four rules call
   for, given the files' rows, and finding them can't crash. `approve` never looks for them.
 - **Files.** `preview` and `explain` write no file, `init` replaces none, and `approve` only updates
@@ -203,8 +209,7 @@ not, the program stops and saves nothing.
 - That good records are accepted, and the other refusals in NOTES.md, such as of a repeated rate date.
 - That the premium's figures are the same with and without `--back-pay`. The proofs keep wages out of
   them, but leave open which weeks get a bonus's odd cents.
-- Which weeks get a bonus's odd cents, and that the earliest weeks are paid first when earlier
-  adjustments cover part of what's unpaid.
+- Which weeks get a bonus's odd cents.
 - All that is printed, including the regular rate, the columns' totals and the warnings' words,
   figures and order. So is the warning of a name with no hours.
 - That the approval code changes when what's owed does.
@@ -213,7 +218,7 @@ not, the program stops and saves nothing.
 - That the clerk is sent to the ledger if an approval was recorded and its receipt wasn't printed.
 
 A plain model follows random histories of two employees, with days and weeks off, raises, revised
-bonuses, wages, recoveries, new thresholds and fractions, `--employee`, and `--back-pay` on and off. It
-says which are refused, and is compared with the ledger's rows and with all that the commands print,
-apart from the code and the wording of refusals. A script runs a year of 2,000 employees, for which a
-preview takes under a second.
+bonuses, wages, recoveries, new thresholds and fractions, `--employee`, and `--back-pay` and `--from` on
+and off. It says which are refused, and is compared with the ledger's rows and with all that the
+commands print, apart from the code and the wording of refusals. A script runs a year of 2,000
+employees, for which a preview takes under a second.
