@@ -158,9 +158,13 @@ week that has had back pay. There are three slips that the program can't notice:
 
 ## What's proved and what's tested
 
-The proofs start at the rows that the CSV library finds in the files, and end at the figures that are
-printed and the entries that are saved. They cover every run that accepts the records and finishes
-(one that would overflow stops the program).
+The proofs go from the rows that the CSV library finds in the files to the figures and the ledger
+entries that are worked out from them. They cover every run that accepts the records and finishes (one
+that would overflow stops the program).
+
+They can't tell that a file is damaged if it's still valid CSV. One that was cut short at the end of a
+row, or within a row's last number, is taken as it stands. Two stray quotes can turn the rows between
+them into one cell.
 
 **Proved:**
 
@@ -181,26 +185,27 @@ printed and the entries that are saved. They cover every run that accepts the re
 - **Owed.** For each kind by itself, what's owed is exactly what payroll left unpaid, less every
   adjustment of that kind, or 0 if that's less. With it, the employee has had at least what's due in
   total. No week's payment is negative, or takes that week above what it's due, and the earliest weeks
-  are paid first. Once those payments count as adjustments, the same weekly figures owe nothing more.
+  are paid first. Once that's paid, nothing more is owed unless a week's figures change.
   All of this is for the employee's whole history, before `--from` leaves any of it out.
 - **Overpaid.** Payroll's figure is what it paid above what each week is due, and the ledger's is what
   its adjustments paid above all that payroll left unpaid. Each counts only included weeks.
   Without `--from`, paid plus owed equals due plus overpaid, for each employee and kind.
 - **From a date.** `--from` includes just the weeks that end on or after its date, each with the figures
-  that it has without the option. Nothing is offered for an earlier week. Once the included weeks'
-  payments count as adjustments, the same weekly figures owe those weeks nothing more, and each earlier
-  week just what they did before.
+  that it has without the option. Nothing is offered for an earlier week. Once the included weeks are
+  paid, they're owed nothing more, and each earlier week is owed just what it was, unless a week's
+  figures change.
 - **Approving.** An approval makes one entry for each included week and kind in which a chosen employee
   is owed something, for just that amount, and no others, with the premium's first. It adds nothing
   without the code for what's owed now, and the ledger that it saves starts with all of the old one.
-- **Warnings.** For the chosen employees, as many warnings are found as the first four rules call
-  for, given the files' rows, and finding them can't crash. `approve` never looks for them.
+- **Warnings.** For the chosen employees, the right number of the first four warnings in the table
+  above is found, and finding them can't crash. `approve` never looks for them.
 - **Files.** `preview` and `explain` write no file, `init` replaces none, and `approve` only updates
   the ledger, at most once.
 
 **Checked on every approval, before it saves,** since writing CSV isn't proved: the new ledger, read
-back, has the old entries, those new ones and no others, and owes the chosen employees nothing. If
-not, the program stops and saves nothing.
+back, has the old entries, those new ones and no others, and a run with the same options would offer
+nothing more. If not, the program stops and saves nothing. Weeks before `--from` may still be owed,
+and so may wages without `--back-pay`.
 
 **Only tested:**
 
@@ -210,8 +215,9 @@ not, the program stops and saves nothing.
 - That the premium's figures are the same with and without `--back-pay`. The proofs keep wages out of
   them, but leave open which weeks get a bonus's odd cents.
 - Which weeks get a bonus's odd cents.
-- All that is printed, including the regular rate, the columns' totals and the warnings' words,
-  figures and order. So is the warning of a name with no hours.
+- All that is printed. That includes adding up the figures for the tables and the receipt, the regular
+  rate that `explain` shows, and the warnings' words, figures and order.
+- Finding the names that have no hours, for the last warning.
 - That the approval code changes when what's owed does.
 - That an approval, with both its kinds, is saved whole or not at all. The tests run two at once, and
   try kills, power cuts and disk failures during one.
