@@ -1,4 +1,5 @@
 // These tests run the real main on a simulated machine, whose folder `pay` starts as example/.
+import sim
 import server/scenarios {
   CommandResult, check_all_or_nothing, check_concurrent, main_host, read_file, run_command,
   set_disk_fault, start_command, write_file,
@@ -530,5 +531,45 @@ test "a folder with no wages.csv works as before, but is exit 2 with --back-pay"
     expect run_command("{command} --back-pay")
       == refused(2, "pay/wages.csv: no such file or folder")
     expect run_command(command).exit_code == 0
+  })
+}
+
+// More than an approval makes, so that it's paused before each of them in some run.
+const file_operations = 40
+
+test "an approval that waited behind another goes by the rates that were corrected meanwhile"
+    with scenarios {
+  with_example(() => {
+    command = approval_of(usual)
+    var waits = 0
+    for operation in 1..=file_operations {
+      write_file("pay/rates.csv", rates)
+      write_file("pay/ledger.csv", empty_ledger)
+      (_, waited) = sim.pause_at_file_operation(
+        operation,
+        1m,
+        () => run_command(command),
+        first => {
+          second = start_command(command)
+          is_waiting = second.wait_for_exit(1s) is none and recorded().is_empty()
+          write_file("pay/rates.csv", rates.replace("22.00", "20.00"))
+          sim.kill(first)
+          exit_code = second.wait_for_exit(10s) else panic("it has nothing to wait for")
+          if is_waiting {
+            expect CommandResult { exit_code, stdout: second.stdout(), stderr: second.stderr() }
+              == refused(
+                1,
+                "the code doesn't match what's owed now, so nothing was recorded; preview again",
+              )
+            expect recorded().is_empty()
+          }
+
+          is_waiting
+        },
+      )
+      if waited == true { waits += 1 }
+    }
+
+    expect waits > 0
   })
 }
