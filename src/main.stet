@@ -214,6 +214,18 @@ fn approve(folder: Path, options: Options, code: Str) -> Text {
   io.update(path, saved => {
     claim if succeeds { saved is some(had) and result.starts_with(had) }
 
+    // It goes by files that it read in its own turn, and that it found unchanged after its work.
+    claim before record_owed(files: used) { last read_files returned found and found == used }
+    claim if succeeds {
+      after record_owed returned _ { read_files returned _ }
+    }
+
+    claim if succeeds {
+      every read_files returned first {
+        every read_files returned again { again == first }
+      }
+    }
+
     bytes = saved else fail io.error(path, :missing)
     files.ledger = bytes.utf8() else fail io.error(path, :not_utf8)
     output = record_owed(edit files, options, code, now)

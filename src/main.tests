@@ -1,8 +1,8 @@
 // These tests run the real main on a simulated machine, whose folder `pay` starts as example/.
 import sim
 import server/scenarios {
-  CommandResult, check_all_or_nothing, check_concurrent, main_host, read_file, run_command,
-  set_disk_fault, start_command, write_file,
+  CommandResult, check_all_or_nothing, check_concurrent, main_host, read_file, read_file_bytes,
+  remove_file, run_command, set_disk_fault, start_command, write_file,
 }
 import ./helpers { approval_of }
 
@@ -571,5 +571,85 @@ test "an approval that waited behind another goes by the rates that were correct
     }
 
     expect waits > 0
+  })
+}
+
+const approve_both = "approve {with_back_pay} --code b2aa86340d"
+
+// How an approval ended, and whether it had begun to save when a file was changed.
+data Interrupted { ran: CommandResult, was_saving: Bool, has_recorded: Bool }
+
+// Approves once for each of the command's file operations, and puts `contents` in the file just
+// before that one. With none, the file is removed.
+fn approvals_with_change(command: Str, file: Sheet, contents: [u8]?) -> List<Interrupted> {
+  path = "pay/{file.file}"
+  original = read_file(path) else panic("it's in the example")
+  var runs = List<Interrupted>()
+  for operation in 1..=file_operations {
+    write_file(path, original)
+    write_file("pay/ledger.csv", empty_ledger)
+    (ran, paused) = sim.pause_at_file_operation(
+      operation,
+      1m,
+      () => run_command(command),
+      _ => {
+        if contents is some(bytes) { write_file(path, bytes) } else { remove_file(path) }
+        main_host().edit_disk(disk => disk.files.any((name, _) => not name.ends_with(".csv")))
+      },
+    )
+    was_saving = paused else return runs
+    has_recorded = (read_file_bytes("pay/ledger.csv") else []).contains("24.52")
+    runs.push(Interrupted { ran, was_saving, has_recorded })
+  }
+
+  panic("an approval has more file operations than were tried")
+}
+
+// The approval ends as a new run would if the change comes before its turn, and is refused if it
+// comes later. That leaves out the last instant, in which it reads each file and starts its save.
+fn check_change_is_noticed(file: Sheet, contents: [u8]?) {
+  runs = approvals_with_change(approve_both, file, contents)
+  saving = runs.find_where(each => each.was_saving) else panic("an approval saves")
+  in_time = runs[..saving - Sheet.all.size]
+
+  expect in_time.all(each => not each.has_recorded)
+  expect in_time.chunks_by(each => each.ran).map(alike => alike[0].ran) == [
+    runs[0].ran,
+    refused(1, "the records changed while approving, so nothing was recorded; preview again"),
+  ]
+}
+
+// Only the ledger's changes its file's size.
+table correction(file: Sheet) -> (Str, Str) {
+  :hours    => ("Ann,2026-01-05,10", "Ann,2026-01-05,11")
+  :rates    => ("22.00", "21.00")
+  :bonuses  => ("500.00", "400.00")
+  :payments => ("100.00", "110.00")
+  :wages    => ("900.00", "910.00")
+  :ledger   => ("extra\n", "extra\n1,then,Ann,2026-01-05,1,1,40,0.5\n")
+}
+
+test "whenever a file is corrected, an approval doesn't pay by the old one" with scenarios {
+  file = each(Sheet.all)
+  with_example(() => {
+    text = read_file("pay/{file.file}") else panic("it's in the example")
+    (wrong, right) = correction(file)
+    check_change_is_noticed(file, text.replace(wrong, right).bytes)
+  })
+}
+
+test "whenever a file is removed or garbled, an approval doesn't pay by the old one"
+    with scenarios {
+  (file, is_removed) = (each(Sheet.all), each(false, true))
+  not_utf8: List<u8> = [0xff]
+  with_example(() => check_change_is_noticed(file, if is_removed { none } else { not_utf8[..] }))
+}
+
+test "a file that's saved as it was, or that an approval doesn't use, doesn't stop it"
+    with scenarios {
+  with_example(() => {
+    runs = approvals_with_change(approve_both, :rates, rates)
+      + approvals_with_change("approve {usual} --code 99a056c504", :wages, none)
+    expect runs.all(each => each.ran.exit_code == 0 and each.has_recorded)
   })
 }
