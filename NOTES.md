@@ -32,6 +32,7 @@
 12. With `--from`, nothing is ever offered or recorded for a week before the one that holds its date.
 13. `--from` changes no week's figures, and isn't remembered. An included week is owed just what a run
     without the option would offer for it.
+14. An approval never pays by records that were corrected before it was ready to save.
 
 ## Other rules
 - Names have to match exactly, in case and accents too, apart from the spaces around them, which
@@ -82,7 +83,10 @@
 - A recovery repays payroll's overpayment first, if the ledger overpaid the same week too.
 - If earlier adjustments cover only part of what's unpaid, the rest is recorded for the earliest
   weeks. This and the rule above go for back pay too.
-- Approving when nothing is owed records nothing and succeeds, whatever the code.
+- Approving when nothing is owed records nothing and succeeds, whatever the code, unless the records
+  change while it works.
+- The records have changed while approving if a file that it uses, even the ledger, has any other
+  bytes or is gone. One that it can't read again for another reason is exit 2, and nothing is recorded.
 - The ledger's times are in UTC. No other date is compared with today's.
 - Hours, rates and the extra fraction have up to four decimal places, and money has two. A day has at
   most 24 hours, a rate is at most a million, and one sum of money at most a billion.

@@ -36,6 +36,11 @@ command to some employees. The exit code is 1 if the records or the code are ref
 option or a file that can't be read or saved, and 3 if output was lost. A closed pipe ends any command
 but `approve` quietly, with 141.
 
+An approval waits for any other, and goes by the files as they are once that wait is over. It reads
+them again when it's ready to save. If one that it uses has different contents, it records nothing,
+says that the records changed and exits with 1. **A change in the last instant can be missed,** between
+that last read and the save, so finish your corrections before you approve.
+
 An approval that fails or is killed may still have been recorded. Run it again, and if nothing is owed
 by then, its rows in ledger.csv say what to pay.
 
@@ -197,6 +202,8 @@ them into one cell.
 - **Approving.** An approval makes one entry for each included week and kind in which a chosen employee
   is owed something, for just that amount, and no others, with the premium's first. It adds nothing
   without the code for what's owed now, and the ledger that it saves starts with all of the old one.
+  It works from files that it read after any wait, and only saves if it has read them all again after
+  that work, and found them the same.
 - **Warnings.** For the chosen employees, the right number of the first four warnings in the table
   above is found, and finding them can't crash. `approve` never looks for them.
 - **Files.** `preview` and `explain` write no file, `init` replaces none, and `approve` only updates

@@ -56,6 +56,9 @@ data Refusal { message: Text }
 // A save can fail after the new ledger has taken the old one's place.
 data DoubtfulSave { cause: io.Error }
 
+// A read that fails during an approval leaves no doubt, since nothing has been saved.
+data FailedRead { cause: io.Error }
+
 // No other command writes a file, and each of these two says how it does.
 claim never uses files except [files.read, init, approve]
 
@@ -206,11 +209,15 @@ fn approve(folder: Path, options: Options, code: Str) -> Text {
   claim warnings.likely_slips never called and warnings.names_without_hours never called
   claim warnings.unchecked_wages never called
 
-  var files = read_files(folder, options), output = ""
+  // Without this, a missing folder or ledger would be reported as a save that failed.
+  _ = read_files(folder, options)
+
+  var output = ""
   now = Clock.now()
   path = path_of(folder, :ledger)
 
-  // What's owed is worked out during the update, so that two approvals can't both pay it.
+  // What's owed is worked out during the update, so that two approvals can't both pay it. The files
+  // are read there too, since they may be corrected while this one waits for its turn.
   io.update(path, saved => {
     claim if succeeds { saved is some(had) and result.starts_with(had) }
 
@@ -226,15 +233,38 @@ fn approve(folder: Path, options: Options, code: Str) -> Text {
       }
     }
 
-    bytes = saved else fail io.error(path, :missing)
-    files.ledger = bytes.utf8() else fail io.error(path, :not_utf8)
+    var files = read_files(folder, options) catch io.Error(cause) { fail FailedRead { cause } }
+    if saved != files.ledger.bytes { fail records_changed }
+
+    old_ledger = copy files.ledger
     output = record_owed(edit files, options, code, now)
-    copy files.ledger.bytes
+    new_ledger = replace(edit files.ledger, old_ledger)
+    if not are_unchanged(files, folder, options) { fail records_changed }
+
+    new_ledger.into_bytes()
   }) catch io.Error(cause) {
     fail DoubtfulSave { cause }
   }
 
   output
+}
+
+const records_changed = Refusal {
+  message: "the records changed while approving, so nothing was recorded; preview again",
+}
+
+// This compares contents, since a correction can leave a file's size and time as they were.
+fn are_unchanged(files: Files, folder: Path, options: Options) -> Bool {
+  current = read_files(folder, options) catch e {
+    match e {
+      io.Error(cause) if cause.reason is not :missing | :not_utf8 | :changed => fail FailedRead {
+        cause,
+      }
+      else => return false
+    }
+  }
+
+  current == files
 }
 
 // Adds what's owed to `files.ledger`, and returns what to tell the clerk.
@@ -310,6 +340,7 @@ fn main() -> u8 {
       Problem(problem) => complain(1, problem.describe())
       Refusal(refusal) => complain(1, refusal.message)
       io.Error(error) => complain(2, error.unquoted())
+      FailedRead(read) => complain(2, read.cause.unquoted())
       DoubtfulSave(save) => complain(
         2,
         "{save.cause.unquoted()}; the approval may have been recorded, so run it again and see ledger.csv",

@@ -101,7 +101,7 @@ test "bad records exit with 1, and a missing file with 2" with scenarios {
     write_file("pay/rates.csv", "employee,effective,rate\n")
     expect run_command("preview {usual}")
       == refused(1, "hours.csv, line 2: Ann has no pay rate on 2026-01-05")
-    expect run_command("preview other --threshold 40 --extra 0.5")
+    expect run_command("{each("preview", "approve --code 0")} other --threshold 40 --extra 0.5")
       == refused(2, "other/hours.csv: no such file or folder")
   })
 }
@@ -255,7 +255,7 @@ test "a save that fails once the new ledger is in place says that it may count" 
 }
 
 // More than an approval makes, so that each of its calls to the disk fails in some run.
-const disk_calls = 50
+const disk_calls = 100
 
 test "whatever fails, the clerk is told of an approval that was recorded" with scenarios {
   (failing, is_output_closed) = (each(0..=disk_calls), each(false, true))
@@ -594,7 +594,11 @@ fn approvals_with_change(command: Str, file: Sheet, contents: [u8]?) -> List<Int
       () => run_command(command),
       _ => {
         if contents is some(bytes) { write_file(path, bytes) } else { remove_file(path) }
-        main_host().edit_disk(disk => disk.files.any((name, _) => not name.ends_with(".csv")))
+
+        // The new ledger is written to a hidden file, which is empty until then.
+        main_host().edit_disk(
+          disk => disk.files.any((name, held) => not name.ends_with(".csv") and not held.is_empty())
+        )
       },
     )
     was_saving = paused else return runs
@@ -651,5 +655,24 @@ test "a file that's saved as it was, or that an approval doesn't use, doesn't st
     runs = approvals_with_change(approve_both, :rates, rates)
       + approvals_with_change("approve {usual} --code 99a056c504", :wages, none)
     expect runs.all(each => each.ran.exit_code == 0 and each.has_recorded)
+  })
+}
+
+test "a file that can't be read is never reported as a save that failed" with scenarios {
+  operation = each(1..=file_operations)
+  with_example(() => {
+    (ran, _) = sim.pause_at_file_operation(
+      operation,
+      1m,
+      () => run_command(approve_both),
+      _ => {
+        main_host().edit_disk(disk => { disk.denied = ["pay/rates.csv"] })
+      },
+    )
+    if recorded().is_empty() {
+      expect ran == refused(2, "pay/rates.csv: access is denied")
+    } else {
+      expect ran.exit_code == 0
+    }
   })
 }
