@@ -4,7 +4,7 @@ import server/scenarios {
   CommandResult, check_all_or_nothing, check_concurrent, main_host, read_file, read_file_bytes,
   remove_file, run_command, set_disk_fault, start_command, write_file,
 }
-import ./helpers { approval_of }
+import ./helpers { approval_of, output_of }
 
 const hours: [u8] = embed "../example/hours.csv"
 const rates: [u8] = embed "../example/rates.csv"
@@ -674,5 +674,58 @@ test "a file that can't be read is never reported as a save that failed" with sc
     } else {
       expect ran.exit_code == 0
     }
+  })
+}
+
+test "--from doesn't call an adjustment overpaid if an earlier week needs it" with scenarios {
+  with_example(() => {
+    revise_bonus("2026-01-19", "2026-01-25", "500.00")
+    _ = run_command(approval_of(usual))
+    revise_bonus("2026-01-05", "2026-01-11", "500.00")
+    expect output_of("preview {usual} --from 2026-01-19") == """
+      Hours beyond 40 earn an extra 0.5 of the regular rate. Workweeks start on monday.
+      Only the weeks from 2026-01-19 on are included.
+
+      Employee  Premium due  Payroll paid  Adjusted  Overpaid  Owed
+      Ann             55.00         50.00     32.78      0.00  0.00
+      Bo               0.00          0.00      0.00      0.00  0.00
+      Total           55.00         50.00     32.78      0.00  0.00
+
+      Nothing is owed.
+
+      """
+  })
+}
+
+fn write_ledger(rows: Str) { write_file("pay/ledger.csv", concat([empty_ledger, rows])) }
+
+test "--from calls overpaid only the premium and back pay that no week needs" with scenarios {
+  with_example(() => {
+    write_file("pay/rates.csv", concat([rates, "Ann,2026-01-12,20.0000\n"]))
+    revise_bonus("2026-01-05", "2026-01-25", "0")
+    write_ledger(
+      "1,then,Ann,2026-01-19,14.26,64.26,40.0000,0.5000\n1,then,Ann,2026-01-19,90.00,990.00,,\n"
+    )
+    expect output_of("preview {with_back_pay} --from 2026-01-19") == """
+      Hours beyond 40 earn an extra 0.5 of the regular rate. Workweeks start on monday.
+      Only the weeks from 2026-01-19 on are included.
+
+      Employee  Premium due  Payroll paid  Adjusted  Overpaid  Owed
+      Ann             50.00         50.00     14.26      8.26  0.00
+      Bo               0.00          0.00      0.00      0.00  0.00
+      Total           50.00         50.00     14.26      8.26  0.00
+
+      Ann: earlier adjustments overpaid 8.26, which will count toward later ones.
+
+      Employee  Wages due  Payroll paid  Adjusted  Overpaid  Owed
+      Ann          900.00        900.00     90.00     30.00  0.00
+      Bo             0.00          0.00      0.00      0.00  0.00
+      Total        900.00        900.00     90.00     30.00  0.00
+
+      Ann: earlier back pay overpaid 30.00, which will count toward later back pay.
+
+      Nothing is owed.
+
+      """
   })
 }
