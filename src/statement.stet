@@ -271,6 +271,15 @@ pub fn Statement.limited_to(take self, from: Date?) -> Statement {
     if (old self).owes_only_checked_weeks(employee) { result.owes_only_checked_weeks(employee) }
   }
 
+  // Leaving weeks out never has more money called overpaid.
+  claim every kind: Kind {
+    result.ledger_overpaid(kind) <= (old self).ledger_overpaid(kind)
+  }
+
+  claim every kind: Kind {
+    result.payroll_overpaid(kind) <= (old self).payroll_overpaid(kind)
+  }
+
   if from is some(day) {
     @lines.retain(line => time.days_between(line.week.start, day) < 7)
   }
