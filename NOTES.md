@@ -1,10 +1,7 @@
 # Notes
 
 ## Open questions about the spec
-- With `--from`, should an included week's spare adjustment show as overpaid if an earlier week uses
-  it up? It does, with the usual note that it "will count toward later ones", since the ticket has
-  the tables and notes cover only included weeks. A run without the option shows no such overpayment.
-  No payment depends on this.
+None.
 
 ## Rules that must always hold
 1. Nothing is paid twice. Every earlier adjustment counts as paid, so after an approval the same
@@ -33,6 +30,7 @@
 13. `--from` changes no week's figures, and isn't remembered. An included week is owed just what a run
     without the option would offer for it.
 14. An approval never pays by records that were corrected before it was ready to save.
+15. `--from` never calls more money overpaid than a run without it does.
 
 ## Other rules
 - Names have to match exactly, in case and accents too, apart from the spaces around them, which

@@ -106,8 +106,9 @@ still owed for her first week.
 
 The earlier weeks are still read and worked out. So a mistake in them stops the command, they keep
 their shares of bonuses, and an adjustment that one of them no longer needs can cover an included week,
-as `explain` shows. The tables and their notes count only included weeks, so an adjustment that they
-call overpaid may be covering an earlier week. Run without the option before recovering one.
+as `explain` shows. The tables and their notes count only included weeks, but an adjustment that's
+covering an earlier week isn't called overpaid. What adjustments or back pay overpaid is the smaller of
+the included weeks' figure and that of a run without the option.
 
 ## Warnings
 
@@ -193,7 +194,9 @@ them into one cell.
   are paid first. Once that's paid, nothing more is owed unless a week's figures change.
   All of this is for the employee's whole history, before `--from` leaves any of it out.
 - **Overpaid.** Payroll's figure is what it paid above what each week is due, and the ledger's is what
-  its adjustments paid above all that payroll left unpaid. Each counts only included weeks.
+  its adjustments paid above all that payroll left unpaid. With `--from`, payroll's counts only
+  included weeks, and the ledger's is the smaller of its figures for those and for all weeks, so neither
+  is ever more than it is without the option.
   Without `--from`, paid plus owed equals due plus overpaid, for each employee and kind.
 - **From a date.** `--from` includes just the weeks that end on or after its date, each with the figures
   that it has without the option. Nothing is offered for an earlier week. Once the included weeks are

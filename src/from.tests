@@ -192,16 +192,16 @@ test "an earlier week's spare back pay covers the included weeks" with scenarios
   })
 }
 
-// NOTES.md has this as an open question.
-test "an included week's spare adjustment shows as overpaid, though an earlier week uses it"
+test "an included week's spare adjustment isn't overpaid if an earlier week uses it"
     with scenarios {
   with_files(three_weeks(), () => {
     put_bonus_on("2026-01-19")
     _ = output_of(approval_of(usual))
     put_bonus_on("2026-01-05")
 
-    expect output_of("preview {usual} --from 2026-01-19")
-      .contains("Ann: earlier adjustments overpaid 5.00")
+    explanation = output_of("explain {usual} --from 2026-01-19")
+    expect explanation.contains("  Adjustments that this week doesn't need    5.00\n")
+    expect not explanation.contains("overpaid")
     expect output_of(approval_of(usual)).ends_with("Total       4.00\n")
   })
 }

@@ -342,7 +342,12 @@ fn Worker.payroll_overpaid(self, rules: Rules, weeks: [Int]) -> Int {
 }
 
 fn Worker.ledger_overpaid(self, rules: Rules, weeks: [Int]) -> Int {
-  max(sum_over(weeks, @adjusted) - sum_over(weeks, @unpaid(rules)), 0)
+  overadjusted(@unpaid(rules), @adjusted, weeks)
+}
+
+// The smaller of the included weeks' figure and that of a run without --from.
+fn overadjusted(unpaid: [Int], adjusted: [Int], weeks: [Int]) -> Int {
+  max(min(sum_over(weeks, adjusted) - sum_over(weeks, unpaid), adjusted.sum() - unpaid.sum()), 0)
 }
 
 // All that the employee lacks, less what the weeks that are left out have first call on.
@@ -384,7 +389,7 @@ fn Worker.wages_overpaid(self, weeks: [Int]) -> Int {
 }
 
 fn Worker.back_pay_overpaid(self, weeks: [Int]) -> Int {
-  max(sum_over(weeks, @back_paid) - sum_over(weeks, @unpaid_wages()), 0)
+  overadjusted(@unpaid_wages(), @back_paid, weeks)
 }
 
 fn wages_row(title: Str, workers: [Worker], weeks: [Int]) -> Text {

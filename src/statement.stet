@@ -29,12 +29,16 @@ pub fn Line.balance(self, kind: Kind) -> Balance {
   }
 }
 
+// What the ledger has paid that no week needs.
+pub data Spare { premium: Money, wages: Money }
+
 pub data Statement {
   employee: Text,
   lines: List<Line>,        // For the weeks that the command includes.
   week_starts: List<Date>,  // Of every week in which the employee has a row of hours.
   bonuses: List<Bonus>,
   latest_approval: Approval?,
+  spare: Spare,
 }
 
 // It's this employee's statement, and any back pay in it is for one of their checked weeks.
@@ -212,6 +216,12 @@ pub fn recalculate(employee: Employee, policy: Policy) -> Statement {
     }
   }
 
+  claim every kind: Kind {
+    if succeeds {
+      result.ledger_overpaid(kind).units == ledger_excess(result.lines, kind)
+    }
+  }
+
   // Every cent beyond what's due is reported as overpaid, and no other is. Nobody gets another
   // adjustment while the earlier ones have overpaid them.
   claim every kind: Kind {
@@ -252,7 +262,15 @@ pub fn recalculate(employee: Employee, policy: Policy) -> Statement {
     week_starts: employee.weeks.map(week => week.start),
     bonuses: employee.bonuses,
     latest_approval: employee.latest_approval,
+    spare: Spare { premium: spare_in(lines, :premium), wages: spare_in(lines, :wages) },
   }
+}
+
+// What the ledger has paid for these weeks beyond what they need together.
+fn spare_in(lines: [Line], kind: Kind) -> Money {
+  claim result.units == ledger_excess(lines, kind)
+
+  settle.ledger_overpaid(lines.map(line => line.balance(kind).account))
 }
 
 fn wage_account(week: Week) -> Account {
@@ -266,7 +284,16 @@ fn wage_account(week: Week) -> Account {
 // of the weeks were settled together, or an earlier week's spare adjustment would be paid again.
 pub fn Statement.limited_to(take self, from: Date?) -> Statement {
   claim result.lines == (old @lines).filter(line => workweek.is_included(line.week.start, from))
-  claim result == Statement { ..old self, lines: result.lines }
+  claim result == Statement { ..old self, lines: result.lines, spare: result.spare }
+  claim every kind: Kind {
+    result.ledger_overpaid(kind).units
+      == if from is none {
+        (old self).ledger_overpaid(kind).units
+      } else {
+        min((old self).ledger_overpaid(kind).units, ledger_excess(result.lines, kind))
+      }
+  }
+
   claim every employee: Employee {
     if (old self).owes_only_checked_weeks(employee) { result.owes_only_checked_weeks(employee) }
   }
@@ -282,6 +309,10 @@ pub fn Statement.limited_to(take self, from: Date?) -> Statement {
 
   if from is some(day) {
     @lines.retain(line => time.days_between(line.week.start, day) < 7)
+
+    // What the included weeks don't need may be covering an earlier one.
+    @spare.premium = min(@spare.premium, spare_in(@lines, :premium))
+    @spare.wages = min(@spare.wages, spare_in(@lines, :wages))
   }
 
   self
@@ -300,9 +331,14 @@ pub fn Statement.payroll_overpaid(self, kind: Kind) -> Money {
 }
 
 pub fn Statement.ledger_overpaid(self, kind: Kind) -> Money {
-  claim result.units == max(-settle.outstanding(@lines.map(line => line.balance(kind).account)), 0)
+  match kind {
+    :premium => @spare.premium
+    :wages => @spare.wages
+  }
+}
 
-  settle.ledger_overpaid(@lines.map(line => line.balance(kind).account))
+spec fn ledger_excess(lines: [Line], kind: Kind) -> Int {
+  max(-settle.outstanding(lines.map(line => line.balance(kind).account)), 0)
 }
 
 spec fn payroll_excess(a: Account) -> Int { max(a.payroll_paid.units - a.due.units, 0) }
