@@ -729,3 +729,16 @@ test "--from calls overpaid only the premium and back pay that no week needs" wi
       """
   })
 }
+
+test "a thousand written 1.000 isn't read as 1.00" with scenarios {
+  with_example(() => {
+    write_file("pay/wages.csv", wages.replace("1000.00", "1.000"))
+    expect run_command("preview {with_back_pay}")
+      == refused(1, "wages.csv, line 2: wages must be a number with at most 2 decimal places")
+
+    revise_bonus("2026-01-05", "2026-01-25", "1.500")
+    expect run_command("approve {usual} --code 754c9f58a0")
+      == refused(1, "bonuses.csv, line 2: amount must be a number with at most 2 decimal places")
+    expect recorded().is_empty()
+  })
+}
