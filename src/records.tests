@@ -175,3 +175,68 @@ test "no spaces around a name change what's read, in any file" (padding: [Paddin
   expect employees == read(padded_files([Padding {}; 7]), :monday)
   expect employees.map(each => "{each.name}: {each.bonuses[0].name}") == ["Zoë Lee: Q1 sales"]
 }
+
+// Good records, but that one of their cells holds `cell`. The cells are counted through all of the
+// files, so a column that's added is tried too.
+fn files_with_cell(position: Int, cell: Str) -> Files {
+  var rows = List<Text>(), passed = 0
+  for sample in sample_rows {
+    var cells = sample.split(',').map(each => Text(each))
+    if 0 <= position - passed < cells.size { cells[position - passed] = cell }
+    passed += cells.size
+    rows.push(cells.join(","))
+  }
+
+  files_of(rows[0], rows[1], rows[2], rows[3], rows[4], rows[5])
+}
+
+const sample_rows = [
+  "Ann,2026-01-05,8",
+  "Ann,2026-01-01,20",
+  "Ann,Q1,2026-01-01,2026-03-31,100,hours",
+  "Ann,2026-01-05,30",
+  "1,then,Ann,2026-01-05,2,32,40,0.5",
+  "Ann,2026-01-05,160",
+]
+
+type Hundredths = Int where 1 <= it <= 99_999
+type Zeros = Int where 1 <= it <= 20
+
+test "in any column, money is refused with a third place, and nothing else is for its zeros" (
+  number: Hundredths,
+  zeros: Zeros,
+  is_padded: Bool,
+) {
+  (open, close) = if is_padded { ("\" +", "\t\"") } else { ("", "") }
+  start = "{open}{number / 100}.{(number % 100).zero_pad(2)}"
+  var sums = 0
+  for position in 0..sample_rows.sum(row => row.split(',').count()) {
+    plain = complaint(files_with_cell(position, "{start}{close}"))
+    with_digit = complaint(files_with_cell(position, "{start}1{close}"))
+    with_zeros = complaint(files_with_cell(position, "{start}{"0".repeat(zeros)}{close}"))
+    if with_digit.ends_with("at most 2 decimal places") {
+      expect (plain, with_zeros) == ("accepted", with_digit)
+      sums += 1
+    } else {
+      expect (with_zeros == "accepted") == (plain == "accepted")
+    }
+  }
+
+  expect sums == 5
+}
+
+test "money is found by its column's name, and an extra column isn't taken for it" {
+  files = files_of(day, rate)
+  expect complaint(Files { ..files, payments: " Premium ,week,employee\n-.000,2026-01-05,Ann\n" })
+    == "payments.csv, line 2: premium must be a number with at most 2 decimal places"
+  expect complaint(Files {
+    ..files,
+    payments: "employee,week,premium,wages,amount\nAnn,2026-01-05,1.,1.000,1.000\n",
+  }) == "accepted"
+}
+
+test "an exponent can't give money a third place" {
+  expect complaint(files_of(day, rate, wages: "Ann,2026-01-05,1.5e-1\n")) == "accepted"
+  expect complaint(files_of(day, rate, wages: "Ann,2026-01-05,{each("1000e-3", "1.50E-1")}\n"))
+    == "wages.csv, line 2: wages must be a number with at most 2 decimal places"
+}
