@@ -86,5 +86,6 @@ None.
 - The records have changed while approving if a file that it uses, even the ledger, has any other
   bytes or is gone. One that it can't read again for another reason is exit 2, and nothing is recorded.
 - The ledger's times are in UTC. No other date is compared with today's.
-- Hours, rates and the extra fraction have up to four decimal places, and money has two. A day has at
-  most 24 hours, a rate is at most a million, and one sum of money at most a billion.
+- Hours, rates and the extra fraction have up to four decimal places, and may have zeros after those.
+  Money has two, and a third is refused even if it's 0, as it is in the ledger's `amount` and `due`.
+- A day has at most 24 hours, a rate is at most a million, and one sum of money at most a billion.

@@ -125,7 +125,8 @@ no figure or code, and never stops an approval. NOTES.md has the exact rules.
 
 ## The files
 
-`overtime init FOLDER` creates these CSV files. Dates are written as 2026-01-05.
+`overtime init FOLDER` creates these CSV files. Dates are written as 2026-01-05. A sum of money has at
+most two decimal places and no thousands separator, so `1.000` is refused.
 
 | File | Columns | |
 |-|-|-|

@@ -1,13 +1,13 @@
 // Reads the rows of the clerk's CSV files, and says which line is at fault when it can't.
 import csv
 
-pub table Sheet | file: Str {
-  hours         | "hours.csv"
-  rates         | "rates.csv"
-  bonuses       | "bonuses.csv"
-  payments      | "payments.csv"
-  wages         | "wages.csv"
-  ledger        | "ledger.csv"
+pub table Sheet | file: Str      | money_columns: [Str] {
+  hours         | "hours.csv"    | []
+  rates         | "rates.csv"    | []
+  bonuses       | "bonuses.csv"  | ["amount"]
+  payments      | "payments.csv" | ["premium"]
+  wages         | "wages.csv"    | ["wages"]
+  ledger        | "ledger.csv"   | ["amount", "due"]
 }
 
 // Something in a file that the clerk has to correct.
@@ -81,6 +81,7 @@ pub fn Reader.next(edit self) -> Row? {
       fail Problem { sheet: @sheet, line: bad.line, message: "{culprit} {bad.message}{hint}" }
     }
 
+    refuse_extra_places(@sheet, @reader)
     @seen = proof_only(@seen + [row])
     return row
   }
@@ -93,6 +94,27 @@ pub fn Reader.line(self) -> Int { @reader.line }
 
 fn syntax_problem(sheet: Sheet, bad: csv.ParseError) -> Problem {
   Problem { sheet, line: bad.line, message: "{bad.kind.message()}" }
+}
+
+// A Decimal is read with any number of zeros at its end, but 1.000 may well mean a thousand.
+fn refuse_extra_places(sheet: Sheet, reader: csv.Reader) {
+  for column in sheet.money_columns {
+    cell = reader.get(column) else panic("the row was read, so it has its columns")
+    if decimal_places(cell.trim()) > 2 {
+      message = "{column} must be a number with at most 2 decimal places"
+      fail Problem { sheet, line: reader.line, message }
+    }
+  }
+}
+
+const exponent_marks = ascii_set("eE")
+
+fn decimal_places(number: Str) -> Int {
+  end = number.find_in(exponent_marks) else number.size
+  places = (number[..end].cut('.').1 else "").size
+  if end == number.size { return places }
+
+  places - (number[end + 1..].to_int() else panic("it was read as a number"))
 }
 
 fn is_blank(cells: [Text]) -> Bool {
