@@ -742,3 +742,39 @@ test "a thousand written 1.000 isn't read as 1.00" with scenarios {
     expect recorded().is_empty()
   })
 }
+
+test "an approval with --from doesn't silence the warning that earlier weeks are repriced"
+    with scenarios {
+  with_example(() => {
+    lower = "pay --threshold 35 --extra 0.5"
+    _ = output_of(approval_of(usual))
+    _ = output_of(approval_of("{lower} --from 2026-01-19"))
+    expect output_of("preview {lower}") == """
+      Hours beyond 35 earn an extra 0.5 of the regular rate. Workweeks start on monday.
+
+      Employee  Premium due  Payroll paid  Adjusted  Overpaid    Owed
+      Ann            379.56        150.00    103.04      0.00  126.52
+      Bo              81.00         40.00      0.00      0.00   41.00
+      Total          460.56        190.00    103.04      0.00  167.52
+
+      Warning: Ann's week of 2026-01-05 was last approved with --threshold 40 --extra 0.5; this run reprices it
+      Warning: Ann has no row in payments.csv for 1 of the weeks owed, starting with 2026-01-12; is a payment missing?
+      To record this, run approve with the same options and --code 49b76e51e1
+
+      """
+
+    expect output_of("preview {lower} --from 2026-01-12") == """
+      Hours beyond 35 earn an extra 0.5 of the regular rate. Workweeks start on monday.
+      Only the weeks from 2026-01-12 on are included.
+
+      Employee  Premium due  Payroll paid  Adjusted  Overpaid   Owed
+      Ann            192.78         50.00     78.52      0.00  64.26
+      Bo               0.00          0.00      0.00      0.00   0.00
+      Total          192.78         50.00     78.52      0.00  64.26
+
+      Warning: Ann has no row in payments.csv for 1 of the weeks owed, starting with 2026-01-12; is a payment missing?
+      To record this, run approve with the same options and --code daa5221180
+
+      """
+  })
+}
