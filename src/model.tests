@@ -60,6 +60,7 @@ data Worker {
   payments: List<Payment> = [],
   adjusted: [Int; week_count] = [0; week_count],
   approved_with: Rules? = none,
+  week_approved_with: [Rules?; week_count] = [none; week_count],
   wages: List<Payment> = [
     Payment { week: 0, cents: 120_000 },
     Payment { week: 1, cents: 0 },
@@ -229,6 +230,7 @@ fn Model.approve(edit self, only: Person?) {
       if amount == 0 or not included.has(week) { continue }
       worker.adjusted[week] += amount
       worker.approved_with = @rules
+      worker.week_approved_with[week] = @rules
       money = "{hundredths(amount)},{hundredths(worker.due(week, @rules))}"
       @ledger.push("{@approvals + 1},{worker.name},{date_of(7 * week)},{money},{policy}")
     }
@@ -490,11 +492,24 @@ fn Worker.explain_wages(self, week: Int) -> List<Text> {
   lines
 }
 
-fn Worker.other_numbers(self, rules: Rules) -> List<Text> {
-  was = @approved_with else return []
-  if was == rules { return [] }
-  options = "--threshold {shortest(was.threshold * 25)} --extra {shortest(was.percent)}"
-  ["{@name} was last approved with {options}; this run reprices every past week"]
+fn Rules.options(self) -> Text {
+  "--threshold {shortest(@threshold * 25)} --extra {shortest(@percent)}"
+}
+
+fn Worker.other_numbers(self, rules: Rules, included: [Int]) -> List<Text> {
+  if @approved_with is some(was) and was != rules {
+    return ["{@name} was last approved with {was.options()}; this run reprices every past week"]
+  }
+
+  owed = @owed(rules)
+  for week in included {
+    if owed[week] > 0 and @week_approved_with[week] is some(was) and was != rules {
+      which = "{@name}'s week of {date_of(7 * week)}"
+      return ["{which} was last approved with {was.options()}; this run reprices it"]
+    }
+  }
+
+  []
 }
 
 fn Worker.no_payment(self, rules: Rules, included: [Int]) -> List<Text> {
@@ -528,7 +543,7 @@ fn Worker.no_wages(self, included: [Int]) -> List<Text> {
 }
 
 fn Model.warnings(self, chosen: [Worker]) -> List<Text> {
-  var lines = chosen.flat_map(worker => worker.other_numbers(@rules))
+  var lines = chosen.flat_map(worker => worker.other_numbers(@rules, @included()))
     + chosen.flat_map(worker => worker.no_payment(@rules, @included()))
     + chosen.flat_map(worker => worker.missing_hours())
   if @uses_back_pay {
@@ -663,6 +678,7 @@ fn Model.restore(edit self, earlier: [Worker]) {
       ..was,
       adjusted: @workers[at].adjusted,
       approved_with: @workers[at].approved_with,
+      week_approved_with: @workers[at].week_approved_with,
       back_paid: @workers[at].back_paid,
     }
   }
@@ -777,6 +793,20 @@ test "spare adjustments on either side of --from match the model" with scenarios
     :correct(:ann, :raise(0, each(1900, 2200))),
     :correct(:ann, :raise(14, each(1900, 2300))),
     :use_from(each(13, 14)),
+    :approve(none),
+    :use_from(none),
+  ])
+}
+
+test "weeks that were last approved with different numbers match the model" with scenarios {
+  check_history([
+    :approve(each(none, Person.bo)),
+    :change_rules(
+      each(Rules { threshold: 140, percent: 50 }, Rules { threshold: 160, percent: 75 })
+    ),
+    :use_from(21),
+    :approve(each(none, Person.ann)),
+    :use_from(each(0, 7)),
     :approve(none),
     :use_from(none),
   ])
