@@ -63,10 +63,12 @@ None.
   and the second line gives that date itself.
 - `preview` and `explain` print five kinds of warning, in the order below. Within a kind, employees
   are in the table's order. The first four are only for employees that the command includes.
-  With `--from`, the second and fourth count only included weeks, and the others ignore it.
+  With `--from`, the second and fourth count only included weeks, the first names only an included
+  week, and the rest ignore it.
   1. Other numbers: the employee's latest approval used another threshold or fraction, by value, even
      if nothing is owed. The latest is their premium row in the ledger with the highest approval
-     number, and the later row on a tie.
+     number, and the later row on a tie. If it used the same numbers, the warning is for the earliest
+     week, if any, that's offered some premium and whose own latest premium row has other numbers.
   2. No payment: weeks that are owed some premium have no row of the employee's in payments.csv. It
      counts them and gives the earliest. Any row that names the week's first day will do, even one of
      0.00, but a ledger row won't.

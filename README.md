@@ -117,11 +117,14 @@ no figure or code, and never stops an approval. NOTES.md has the exact rules.
 
 | It warns that | If that's no slip |
 |-|-|
-| An employee was last approved with another `--threshold` or `--extra`. A run's numbers reprice every past week. | Approve it. For a policy that only applies from now on, start a new folder, since `--from` isn't remembered. |
+| An employee was last approved with another `--threshold` or `--extra`, or else a week that's offered some premium was, and then the earliest is named. A run's numbers reprice every past week. | Approve it. For a policy that only applies from now on, start a new folder, since `--from` isn't remembered. |
 | A week that's owed some premium has no row in payments.csv. | Add a row of 0.00, to say that payroll paid nothing. |
 | A bonus covers weeks before or after its employee's hours, so all of it goes to the weeks that are there. A gap between two weeks is taken as leave. | Add a row of 0 hours in the bonus's first or last week. That day needs a rate too. |
 | With `--back-pay`, a week that was worked has no row in wages.csv, so its wages weren't checked. | Ignore it, or add what payroll paid. A row of 0.00 means that all of the week's wages are owed. |
 | A name has a rate or a bonus but no hours, and may be misspelled. | Ignore it. |
+
+Only the ledger's premium rows say which numbers were used. So **a week with no premium row can't get
+the warning that it's repriced,** even if an earlier run with other numbers found that it was owed nothing.
 
 ## The files
 

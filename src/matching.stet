@@ -71,7 +71,7 @@ spec fn have_distinct_names(employees: [Employee]) -> Bool {
 // no worked week can't match, and has to be refused.
 spec fn Employee.matches(self, rows: Rows, first_day: Weekday) -> Bool {
   @bonuses == bonuses_of(rows.bonuses, @name)
-    and is_latest(@latest_approval, rows.ledger, @name)
+    and is_latest(@latest_approval, rows.ledger, @name, none)
     and (every week in @weeks {
       not week.days.is_empty() and week.matches(rows, @name, first_day)
     })
@@ -99,6 +99,7 @@ spec fn Week.matches(self, rows: Rows, name: Str, first_day: Weekday) -> Bool {
     and @wages.by_payroll.units == wages_cents(rows.wages, name, @start)
     and @wages.has_payroll_row == (not @days.is_empty() and has_wages_for(rows.wages, name, @start))
     and @wages.by_ledger.units == ledger_cents(rows.ledger, :wages, name, @start)
+    and is_latest(@latest_approval, rows.ledger, name, @start)
 }
 
 // Each day carries the rate that applies to its own date, so a raise reaches no earlier hours.
@@ -144,19 +145,24 @@ pub spec fn has_wages_for(rows: [WagesRow], name: Str, start: Date) -> Bool {
 }
 
 // It's from the employee's premium row with the highest approval number, and the later on a tie.
-spec fn is_latest(approval: Approval?, rows: [ledger.Entry], name: Str) -> Bool {
-  latest = approval else return every row in rows { not pays(row, :premium, name) }
+// With a `week`, only that week's rows count.
+spec fn is_latest(approval: Approval?, rows: [ledger.Entry], name: Str, week: Date?) -> Bool {
+  latest = approval else return every row in rows { not pays_premium(row, name, week) }
   any at, row in rows {
-    pays(row, :premium, name)
+    pays_premium(row, name, week)
       and row.approval == latest.number
       and row.threshold == latest.policy.threshold
       and row.extra == latest.policy.extra
       and every other_at, other in rows {
-        if pays(other, :premium, name) {
+        if pays_premium(other, name, week) {
           other.approval < row.approval or (other.approval == row.approval and other_at <= at)
         }
       }
   }
+}
+
+spec fn pays_premium(row: ledger.Entry, name: Str, week: Date?) -> Bool {
+  pays(row, :premium, name) and (week is none or row.week == week)
 }
 
 spec fn pays(row: ledger.Entry, kind: Kind, name: Str) -> Bool {

@@ -36,6 +36,7 @@ pub data Week {
   days: List<RatedDay> = [],
   premium: Paid = Paid {},
   wages: Paid = Paid {},
+  latest_approval: Approval? = none,
 }
 
 pub fn Week.paid(self, kind: Kind) -> edit Paid {
@@ -352,12 +353,24 @@ fn Drafts.add_adjustment(edit self, row: ledger.Entry, line: Int) {
     }
   }
 
-  @paid_week(row.employee.text, row.week, :ledger, line).paid(row.kind()).by_ledger += row.amount
+  edit week = @paid_week(row.employee.text, row.week, :ledger, line)
+  week.paid(row.kind()).by_ledger += row.amount
+  week.latest_approval = later_approval(week.latest_approval, row)
 
   // Only that week has changed, and it has gained just this row.
   spec paid = self
   spec now = @draft(row.employee.text).week(row.week)
+  spec before = (old self).draft(row.employee.text).week(row.week)
   prove @has_replaced(old self, row.employee.text, row.week, now)
+  prove every rows: Rows {
+    if (old self).matches(rows) {
+      is_latest(now.latest_approval, rows.ledger + [row], row.employee.text, row.week)
+    }
+  } by {
+    prove before.start == row.week and before.matches(rows, row.employee.text, @first_day)
+    prove is_latest(before.latest_approval, rows.ledger, row.employee.text, row.week)
+  }
+
   prove every rows: Rows {
     if (old self).matches(rows) {
       @has_matching_weeks(Rows { ..rows, ledger: rows.ledger + [row] })
@@ -376,13 +389,30 @@ fn Drafts.add_adjustment(edit self, row: ledger.Entry, line: Int) {
       @has_matching_weeks(Rows { ..rows, ledger: rows.ledger + [row] })
     }
   }
+
+  prove every rows: Rows {
+    every name: Text {
+      if (old self).matches(rows) {
+        is_latest(@draft(name).latest_approval, rows.ledger + [row], name, none)
+      }
+    }
+  } by {
+    prove is_latest((old self).draft(name).latest_approval, rows.ledger, name, none)
+    cases name == row.employee.text
+  }
 }
 
 // A spreadsheet may have sorted the ledger, so the last row needn't be the latest.
 fn later_approval(known: Approval?, row: ledger.Entry) -> Approval? {
   claim every rows: Rows {
-    if is_latest(known, rows.ledger, row.employee.text) {
-      is_latest(result, rows.ledger + [row], row.employee.text)
+    if is_latest(known, rows.ledger, row.employee.text, none) {
+      is_latest(result, rows.ledger + [row], row.employee.text, none)
+    }
+  }
+
+  claim every rows: Rows {
+    if is_latest(known, rows.ledger, row.employee.text, row.week) {
+      is_latest(result, rows.ledger + [row], row.employee.text, row.week)
     }
   }
 

@@ -2,11 +2,17 @@
 import time { Date }
 import ./bonus { Bonus }
 import ./overtime { Policy }
-import ./records { Employee }
+import ./records { Approval, Employee }
 import ./statement { Line, Statement }
 
 spec fn is_repriced(statement: Statement, policy: Policy) -> Bool {
-  statement.latest_approval is some(latest)
+  has_other_numbers(statement.latest_approval, policy) or any line in statement.lines {
+    line.premium.owed > 0 and has_other_numbers(line.week.latest_approval, policy)
+  }
+}
+
+spec fn has_other_numbers(approval: Approval?, policy: Policy) -> Bool {
+  approval is some(latest)
     and (latest.policy.threshold != policy.threshold or latest.policy.extra != policy.extra)
 }
 
@@ -30,13 +36,14 @@ pub fn likely_slips(statements: [Statement], policy: Policy) -> List<Text> {
       + statements.sum(each => each.bonuses.count(earned => outruns(earned, each.week_starts)))
 
   // A preview with no warning offers no money for a week that payroll hasn't reported on, or at
-  // numbers that the employee's last approval didn't use.
+  // numbers that the employee's last approval, or the week's own, didn't use.
   claim if result.is_empty() {
     every each in statements {
       every line in each.lines {
         line.premium.owed <= 0
           or (line.week.premium.has_payroll_row
-            and (each.latest_approval?.policy else policy) == policy)
+            and (each.latest_approval?.policy else policy) == policy
+            and (line.week.latest_approval?.policy else policy) == policy)
       }
     }
   }
@@ -75,12 +82,30 @@ pub fn names_without_hours(employees: [Employee]) -> List<Text> {
 fn other_numbers(statement: Statement, policy: Policy) -> Text? {
   claim (result is not none) == is_repriced(statement, policy)
 
-  approved = try statement.latest_approval?.policy
+  if other_options(statement.latest_approval, policy) is some(options) {
+    return "{statement.employee} was last approved with {options}; this run reprices every past week"
+  }
+
+  // The latest approval may have left some weeks out, as one with --from does.
+  for line in statement.lines {
+    if line.premium.owed > 0 and other_options(line.week.latest_approval, policy) is some(options) {
+      return "{statement.employee}'s week of {line.week.start} was last approved with {options}; this run reprices it"
+    }
+  }
+
+  none
+}
+
+// The approval's two options, if either differs from this run's.
+fn other_options(approval: Approval?, policy: Policy) -> Text? {
+  claim (result is not none) == has_other_numbers(approval, policy)
+
+  approved = try approval?.policy
   if approved == policy { return none }
 
   threshold = approved.threshold.text().without_trailing_zeros()
   extra = approved.extra.text().without_trailing_zeros()
-  "{statement.employee} was last approved with --threshold {threshold} --extra {extra}; this run reprices every past week"
+  "--threshold {threshold} --extra {extra}"
 }
 
 fn no_payment(statement: Statement) -> Text? {

@@ -113,3 +113,40 @@ test "the weeks that were worked and have no wages are counted" {
     "Ann has no row in wages.csv for 2 of the weeks worked, starting with 2026-01-12; those wages weren't checked",
   ]
 }
+
+// Ann's latest approval has the usual numbers, and is for a third week. Each of these is a row's
+// approval number, its day in January, its amount and its "threshold,extra".
+fn week_slips(approvals: [(Int, Str, Int, Str)], latest: Str = "40,0.5") -> List<Text> {
+  rows = approvals.map(
+    ((number, day, amount, policy)) => "{number},then,Ann,2026-01-{day},{amount},1,{policy}\n"
+  )
+  slips(
+    two_long_weeks + "Ann,2026-01-19,8\n",
+    payments: "Ann,2026-01-05,0\nAnn,2026-01-12,0\n",
+    ledger: "99,then,Ann,2026-01-19,1,1,{latest}\n{rows.join("")}",
+  )
+}
+
+fn week_repriced(day: Str, options: Str) -> List<Text> {
+  ["Ann's week of 2026-01-{day} was last approved with {options}; this run reprices it"]
+}
+
+test "only the earliest repriced week is named, and none if the employee is warned of" {
+  rows = [(1, "12", 1, "35,0.5"), (2, "05", 1, "40.0000,0.2500")]
+  expect week_slips(rows) == week_repriced("05", "--threshold 40 --extra 0.25")
+  expect week_slips(rows, latest: "30,0.5") == repriced("--threshold 30 --extra 0.5")
+}
+
+test "a week goes by the value of the numbers in its premium row with the highest approval" {
+  expect week_slips([(10, "05", 1, "40.00,0.500"), (9, "05", 1, "35,0.5")]).is_empty()
+  expect week_slips([(10, "05", 1, "35,0.5"), (9, "05", 1, "40,0.5"), (11, "05", 1, ",")])
+    == week_repriced("05", "--threshold 35 --extra 0.5")
+}
+
+test "a week that's offered no premium isn't repriced" {
+  expect week_slips([(1, "05", 80, "30,0.5"), (2, "12", 1, "35,0.5")])
+    == week_repriced("12", "--threshold 35 --extra 0.5")
+
+  // What the second week lacks is covered by the third week's adjustment.
+  expect week_slips([(1, "12", 79, "35,0.5")]).is_empty()
+}

@@ -14,7 +14,7 @@ spec fn Drafts.matches(self, rows: Rows) -> Bool {
 spec fn Draft.matches(self, rows: Rows, name: Str, first_day: Weekday) -> Bool {
   @rates == rates_of(rows.rates, name)
     and @bonuses == bonuses_of(rows.bonuses, name)
-    and is_latest(@latest_approval, rows.ledger, name)
+    and is_latest(@latest_approval, rows.ledger, name, none)
     and @has_matching_weeks(rows, name, first_day)
 }
 
@@ -77,6 +77,7 @@ proof fn Drafts.gains_day(
 
   require week.start == start, week.days == before.days + [day]
   require rows.lack_payroll(), week.premium == before.premium, week.wages == before.wages
+  require week.latest_approval == before.latest_approval
 
   spec more = Rows { ..rows, hours: rows.hours + [row] }
   claim @matches(more)
@@ -111,6 +112,7 @@ proof fn Drafts.gains_adjustment(self, was: Drafts, rows: Rows, row: ledger.Entr
   spec before = was.draft(row.employee.text).week(row.week)
 
   require week.start == before.start, week.days == before.days
+  require is_latest(week.latest_approval, rows.ledger + [row], row.employee.text, row.week)
   require every kind: Kind {
     week.paid(kind).by_payroll == before.paid(kind).by_payroll
       and week.paid(kind).has_payroll_row == before.paid(kind).has_payroll_row
@@ -140,6 +142,7 @@ spec fn Week.is_reordering_of(self, was: Week) -> Bool {
   @start == was.start
     and @premium == was.premium
     and @wages == was.wages
+    and @latest_approval == was.latest_approval
     and is_permutation(@days, was.days)
 }
 
