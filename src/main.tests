@@ -778,3 +778,33 @@ test "an approval with --from doesn't silence the warning that earlier weeks are
       """
   })
 }
+
+test "ledger rows that were pasted again are refused, and don't count twice" with scenarios {
+  with_example(() => {
+    _ = output_of(approval_of(usual))
+    saved = read_file("pay/ledger.csv") else panic("it's in the example")
+    write_ledger(saved[empty_ledger.size..].repeat(2))
+    revise_bonus("2026-01-05", "2026-01-25", "1000.00")
+
+    command = each("preview", "explain", "approve --code 0")
+    expect run_command("{command} {usual}") == refused(
+      1,
+      "ledger.csv, line 4: Ann already has this adjustment for 2026-01-05 in approval 1",
+    )
+    expect recorded().size == 4
+  })
+}
+
+test "repeated back pay is refused, whatever its amount and the options" with scenarios {
+  with_example(() => {
+    _ = output_of(approve_both)
+    saved = read_file("pay/ledger.csv") else panic("it's in the example")
+    write_file("pay/ledger.csv", "{saved}1,2026-02-02T09:00:00.000Z,Ann,2026-01-19,9.00,990.00,,\n")
+
+    options = each(" --employee Bo", " --back-pay", " --from 2026-02-02")
+    expect run_command("preview {usual}{options}") == refused(
+      1,
+      "ledger.csv, line 7: Ann already has this adjustment for 2026-01-19 in approval 1",
+    )
+  })
+}
