@@ -44,6 +44,17 @@ spec fn is_new_day(row: HoursRow, earlier: [HoursRow]) -> Bool {
   }
 }
 
+// No approval pays anyone the same kind twice for one week, so a row that's repeated can't count.
+pub spec fn repeat_no_adjustment(rows: [ledger.Entry]) -> Bool {
+  every at, row in rows {
+    every other in rows[..at] {
+      other.approval != row.approval
+        or other.week != row.week
+        or not pays(other, row.kind(), row.employee.text)
+    }
+  }
+}
+
 // Each week that has had back pay has a row of wages.
 pub spec fn cover_all_back_pay(wages: [WagesRow], entries: [ledger.Entry]) -> Bool {
   every entry in entries {

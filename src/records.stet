@@ -114,6 +114,7 @@ pub fn read(files: Files, first_day: Weekday) -> List<Employee> {
   }
 
   claim if succeeds { repeat_no_day(rows_in(files).hours) }
+  claim if succeeds { repeat_no_adjustment(rows_in(files).ledger) }
   claim if succeeds and files.wages is not none {
     cover_all_back_pay(rows_in(files).wages, rows_in(files).ledger)
   }

@@ -241,3 +241,29 @@ test "an exponent can't give money a third place" {
   expect complaint(files_of(day, rate, wages: "Ann,2026-01-05,{each("1000e-3", "1.50E-1")}\n"))
     == "wages.csv, line 2: wages must be a number with at most 2 decimal places"
 }
+
+// There are so few of these that most lists of them have two that are alike, or nearly so.
+data Identity { is_first_approval: Bool, is_ann: Bool, is_first_week: Bool, is_back_pay: Bool }
+
+test "a ledger is refused just if it repeats a row, and at the first repeat" (
+  rows: List<(Identity, Hundredths, Padding)>,
+  reads_wages: Bool,
+) {
+  var text = "", expected = "accepted"
+  for at, (identity, amount, padding) in rows {
+    number = if identity.is_first_approval { 1 } else { 2 }
+    name = if identity.is_ann { "Ann" } else { "Bo" }
+    week = if identity.is_first_week { "2026-01-05" } else { "2026-01-12" }
+    policy = if identity.is_back_pay { "," } else { "{amount % 100},0.5" }
+    text.add("{number},at {at},{padding.around(name)},{week},{amount},{at},{policy}\n")
+    if expected == "accepted" and rows[..at].any(earlier => earlier.0 == identity) {
+      expected = "ledger.csv, line {at + 2}: {name} already has this adjustment for {week} in approval {number}"
+    }
+  }
+
+  // These will do as rows of hours, and of wages.
+  weeks = "Ann,2026-01-05,8\nAnn,2026-01-12,8\nBo,2026-01-05,8\nBo,2026-01-12,8\n"
+  wages: Str? = if reads_wages { weeks } else { none }
+  expect complaint(files_of(weeks, rate + "Bo,2026-01-01,18\n", ledger: text, wages: wages))
+    == expected
+}
