@@ -1,7 +1,10 @@
 # Notes
 
 ## Open questions about the spec
-None.
+- Should two ledger rows both count if just a no-break or zero-width space around the name tells their
+  employees apart? The first version took those for two people, so one approval could have written
+  both for the same week, and then the two halves of rule 16 clash. They name one employee today, so
+  the later is refused as a repeat. If both were paid, merge them into one row with their total.
 
 ## Rules that must always hold
 1. Nothing is paid twice. Every earlier adjustment counts as paid, so after an approval the same
@@ -31,6 +34,7 @@ None.
     without the option would offer for it.
 14. An approval never pays by records that were corrected before it was ready to save.
 15. `--from` never calls more money overpaid than a run without it does.
+16. Every ledger that the program wrote still opens, and a repeated ledger row never counts twice.
 
 ## Other rules
 - Names have to match exactly, in case and accents too, apart from the spaces around them, which

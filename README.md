@@ -138,7 +138,7 @@ most two decimal places and no thousands separator, so `1.000` is refused.
 | bonuses.csv | employee, bonus, from, to, amount, method | `bonus` is its name, and `from` and `to` are the first and last days that earned it. To revise one, change its row. |
 | payments.csv | employee, week, premium | The premium alone that payroll paid. `week` is the workweek's first date. Rows add up, and a negative one is money that was recovered. |
 | wages.csv | employee, week, wages | The straight-time pay that payroll paid for all of the week's hours, without premium or bonuses. It follows the rules of payments.csv. |
-| ledger.csv | | Written by `approve`. Each row's `amount` is money to pay. A row whose `threshold` and `extra` are blank is back pay. |
+| ledger.csv | | Written by `approve`. Each row's `amount` is money to pay. A row whose `threshold` and `extra` are blank is back pay. A second row with the same approval number, employee, week and kind is refused, whatever its amount. |
 
 Keep the hours of every week that a payment, an adjustment or a bonus covers, and the wages of every
 week that has had back pay. There are three slips that the program can't notice:
@@ -186,6 +186,7 @@ them into one cell.
 - **Payments.** What a week counts as premium paid is the sum of the rows that name it in payments.csv,
   and of the ledger's premium rows. Its wages paid come likewise from wages.csv and the back pay rows
   alone. If any of those sums isn't 0 and the week has no row of hours, the records aren't accepted.
+  Nor are they if two ledger rows have the same approval number, employee, week and kind.
 - **Bonuses.** Each bonus's shares add up to the cent, and go only to weeks with work in its period.
   Each share is less than a cent from that week's exact part, by the bonus's method.
 - **Premium.** A week's premium is the formula above to the nearest cent, and 0 up to the threshold.

@@ -37,6 +37,13 @@ pub fn Entry.kind(self) -> Kind {
   if @policy() is none { :wages } else { :premium }
 }
 
+// An approval never writes two rows that have the same one of these.
+pub data EntryKey { approval: Int, employee: Text, week: Date, kind: Kind }
+
+pub fn Entry.key(self) -> EntryKey {
+  EntryKey { approval: @approval, employee: @employee.text, week: @week, kind: @kind() }
+}
+
 pub fn next_approval(ledger: Str) -> ApprovalNumber {
   // No approval's number is used twice.
   claim if succeeds {

@@ -126,6 +126,7 @@ fn gather(files: Files, first_day: Weekday) -> Drafts {
   spec rows = rows_in(files)
   claim if succeeds { result.first_day == first_day and result.matches(rows) }
   claim if succeeds { are_readable(files) and repeat_no_day(rows.hours) }
+  claim if succeeds { repeat_no_adjustment(rows.ledger) }
   claim if succeeds and files.wages is not none { cover_all_back_pay(rows.wages, rows.ledger) }
 
   var drafts = Drafts { first_day }
@@ -179,12 +180,20 @@ fn gather(files: Files, first_day: Weekday) -> Drafts {
     }
   }
 
-  var entries = sheet.reader_of<ledger.Entry>(:ledger, files.ledger)
+  var entries = sheet.reader_of<ledger.Entry>(:ledger, files.ledger), keys = Set<ledger.EntryKey>()
   while entries.next() is some(row) {
     invariant entries.all() == rows.ledger
     invariant entries.is_rest_readable() == sheet.is_readable<ledger.Entry>(files.ledger)
     invariant drafts.matches(Rows { ..rows, ledger: entries.seen })
     invariant if files.wages is not none { cover_all_back_pay(rows.wages, entries.seen) }
+    invariant repeat_no_adjustment(entries.seen)
+    invariant every entry in entries.seen { keys.has(entry.key()) }
+
+    if not keys.add(row.key()) {
+      message =
+        "{row.employee} already has this adjustment for {row.week} in approval {row.approval}"
+      fail Problem { sheet: :ledger, line: entries.line(), message }
+    }
 
     if files.wages is not none { drafts.refuse_unchecked(row, entries.line()) }
     drafts.add_adjustment(row, entries.line())

@@ -35,10 +35,15 @@ test "rows of 0 hours confirm a late start and an early end" {
   expect slips(hours, "Ann,Q1,2025-12-29,9999-12-31,5,\n").is_empty()
 }
 
-// A ledger of Ann's, from each row's approval number and its "threshold,extra".
+// A ledger of Ann's, from each row's approval number and its "threshold,extra". Each is for
+// another week, so that several can be from one approval.
 fn slips_after(approvals: [(Int, Str)]) -> List<Text> {
-  rows = approvals.map(((number, policy)) => "{number},then,Ann,2026-01-05,1,1,{policy}\n")
-  slips(with_leave, ledger: rows.join(""))
+  var rows = ""
+  for at, (number, policy) in approvals {
+    rows.add("{number},then,Ann,2026-01-{(19 - 7 * at).zero_pad(2)},1,1,{policy}\n")
+  }
+
+  slips(with_leave + "Ann,2026-01-13,8\n", ledger: rows)
 }
 
 fn repriced(options: Str) -> List<Text> {
