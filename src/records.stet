@@ -378,7 +378,6 @@ fn Drafts.add_adjustment(edit self, row: ledger.Entry, line: Int) {
     }
   } by {
     prove before.start == row.week and before.matches(rows, row.employee.text, @first_day)
-    prove is_latest(before.latest_approval, rows.ledger, row.employee.text, row.week)
   }
 
   prove every rows: Rows {
@@ -400,6 +399,7 @@ fn Drafts.add_adjustment(edit self, row: ledger.Entry, line: Int) {
     }
   }
 
+  // Only this employee can have a new latest approval.
   prove every rows: Rows {
     every name: Text {
       if (old self).matches(rows) {
@@ -408,7 +408,6 @@ fn Drafts.add_adjustment(edit self, row: ledger.Entry, line: Int) {
     }
   } by {
     prove is_latest((old self).draft(name).latest_approval, rows.ledger, name, none)
-    cases name == row.employee.text
   }
 }
 
