@@ -224,7 +224,8 @@ and so may wages without `--back-pay`.
 
 **Only tested:**
 
-- Reading the files, and turning their text into rows, names, dates and numbers.
+- Reading the files, and turning their text into rows, names, dates and numbers. That includes
+  refusing money with a third decimal place.
 - That each command hands its files and options to the proved code, and saves the ledger it made.
 - That good records are accepted, and the other refusals in NOTES.md, such as of a repeated rate date.
 - That the premium's figures are the same with and without `--back-pay`. The proofs keep wages out of
@@ -236,7 +237,9 @@ and so may wages without `--back-pay`.
 - That the approval code changes when what's owed does.
 - That an approval, with both its kinds, is saved whole or not at all. The tests run two at once, and
   try kills, power cuts and disk failures during one.
-- That the clerk is sent to the ledger if an approval was recorded and its receipt wasn't printed.
+- What an approval says when its records change. The tests correct, remove or garble each file before
+  each of its file operations.
+ if an approval was recorded and its receipt wasn't printed.
 
 A plain model follows random histories of two employees, with days and weeks off, raises, revised
 bonuses, wages, recoveries, new thresholds and fractions, `--employee`, and `--back-pay` and `--from` on

@@ -1,5 +1,8 @@
 # Reviews
 
+The second review's bug and gaps 2, 4 and 6 have since been fixed, as has the third decimal place in
+gap 13. The rest stand, including that gap's unquoted `1,000.00`.
+
 ## 2027-01-06, at d5fbafb
 
 **No bug found.**
