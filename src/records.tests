@@ -203,7 +203,7 @@ const sample_rows = [
 type Hundredths = Int where 1 <= it <= 99_999
 type Zeros = Int where 1 <= it <= 20
 
-test "in any column, money is refused with a third place, and nothing else is for its zeros" (
+test "in any column, money is refused with a third place, and no other decimal is for its zeros" (
   number: Hundredths,
   zeros: Zeros,
   is_padded: Bool,
@@ -218,12 +218,19 @@ test "in any column, money is refused with a third place, and nothing else is fo
     if with_digit.ends_with("at most 2 decimal places") {
       expect (plain, with_zeros) == ("accepted", with_digit)
       sums += 1
-    } else {
+    } else if not with_digit.ends_with("approval must be a whole number") {
       expect (with_zeros == "accepted") == (plain == "accepted")
     }
   }
 
   expect sums == 5
+}
+
+test "an approval number can have zeros after a point, unless they could mean thousands" {
+  rest = "then,Ann,2026-01-05,2,32,40,0.5\n"
+  expect complaint(files_of(day, rate, ledger: "{each("269.00", "269.0000")},{rest}")) == "accepted"
+  expect complaint(files_of(day, rate, ledger: "269.000,{rest}"))
+    == "ledger.csv, line 2: approval must be a whole number"
 }
 
 test "money is found by its column's name, and an extra column isn't taken for it" {
