@@ -1,5 +1,9 @@
-import ./helpers { files_of }
-import ./records
+import ./helpers { files_of, usual_policy }
+import ./records { Files }
+
+fn explained(files: Files, policy: Policy = usual_policy) -> Text {
+  explain(statement.recalculate(records.read(files, :monday)[0], policy), policy)
+}
 
 test "a week says when it's covered by an adjustment that another no longer needs" {
   policy = Policy { threshold: 0, extra: 0.5 }
@@ -10,7 +14,7 @@ test "a week says when it's covered by an adjustment that another no longer need
     ledger: "1,then,Ann,2026-01-05,4,4,0,0.5\n",
   )
 
-  expect explain(statement.recalculate(records.read(files, :monday)[0], policy), policy) == """
+  expect explained(files, policy) == """
     Ann, week of 2026-01-05
       0 hours at 20.125, from 2026-01-05         0.00
       Premium due, an extra 0.5 for 0 hours      0.00
@@ -32,14 +36,13 @@ test "a week says when it's covered by an adjustment that another no longer need
 }
 
 test "only a checked week has wages, and it always says what's due and what's owed" {
-  policy = Policy { threshold: 40, extra: 0.5 }
   files = files_of(
     hours: "Ann,2026-01-05,0\nAnn,2026-01-12,1\n",
     rates: "Ann,2026-01-01,20\n",
     wages: "Ann,2026-01-05,0\n",
   )
 
-  expect explain(statement.recalculate(records.read(files, :monday)[0], policy), policy) == """
+  expect explained(files) == """
     Ann, week of 2026-01-05
       0 hours at 20.00, from 2026-01-05       0.00
       Premium due, an extra 0.5 for 0 hours   0.00
@@ -58,10 +61,8 @@ test "only a checked week has wages, and it always says what's due and what's ow
 }
 
 test "the highest bonuses on the fewest hours can be explained" {
-  policy = Policy { threshold: 40, extra: 0.5 }
   bonuses = List.filled_by(100, n => "Ann,B{n},2026-01-05,2026-01-05,1000000000,\n").join("")
   files = files_of("Ann,2026-01-05,0.0001\n", "Ann,2026-01-01,20.125\n", bonuses)
 
-  expect explain(statement.recalculate(records.read(files, :monday)[0], policy), policy)
-    .contains(" 1000000000000020.125\n")
+  expect explained(files).contains(" 1000000000000020.125\n")
 }

@@ -1,9 +1,8 @@
 // Runs the real commands with --from. The owner's cases come first.
-import server/scenarios { read_file, run_command, write_file }
-import ./helpers { approval_of, files_of, four_days, output_of, with_files }
+import server/scenarios { read_file, run_command }
+import ./end_to_end/clerk { approval_of, output_of, revise_bonus, usual, with_files }
+import ./helpers { files_of, four_days }
 import ./records { Files }
-
-const usual = "pay --threshold 40 --extra 0.5"
 
 // Ann works 50, 44 and 45 hours in three weeks, and Bo works 44 in the first alone.
 fn three_weeks(
@@ -167,16 +166,12 @@ test "back pay for an earlier week with no hours stops the command" with scenari
   )
 }
 
-// This bonus earns Ann 9.00 of premium in her first week, or 5.00 in her last.
-fn put_bonus_on(day: Str) {
-  write_file("pay/bonuses.csv", files_of(bonuses: "Ann,Spot,{day},{day},90,\n").bonuses)
-}
-
+// A bonus of 90.00 earns Ann 9.00 of premium in her first week, or 5.00 in her last.
 test "a bonus that moves into the included weeks isn't paid again" with scenarios {
   with_files(three_weeks(), () => {
-    put_bonus_on("2026-01-05")
+    revise_bonus("2026-01-05", "2026-01-05", "90")
     _ = output_of(approval_of(usual))
-    put_bonus_on("2026-01-19")
+    revise_bonus("2026-01-19", "2026-01-19", "90")
 
     explanation = output_of("explain {usual} --from 2026-01-19")
     expect explanation.contains("  Covered by other weeks' adjustments      5.00\n")
@@ -195,9 +190,9 @@ test "an earlier week's spare back pay covers the included weeks" with scenarios
 test "an included week's spare adjustment isn't overpaid if an earlier week uses it"
     with scenarios {
   with_files(three_weeks(), () => {
-    put_bonus_on("2026-01-19")
+    revise_bonus("2026-01-19", "2026-01-19", "90")
     _ = output_of(approval_of(usual))
-    put_bonus_on("2026-01-05")
+    revise_bonus("2026-01-05", "2026-01-05", "90")
 
     explanation = output_of("explain {usual} --from 2026-01-19")
     expect explanation.contains("  Adjustments that this week doesn't need    5.00\n")

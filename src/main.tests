@@ -4,41 +4,17 @@ import server/scenarios {
   CommandResult, check_all_or_nothing, check_concurrent, main_host, read_file, read_file_bytes,
   remove_file, run_command, set_disk_fault, start_command, write_file,
 }
-import ./helpers { approval_of, output_of }
-
-const hours: [u8] = embed "../example/hours.csv"
-const rates: [u8] = embed "../example/rates.csv"
-const bonuses: [u8] = embed "../example/bonuses.csv"
-const payments: [u8] = embed "../example/payments.csv"
-const wages: [u8] = embed "../example/wages.csv"
-const empty_ledger: [u8] = embed "../example/ledger.csv"
-
-const usual = "pay --threshold 40 --extra 0.5"
-
-fn with_example(scene: fn()) {
-  scenarios.run(
-    main,
-    autostart: false,
-    files: [
-      ("pay/hours.csv", hours),
-      ("pay/rates.csv", rates),
-      ("pay/bonuses.csv", bonuses),
-      ("pay/payments.csv", payments),
-      ("pay/wages.csv", wages),
-      ("pay/ledger.csv", empty_ledger),
-    ],
-    scene,
-  )
-}
-
-fn refused(exit_code: u8, message: Str) -> CommandResult {
-  CommandResult { exit_code, stderr: "overtime: {message}\n" }
+import ./records { Files }
+import ./end_to_end/clerk {
+  approval_of, approve_both, approve_premium, both_owed, contents_of, example, nothing_recorded,
+  output_of, recorded, refused, revise_bonus, usual, with_back_pay, with_files, write_ledger,
+  wrong_code,
 }
 
 // Ann's bonus is 185.18, 148.15 and 166.67. Her premiums are (1060 + 185.18) / 50 * 0.5 * 10 and
 // (990 + 166.67) / 45 * 0.5 * 5, or 124.52 and 64.26.
 test "preview shows what each employee is owed" with scenarios {
-  with_example(() => {
+  with_files(example, () => {
     expect run_command("preview {usual}") == CommandResult {
       stdout: """
         Hours beyond 40 earn an extra 0.5 of the regular rate. Workweeks start on monday.
@@ -58,7 +34,7 @@ test "preview shows what each employee is owed" with scenarios {
 }
 
 test "explain shows a midweek raise and a bonus's share" with scenarios {
-  with_example(() => {
+  with_files(example, () => {
     expect run_command("explain {usual}").stdout.contains("""
       Ann, week of 2026-01-05
         20 hours at 20.00, from 2026-01-05       400.00
@@ -73,7 +49,7 @@ test "explain shows a midweek raise and a bonus's share" with scenarios {
 }
 
 test "--employee picks employees by name" with scenarios {
-  with_example(() => {
+  with_files(example, () => {
     expect not run_command("preview {usual} --employee Bo").stdout.contains("Ann")
     expect run_command("preview {usual} --employee Bo --employee Ann")
       == run_command("preview {usual}")
@@ -84,7 +60,7 @@ test "--employee picks employees by name" with scenarios {
 }
 
 test "the clerk has to supply both numbers, in range" with scenarios {
-  with_example(() => {
+  with_files(example, () => {
     options = each(
       "--threshold 40",
       "--extra 0.5",
@@ -97,7 +73,7 @@ test "the clerk has to supply both numbers, in range" with scenarios {
 }
 
 test "bad records exit with 1, and a missing file with 2" with scenarios {
-  with_example(() => {
+  with_files(example, () => {
     write_file("pay/rates.csv", "employee,effective,rate\n")
     expect run_command("preview {usual}")
       == refused(1, "hours.csv, line 2: Ann has no pay rate on 2026-01-05")
@@ -107,41 +83,15 @@ test "bad records exit with 1, and a missing file with 2" with scenarios {
 }
 
 test "a reader that goes away ends the tool with 141" with scenarios {
-  with_example(() => {
+  with_files(example, () => {
     process = start_command("preview {usual}")
     process.close_output()
     expect process.wait_for_exit(1m) == 141
   })
 }
 
-// The ledger's rows, as "approval employee week amount", and then "wages" for back pay.
-fn recorded() -> List<Text> {
-  var rows = List<Text>()
-  text = read_file("pay/ledger.csv") else ""
-  var entries = sheet.reader_of<ledger.Entry>(:ledger, text)
-  while entries.next() is some(entry) {
-    mark = if entry.threshold is none { " wages" } else { "" }
-    rows.push("{entry.approval} {entry.employee} {entry.week} {entry.amount}{mark}")
-  }
-
-  rows
-}
-
-fn revise_bonus(from: Str, to: Str, amount: Str) {
-  write_file(
-    "pay/bonuses.csv",
-    "employee,bonus,from,to,amount,method\nAnn,January,{from},{to},{amount},\n",
-  )
-}
-
-const nothing_recorded = """
-  Nothing is owed, so nothing was recorded.
-  If an earlier approval printed no receipt, see ledger.csv for what to pay.
-
-  """
-
 test "an approval is recorded once, however often it's run" with scenarios {
-  with_example(() => {
+  with_files(example, () => {
     command = approval_of(usual)
     expect recorded().is_empty()
     expect run_command(command) == CommandResult {
@@ -155,19 +105,16 @@ test "an approval is recorded once, however often it's run" with scenarios {
 }
 
 test "records that changed since the preview aren't approved" with scenarios {
-  with_example(() => {
+  with_files(example, () => {
     command = approval_of(usual)
     revise_bonus("2026-01-05", "2026-01-25", "5000")
-    expect run_command(command) == refused(
-      1,
-      "the code doesn't match what's owed now, so nothing was recorded; preview again",
-    )
+    expect run_command(command) == refused(1, wrong_code)
     expect recorded().is_empty()
   })
 }
 
 test "a bonus that's lowered, restored and moved is paid only once" with scenarios {
-  with_example(() => {
+  with_files(example, () => {
     _ = run_command(approval_of(usual))
     revise_bonus("2026-01-05", "2026-01-25", "0")
     expect run_command("preview {usual}").stdout
@@ -186,11 +133,8 @@ test "a bonus that's lowered, restored and moved is paid only once" with scenari
   })
 }
 
-// With a threshold of 30, both employees are owed something.
-const both_owed = "pay --threshold 30 --extra 0.5"
-
 test "approving one employee leaves the others owed" with scenarios {
-  with_example(() => {
+  with_files(example, () => {
     for_ann = approval_of("{both_owed} --employee Ann")
     _ = run_command(approval_of("{both_owed} --employee Bo"))
     expect recorded() == ["1 Bo 2026-01-05 86.00"]
@@ -199,7 +143,7 @@ test "approving one employee leaves the others owed" with scenarios {
 }
 
 test "an adjustment too large for the ledger is refused" with scenarios {
-  with_example(() => {
+  with_files(example, () => {
     revise_bonus("2026-01-05", "2026-01-11", "1000000000")
     expect run_command(approval_of("pay --threshold 0 --extra 1")) == refused(
       1,
@@ -210,7 +154,7 @@ test "an adjustment too large for the ledger is refused" with scenarios {
 }
 
 test "two approvals at once act as if one ran after the other" with scenarios {
-  with_example(() => {
+  with_files(example, () => {
     first = approval_of("{both_owed} --employee Ann{each("", " --back-pay", " --from 2026-01-12")}")
     second = each(
       first,
@@ -228,11 +172,13 @@ test "two approvals at once act as if one ran after the other" with scenarios {
 
 test "whatever fails, an approval is recorded whole or not at all" with scenarios {
   options = both_owed + each("", " --back-pay")
-  with_example(() => check_all_or_nothing(approval_of(options), reads: ["explain {options}"]))
+  with_files(example, () => check_all_or_nothing(approval_of(options), reads: [
+    "explain {options}",
+  ]))
 }
 
 test "an approval whose reader has gone says that it still counts" with scenarios {
-  with_example(() => {
+  with_files(example, () => {
     process = start_command(approval_of(usual))
     process.close_output()
     expect process.wait_for_exit(1m) == 3
@@ -242,7 +188,7 @@ test "an approval whose reader has gone says that it still counts" with scenario
 }
 
 test "a save that fails once the new ledger is in place says that it may count" with scenarios {
-  with_example(() => {
+  with_files(example, () => {
     command = approval_of(usual)
     set_disk_fault(:error_after(1))
     ran = run_command(command)
@@ -259,7 +205,7 @@ const disk_calls = 100
 
 test "whatever fails, the clerk is told of an approval that was recorded" with scenarios {
   (failing, is_output_closed) = (each(0..=disk_calls), each(false, true))
-  with_example(() => {
+  with_files(example, () => {
     command = approval_of(usual)
     main_host().edit_disk(disk => { disk.failing_calls = [failing] })
     process = start_command(command)
@@ -278,7 +224,7 @@ test "whatever fails, the clerk is told of an approval that was recorded" with s
 
 // A run that was killed can't say anything, so the clerk's next try has to.
 test "an approval that's run again points to what the first one recorded" with scenarios {
-  with_example(() => {
+  with_files(example, () => {
     command = approval_of(usual)
     _ = run_command(command)
     expect run_command(command).stdout.contains("see ledger.csv")
@@ -286,7 +232,7 @@ test "an approval that's run again points to what the first one recorded" with s
 }
 
 test "init makes a folder that owes nothing, and overwrites no file" with scenarios {
-  with_example(() => {
+  with_files(example, () => {
     created = ["hours", "rates", "bonuses", "payments", "wages", "ledger"]
     expect run_command("init new").stdout == created.map(file => "Created {file}.csv\n").join("")
     expect read_file("new/wages.csv") == "employee,week,wages\n"
@@ -300,14 +246,9 @@ test "init makes a folder that owes nothing, and overwrites no file" with scenar
 }
 
 test "a ledger that's missing or emptied isn't taken for a new one" with scenarios {
-  files: [(Str, [u8])] = [
-    ("pay/hours.csv", hours),
-    ("pay/rates.csv", rates),
-    ("pay/bonuses.csv", bonuses),
-    ("pay/payments.csv", payments),
-  ]
-  scenarios.run(main, autostart: false, files: files, () => {
-    command = each("preview {usual}", "approve {usual} --code 99a056c504")
+  with_files(Files { ..example, wages: none }, () => {
+    remove_file("pay/ledger.csv")
+    command = each("preview {usual}", approve_premium)
     expect run_command(command) == refused(
       1,
       "ledger.csv is missing; restore it, or run init if nothing has ever been approved",
@@ -319,7 +260,7 @@ test "a ledger that's missing or emptied isn't taken for a new one" with scenari
 }
 
 test "a warning comes just before the approval's code" with scenarios {
-  with_example(() => {
+  with_files(example, () => {
     revise_bonus("2026-01-01", "2026-03-31", "500")
     lines = run_command("preview {usual}").stdout.lines().map(line => Text(line))
     expect lines[lines.size - 2].starts_with("Warning: Ann's bonus January covers weeks")
@@ -339,7 +280,7 @@ fn check_slip(options: Str, expected: [Str], owed: Str) {
 }
 
 test "a new threshold is warned of, and can still be approved" with scenarios {
-  with_example(() => {
+  with_files(example, () => {
     _ = run_command(approval_of(usual))
     check_slip(
       "pay --threshold 35 --extra 0.5 --employee Ann",
@@ -353,7 +294,7 @@ test "a new threshold is warned of, and can still be approved" with scenarios {
 }
 
 test "lost payments are warned of, and can still be approved" with scenarios {
-  with_example(() => {
+  with_files(example, () => {
     write_file("pay/payments.csv", "employee,week,premium\n")
     check_slip(
       "{usual} --employee Ann",
@@ -367,9 +308,8 @@ test "lost payments are warned of, and can still be approved" with scenarios {
 
 test "lost hours are warned of, even beside a colleague's, and can still be approved"
     with scenarios {
-  with_example(() => {
-    rows =
-      (read_file("pay/hours.csv") else panic("it's in the example")).lines().map(row => Text(row))
+  with_files(example, () => {
+    rows = example.hours.lines().map(row => Text(row))
     first_week = rows.filter(row => not row.starts_with("Ann") or row < "Ann,2026-01-12")
     write_file("pay/hours.csv", "{first_week.join("\n")}\nBo,2026-01-23,8\n")
     write_file("pay/payments.csv", "employee,week,premium\nAnn,2026-01-05,100\nBo,2026-01-05,40\n")
@@ -383,9 +323,9 @@ test "lost hours are warned of, even beside a colleague's, and can still be appr
 
 test "an odd name in a spreadsheet's ledger passes the checks before saving" with scenarios {
   name = each(`"Lee, Ann"`, `" Ann ""Jo"" "`, "=1+1", "'Ann", "#7", "\u{a0}Zoë\u{a0}")
-  with_example(() => {
+  with_files(example, () => {
     for file in ["hours", "rates", "bonuses", "payments"] {
-      text = read_file("pay/{file}.csv") else panic("it's in the example")
+      text = contents_of("{file}.csv")
       write_file("pay/{file}.csv", text.replace("Ann", name))
     }
 
@@ -398,10 +338,8 @@ test "an odd name in a spreadsheet's ledger passes the checks before saving" wit
   })
 }
 
-const with_back_pay = "{usual} --back-pay"
-
 test "one approval pays the premium and the back pay, and then neither is owed" with scenarios {
-  with_example(() => {
+  with_files(example, () => {
     expect run_command("preview {with_back_pay}").stdout == """
       Hours beyond 40 earn an extra 0.5 of the regular rate. Workweeks start on monday.
 
@@ -423,8 +361,7 @@ test "one approval pays the premium and the back pay, and then neither is owed" 
 
       """
 
-    command = "approve {with_back_pay} --code b2aa86340d"
-    expect run_command(command).stdout == """
+    expect run_command(approve_both).stdout == """
       Recorded approval 1 in ledger.csv.
 
       Employee  Premium  Back pay  To pay
@@ -454,7 +391,7 @@ test "one approval pays the premium and the back pay, and then neither is owed" 
 
       """
 
-    expect run_command(command) == CommandResult { stdout: nothing_recorded }
+    expect run_command(approve_both) == CommandResult { stdout: nothing_recorded }
     expect recorded() == [
       "1 Ann 2026-01-05 24.52",
       "1 Ann 2026-01-19 14.26",
@@ -466,22 +403,19 @@ test "one approval pays the premium and the back pay, and then neither is owed" 
 }
 
 test "a code for the premium alone approves no back pay, nor the other way around" with scenarios {
-  with_example(() => {
+  with_files(example, () => {
     write_file("pay/wages.csv", "employee,week,wages\nAnn,2026-01-05,1000.00\n")
     command = each(
       "approve {with_back_pay} --code 99a056c504",
       approval_of(with_back_pay).replace(" --back-pay", ""),
     )
-    expect run_command(command) == refused(
-      1,
-      "the code doesn't match what's owed now, so nothing was recorded; preview again",
-    )
+    expect run_command(command) == refused(1, wrong_code)
     expect recorded().is_empty()
   })
 }
 
 test "a receipt is in order of name, whichever kind each employee is owed" with scenarios {
-  with_example(() => {
+  with_files(example, () => {
     _ = run_command(approval_of("{both_owed} --employee Ann"))
     expect run_command(approval_of("{both_owed} --back-pay")).stdout == """
       Recorded approval 2 in ledger.csv.
@@ -504,7 +438,7 @@ const ledger_with_back_pay = """
 
 test "without --back-pay, wages.csv isn't read and back pay counts toward no figure"
     with scenarios {
-  with_example(() => {
+  with_files(example, () => {
     write_file("pay/ledger.csv", ledger_with_back_pay)
     write_file("pay/wages.csv", "not a table of wages\n")
     expect run_command("approve {usual} --code 6913253cfc") == CommandResult {
@@ -514,7 +448,7 @@ test "without --back-pay, wages.csv isn't read and back pay counts toward no fig
 }
 
 test "back pay whose week has no row in wages.csv stops a command for anyone" with scenarios {
-  with_example(() => {
+  with_files(example, () => {
     write_file("pay/ledger.csv", ledger_with_back_pay)
     write_file("pay/wages.csv", "employee,week,wages\nAnn,2026-01-05,1000.00\n")
     expect run_command("preview {with_back_pay}{each("", " --employee Bo")}") == refused(
@@ -525,9 +459,8 @@ test "back pay whose week has no row in wages.csv stops a command for anyone" wi
 }
 
 test "a folder with no wages.csv works as before, but is exit 2 with --back-pay" with scenarios {
-  with_example(() => {
-    command = each("preview {usual}", "explain {usual}", "approve {usual} --code 99a056c504")
-    main_host().edit_disk(disk => disk.files.retain((path, _) => not path.ends_with("wages.csv")))
+  with_files(Files { ..example, wages: none }, () => {
+    command = each("preview {usual}", "explain {usual}", approve_premium)
     expect run_command("{command} --back-pay")
       == refused(2, "pay/wages.csv: no such file or folder")
     expect run_command(command).exit_code == 0
@@ -539,12 +472,12 @@ const file_operations = 40
 
 test "an approval that waited behind another goes by the rates that were corrected meanwhile"
     with scenarios {
-  with_example(() => {
+  with_files(example, () => {
     command = approval_of(usual)
     var waits = 0
     for operation in 1..=file_operations {
-      write_file("pay/rates.csv", rates)
-      write_file("pay/ledger.csv", empty_ledger)
+      write_file("pay/rates.csv", example.rates)
+      write_ledger("")
       (_, waited) = sim.pause_at_file_operation(
         operation,
         1m,
@@ -552,15 +485,12 @@ test "an approval that waited behind another goes by the rates that were correct
         first => {
           second = start_command(command)
           is_waiting = second.wait_for_exit(1s) is none and recorded().is_empty()
-          write_file("pay/rates.csv", rates.replace("22.00", "20.00"))
+          write_file("pay/rates.csv", example.rates.replace("22.00", "20.00"))
           sim.kill(first)
           exit_code = second.wait_for_exit(10s) else panic("it has nothing to wait for")
           if is_waiting {
             expect CommandResult { exit_code, stdout: second.stdout(), stderr: second.stderr() }
-              == refused(
-                1,
-                "the code doesn't match what's owed now, so nothing was recorded; preview again",
-              )
+              == refused(1, wrong_code)
             expect recorded().is_empty()
           }
 
@@ -574,8 +504,6 @@ test "an approval that waited behind another goes by the rates that were correct
   })
 }
 
-const approve_both = "approve {with_back_pay} --code b2aa86340d"
-
 // How an approval ended, and whether it had begun to save when a file was changed.
 data Interrupted { ran: CommandResult, was_saving: Bool, has_recorded: Bool }
 
@@ -583,11 +511,11 @@ data Interrupted { ran: CommandResult, was_saving: Bool, has_recorded: Bool }
 // before that one. With none, the file is removed.
 fn approvals_with_change(command: Str, file: Sheet, contents: [u8]?) -> List<Interrupted> {
   path = "pay/{file.file}"
-  original = read_file(path) else panic("it's in the example")
+  original = contents_of(file.file)
   var runs = List<Interrupted>()
   for operation in 1..=file_operations {
     write_file(path, original)
-    write_file("pay/ledger.csv", empty_ledger)
+    write_ledger("")
     (ran, paused) = sim.pause_at_file_operation(
       operation,
       1m,
@@ -635,8 +563,8 @@ table correction(file: Sheet) -> (Str, Str) {
 
 test "whenever a file is corrected, an approval doesn't pay by the old one" with scenarios {
   file = each(Sheet.all)
-  with_example(() => {
-    text = read_file("pay/{file.file}") else panic("it's in the example")
+  with_files(example, () => {
+    text = contents_of(file.file)
     (wrong, right) = correction(file)
     check_change_is_noticed(file, text.replace(wrong, right).bytes)
   })
@@ -646,21 +574,24 @@ test "whenever a file is removed or garbled, an approval doesn't pay by the old 
     with scenarios {
   (file, is_removed) = (each(Sheet.all), each(false, true))
   not_utf8: List<u8> = [0xff]
-  with_example(() => check_change_is_noticed(file, if is_removed { none } else { not_utf8[..] }))
+  with_files(
+    example,
+    () => check_change_is_noticed(file, if is_removed { none } else { not_utf8[..] }),
+  )
 }
 
 test "a file that's saved as it was, or that an approval doesn't use, doesn't stop it"
     with scenarios {
-  with_example(() => {
-    runs = approvals_with_change(approve_both, :rates, rates)
-      + approvals_with_change("approve {usual} --code 99a056c504", :wages, none)
+  with_files(example, () => {
+    runs = approvals_with_change(approve_both, :rates, example.rates.bytes)
+      + approvals_with_change(approve_premium, :wages, none)
     expect runs.all(each => each.ran.exit_code == 0 and each.has_recorded)
   })
 }
 
 test "a file that can't be read is never reported as a save that failed" with scenarios {
   operation = each(1..=file_operations)
-  with_example(() => {
+  with_files(example, () => {
     (ran, _) = sim.pause_at_file_operation(
       operation,
       1m,
@@ -678,7 +609,7 @@ test "a file that can't be read is never reported as a save that failed" with sc
 }
 
 test "--from doesn't call an adjustment overpaid if an earlier week needs it" with scenarios {
-  with_example(() => {
+  with_files(example, () => {
     revise_bonus("2026-01-19", "2026-01-25", "500.00")
     _ = run_command(approval_of(usual))
     revise_bonus("2026-01-05", "2026-01-11", "500.00")
@@ -697,11 +628,9 @@ test "--from doesn't call an adjustment overpaid if an earlier week needs it" wi
   })
 }
 
-fn write_ledger(rows: Str) { write_file("pay/ledger.csv", concat([empty_ledger, rows])) }
-
 test "--from calls overpaid only the premium and back pay that no week needs" with scenarios {
-  with_example(() => {
-    write_file("pay/rates.csv", concat([rates, "Ann,2026-01-12,20.0000\n"]))
+  with_files(example, () => {
+    write_file("pay/rates.csv", example.rates + "Ann,2026-01-12,20.0000\n")
     revise_bonus("2026-01-05", "2026-01-25", "0")
     write_ledger(
       "1,then,Ann,2026-01-19,14.26,64.26,40.0000,0.5000\n1,then,Ann,2026-01-19,90.00,990.00,,\n"
@@ -731,8 +660,8 @@ test "--from calls overpaid only the premium and back pay that no week needs" wi
 }
 
 test "a thousand written 1.000 isn't read as 1.00" with scenarios {
-  with_example(() => {
-    write_file("pay/wages.csv", wages.replace("1000.00", "1.000"))
+  with_files(example, () => {
+    write_file("pay/wages.csv", contents_of("wages.csv").replace("1000.00", "1.000"))
     expect run_command("preview {with_back_pay}")
       == refused(1, "wages.csv, line 2: wages must be a number with at most 2 decimal places")
 
@@ -745,7 +674,7 @@ test "a thousand written 1.000 isn't read as 1.00" with scenarios {
 
 test "an approval with --from doesn't silence the warning that earlier weeks are repriced"
     with scenarios {
-  with_example(() => {
+  with_files(example, () => {
     lower = "pay --threshold 35 --extra 0.5"
     _ = output_of(approval_of(usual))
     _ = output_of(approval_of("{lower} --from 2026-01-19"))
@@ -780,10 +709,10 @@ test "an approval with --from doesn't silence the warning that earlier weeks are
 }
 
 test "ledger rows that were pasted again are refused, and don't count twice" with scenarios {
-  with_example(() => {
+  with_files(example, () => {
     _ = output_of(approval_of(usual))
-    saved = read_file("pay/ledger.csv") else panic("it's in the example")
-    write_ledger(saved[empty_ledger.size..].repeat(2))
+    saved = contents_of("ledger.csv")
+    write_ledger(saved[example.ledger.size..].repeat(2))
     revise_bonus("2026-01-05", "2026-01-25", "1000.00")
 
     command = each("preview", "explain", "approve --code 0")
@@ -796,9 +725,9 @@ test "ledger rows that were pasted again are refused, and don't count twice" wit
 }
 
 test "repeated back pay is refused, whatever its amount and the options" with scenarios {
-  with_example(() => {
+  with_files(example, () => {
     _ = output_of(approve_both)
-    saved = read_file("pay/ledger.csv") else panic("it's in the example")
+    saved = contents_of("ledger.csv")
     write_file("pay/ledger.csv", "{saved}1,2026-02-02T09:00:00.000Z,Ann,2026-01-19,9.00,990.00,,\n")
 
     options = each(" --employee Bo", " --back-pay", " --from 2026-02-02")

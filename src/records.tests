@@ -1,4 +1,4 @@
-import ./helpers { date, files_of }
+import ./helpers { date, files_of, usual_policy }
 
 const rate = "Ann,2026-01-01,20\n"
 const day = "Ann,2026-01-05,8\n"
@@ -28,7 +28,7 @@ test "rows in any order are gathered into sorted weeks, at each day's rate" {
       RatedDay { date: date("2026-01-11"), hours: 7, rate: 22 },
     ],
     premium: Paid { by_payroll: 25, has_payroll_row: true, by_ledger: 5 },
-    latest_approval: Approval { number: 2, policy: Policy { threshold: 40, extra: 0.5 } },
+    latest_approval: Approval { number: 2, policy: usual_policy },
   }
 }
 

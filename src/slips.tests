@@ -1,6 +1,7 @@
 // The owner's cases for the warnings and for back pay, with all that the real commands print.
-import server/scenarios { run_command, write_file }
-import ./helpers { files_of, four_days, output_of, with_files }
+import server/scenarios
+import ./end_to_end/clerk { output_of, usual, with_files }
+import ./helpers { files_of, four_days }
 
 test "each bonus that goes beyond its employee's hours is named" with scenarios {
   files = files_of(
@@ -21,7 +22,7 @@ test "each bonus that goes beyond its employee's hours is named" with scenarios 
     payments: "Ann,2026-01-12,80.00\nBo,2026-01-19,72.00\n",
   )
   with_files(files, () => {
-    expect output_of("preview pay --threshold 40 --extra 0.5") == """
+    expect output_of("preview {usual}") == """
       Hours beyond 40 earn an extra 0.5 of the regular rate. Workweeks start on monday.
 
       Employee  Premium due  Payroll paid  Adjusted  Overpaid   Owed
@@ -125,7 +126,7 @@ test "the weeks that are owed and have no payment are counted" with scenarios {
       """,
   )
   with_files(files, () => {
-    expect output_of("preview pay --threshold 40 --extra 0.5") == """
+    expect output_of("preview {usual}") == """
       Hours beyond 40 earn an extra 0.5 of the regular rate. Workweeks start on monday.
 
       Employee  Premium due  Payroll paid  Adjusted  Overpaid    Owed
@@ -156,7 +157,7 @@ test "warnings come a kind at a time, and a name with no hours comes last" with 
       """,
   )
   with_files(files, () => {
-    expect output_of("preview pay --threshold 40 --extra 0.5 --week-start sunday") == """
+    expect output_of("preview {usual} --week-start sunday") == """
       Hours beyond 40 earn an extra 0.5 of the regular rate. Workweeks start on sunday.
 
       Employee  Premium due  Payroll paid  Adjusted  Overpaid   Owed
@@ -176,29 +177,28 @@ test "warnings come a kind at a time, and a name with no hours comes last" with 
 
       """
 
-    expect output_of("explain pay --threshold 40 --extra 0.5 --week-start sunday --employee Bo")
-      == """
-        Hours beyond 40 earn an extra 0.5 of the regular rate. Workweeks start on sunday.
+    expect output_of("explain {usual} --week-start sunday --employee Bo") == """
+      Hours beyond 40 earn an extra 0.5 of the regular rate. Workweeks start on sunday.
 
-        Bo, week of 2026-01-04
-          48 hours at 18.00, from 2026-01-04     864.00
-          Share of bonus Q1                       48.00
-          Regular rate, over 48 hours             19.00
-          Premium due, an extra 0.5 for 8 hours   76.00
-          Earlier adjustments paid                36.00
-          Owed                                    40.00
+      Bo, week of 2026-01-04
+        48 hours at 18.00, from 2026-01-04     864.00
+        Share of bonus Q1                       48.00
+        Regular rate, over 48 hours             19.00
+        Premium due, an extra 0.5 for 8 hours   76.00
+        Earlier adjustments paid                36.00
+        Owed                                    40.00
 
-        Employee  Premium due  Payroll paid  Adjusted  Overpaid   Owed
-        Bo              76.00          0.00     36.00      0.00  40.00
-        Total           76.00          0.00     36.00      0.00  40.00
+      Employee  Premium due  Payroll paid  Adjusted  Overpaid   Owed
+      Bo              76.00          0.00     36.00      0.00  40.00
+      Total           76.00          0.00     36.00      0.00  40.00
 
-        Warning: Bo was last approved with --threshold 40 --extra 0.25; this run reprices every past week
-        Warning: Bo has no row in payments.csv for 1 of the weeks owed, starting with 2026-01-04; is a payment missing?
-        Warning: Bo's bonus Q1 covers weeks before or after their hours; are some hours missing?
-        Warning: Cy has a rate or a bonus but no hours; is the name misspelled?
-        To record this, run approve with the same options and --code cf51b305aa
+      Warning: Bo was last approved with --threshold 40 --extra 0.25; this run reprices every past week
+      Warning: Bo has no row in payments.csv for 1 of the weeks owed, starting with 2026-01-04; is a payment missing?
+      Warning: Bo's bonus Q1 covers weeks before or after their hours; are some hours missing?
+      Warning: Cy has a rate or a bonus but no hours; is the name misspelled?
+      To record this, run approve with the same options and --code cf51b305aa
 
-        """
+      """
   })
 }
 
@@ -238,7 +238,7 @@ test "back pay is explained for the checked weeks, and the others are counted" w
       """,
   )
   with_files(files, () => {
-    expect output_of("explain pay --threshold 40 --extra 0.5 --back-pay") == """
+    expect output_of("explain {usual} --back-pay") == """
       Hours beyond 40 earn an extra 0.5 of the regular rate. Workweeks start on monday.
 
       Ann, week of 2026-01-05
@@ -357,7 +357,7 @@ test "unchecked wages come before a name with no hours, and the rest concern the
       """,
   )
   with_files(files, () => {
-    expect output_of("preview pay --threshold 40 --extra 0.5 --back-pay") == """
+    expect output_of("preview {usual} --back-pay") == """
       Hours beyond 40 earn an extra 0.5 of the regular rate. Workweeks start on monday.
 
       Employee  Premium due  Payroll paid  Adjusted  Overpaid   Owed

@@ -1,11 +1,11 @@
-import ./helpers { files_of }
+import ./helpers { files_of, usual_policy }
 
 // Ann works 50 hours in one week and 30 in the next, and payroll has paid her premium at 20.00.
 fn ann(rates: Str = "", bonuses: Str = "", ledger: Str = "", wages: Str? = none) -> Statement {
   hours = "Ann,2026-01-05,20\nAnn,2026-01-06,20\nAnn,2026-01-07,10\nAnn,2026-01-12,15\nAnn,2026-01-13,15\n"
   files =
     files_of(hours, "Ann,2026-01-01,20\n{rates}", bonuses, "Ann,2026-01-05,100\n", ledger, wages)
-  recalculate(records.read(files, :monday)[0], Policy { threshold: 40, extra: 0.5 })
+  recalculate(records.read(files, :monday)[0], usual_policy)
 }
 
 expect ann().owed(:premium) == 0

@@ -1,12 +1,13 @@
-import ./helpers { files_of }
-import ./overtime { Policy }
+import ./helpers { files_of, usual_policy }
 
-const usual = Policy { threshold: 40, extra: 0.5 }
 const rates = "Ann,0001-01-01,20\nBo,0001-01-01,20\n"
 
 fn slips(hours: Str, bonuses: Str = "", payments: Str = "", ledger: Str = "") -> List<Text> {
   employees = records.read(files_of(hours, rates, bonuses, payments, ledger), :monday)
-  likely_slips(employees.map(employee => statement.recalculate(employee, usual)), usual)
+  likely_slips(
+    employees.map(employee => statement.recalculate(employee, usual_policy)),
+    usual_policy,
+  )
 }
 
 test "a name with no hours may be misspelled" {
@@ -113,7 +114,8 @@ test "the weeks that were worked and have no wages are counted" {
     rates,
     wages: each("Ann,2026-01-05,0\n", "Ann,2026-01-05,5\nAnn,2026-01-13,0\n"),
   )
-  statements = records.read(files, :monday).map(employee => statement.recalculate(employee, usual))
+  statements =
+    records.read(files, :monday).map(employee => statement.recalculate(employee, usual_policy))
   expect unchecked_wages(statements) == [
     "Ann has no row in wages.csv for 2 of the weeks worked, starting with 2026-01-12; those wages weren't checked",
   ]
