@@ -608,57 +608,6 @@ test "a file that can't be read is never reported as a save that failed" with sc
   })
 }
 
-test "--from doesn't call an adjustment overpaid if an earlier week needs it" with scenarios {
-  with_files(example, () => {
-    revise_bonus("2026-01-19", "2026-01-25", "500.00")
-    _ = run_command(approval_of(usual))
-    revise_bonus("2026-01-05", "2026-01-11", "500.00")
-    expect output_of("preview {usual} --from 2026-01-19") == """
-      Hours beyond 40 earn an extra 0.5 of the regular rate. Workweeks start on monday.
-      Only the weeks from 2026-01-19 on are included.
-
-      Employee  Premium due  Payroll paid  Adjusted  Overpaid  Owed
-      Ann             55.00         50.00     32.78      0.00  0.00
-      Bo               0.00          0.00      0.00      0.00  0.00
-      Total           55.00         50.00     32.78      0.00  0.00
-
-      Nothing is owed.
-
-      """
-  })
-}
-
-test "--from calls overpaid only the premium and back pay that no week needs" with scenarios {
-  with_files(example, () => {
-    write_file("pay/rates.csv", example.rates + "Ann,2026-01-12,20.0000\n")
-    revise_bonus("2026-01-05", "2026-01-25", "0")
-    write_ledger(
-      "1,then,Ann,2026-01-19,14.26,64.26,40.0000,0.5000\n1,then,Ann,2026-01-19,90.00,990.00,,\n"
-    )
-    expect output_of("preview {with_back_pay} --from 2026-01-19") == """
-      Hours beyond 40 earn an extra 0.5 of the regular rate. Workweeks start on monday.
-      Only the weeks from 2026-01-19 on are included.
-
-      Employee  Premium due  Payroll paid  Adjusted  Overpaid  Owed
-      Ann             50.00         50.00     14.26      8.26  0.00
-      Bo               0.00          0.00      0.00      0.00  0.00
-      Total           50.00         50.00     14.26      8.26  0.00
-
-      Ann: earlier adjustments overpaid 8.26, which will count toward later ones.
-
-      Employee  Wages due  Payroll paid  Adjusted  Overpaid  Owed
-      Ann          900.00        900.00     90.00     30.00  0.00
-      Bo             0.00          0.00      0.00      0.00  0.00
-      Total        900.00        900.00     90.00     30.00  0.00
-
-      Ann: earlier back pay overpaid 30.00, which will count toward later back pay.
-
-      Nothing is owed.
-
-      """
-  })
-}
-
 test "a thousand written 1.000 isn't read as 1.00" with scenarios {
   with_files(example, () => {
     write_file("pay/wages.csv", contents_of("wages.csv").replace("1000.00", "1.000"))
@@ -669,42 +618,6 @@ test "a thousand written 1.000 isn't read as 1.00" with scenarios {
     expect run_command("approve {usual} --code 754c9f58a0")
       == refused(1, "bonuses.csv, line 2: amount must be a number with at most 2 decimal places")
     expect recorded().is_empty()
-  })
-}
-
-test "an approval with --from doesn't silence the warning that earlier weeks are repriced"
-    with scenarios {
-  with_files(example, () => {
-    lower = "pay --threshold 35 --extra 0.5"
-    _ = output_of(approval_of(usual))
-    _ = output_of(approval_of("{lower} --from 2026-01-19"))
-    expect output_of("preview {lower}") == """
-      Hours beyond 35 earn an extra 0.5 of the regular rate. Workweeks start on monday.
-
-      Employee  Premium due  Payroll paid  Adjusted  Overpaid    Owed
-      Ann            379.56        150.00    103.04      0.00  126.52
-      Bo              81.00         40.00      0.00      0.00   41.00
-      Total          460.56        190.00    103.04      0.00  167.52
-
-      Warning: Ann's week of 2026-01-05 was last approved with --threshold 40 --extra 0.5; this run reprices it
-      Warning: Ann has no row in payments.csv for 1 of the weeks owed, starting with 2026-01-12; is a payment missing?
-      To record this, run approve with the same options and --code 49b76e51e1
-
-      """
-
-    expect output_of("preview {lower} --from 2026-01-12") == """
-      Hours beyond 35 earn an extra 0.5 of the regular rate. Workweeks start on monday.
-      Only the weeks from 2026-01-12 on are included.
-
-      Employee  Premium due  Payroll paid  Adjusted  Overpaid   Owed
-      Ann            192.78         50.00     78.52      0.00  64.26
-      Bo               0.00          0.00      0.00      0.00   0.00
-      Total          192.78         50.00     78.52      0.00  64.26
-
-      Warning: Ann has no row in payments.csv for 1 of the weeks owed, starting with 2026-01-12; is a payment missing?
-      To record this, run approve with the same options and --code daa5221180
-
-      """
   })
 }
 

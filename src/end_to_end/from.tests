@@ -1,8 +1,10 @@
-// Runs the real commands with --from. The owner's cases come first.
-import server/scenarios { read_file, run_command }
-import ./end_to_end/clerk { approval_of, output_of, revise_bonus, usual, with_files }
-import ./helpers { files_of, four_days }
-import ./records { Files }
+// --from: which weeks are included, what they're owed or called overpaid, and their warnings.
+import server/scenarios { read_file, run_command, write_file }
+import ../helpers { files_of, four_days }
+import ../records { Files }
+import ./clerk {
+  approval_of, example, output_of, revise_bonus, usual, with_back_pay, with_files, write_ledger,
+}
 
 // Ann works 50, 44 and 45 hours in three weeks, and Bo works 44 in the first alone.
 fn three_weeks(
@@ -201,6 +203,57 @@ test "an included week's spare adjustment isn't overpaid if an earlier week uses
   })
 }
 
+test "--from doesn't call an adjustment overpaid if an earlier week needs it" with scenarios {
+  with_files(example, () => {
+    revise_bonus("2026-01-19", "2026-01-25", "500.00")
+    _ = run_command(approval_of(usual))
+    revise_bonus("2026-01-05", "2026-01-11", "500.00")
+    expect output_of("preview {usual} --from 2026-01-19") == """
+      Hours beyond 40 earn an extra 0.5 of the regular rate. Workweeks start on monday.
+      Only the weeks from 2026-01-19 on are included.
+
+      Employee  Premium due  Payroll paid  Adjusted  Overpaid  Owed
+      Ann             55.00         50.00     32.78      0.00  0.00
+      Bo               0.00          0.00      0.00      0.00  0.00
+      Total           55.00         50.00     32.78      0.00  0.00
+
+      Nothing is owed.
+
+      """
+  })
+}
+
+test "--from calls overpaid only the premium and back pay that no week needs" with scenarios {
+  with_files(example, () => {
+    write_file("pay/rates.csv", example.rates + "Ann,2026-01-12,20.0000\n")
+    revise_bonus("2026-01-05", "2026-01-25", "0")
+    write_ledger(
+      "1,then,Ann,2026-01-19,14.26,64.26,40.0000,0.5000\n1,then,Ann,2026-01-19,90.00,990.00,,\n"
+    )
+    expect output_of("preview {with_back_pay} --from 2026-01-19") == """
+      Hours beyond 40 earn an extra 0.5 of the regular rate. Workweeks start on monday.
+      Only the weeks from 2026-01-19 on are included.
+
+      Employee  Premium due  Payroll paid  Adjusted  Overpaid  Owed
+      Ann             50.00         50.00     14.26      8.26  0.00
+      Bo               0.00          0.00      0.00      0.00  0.00
+      Total           50.00         50.00     14.26      8.26  0.00
+
+      Ann: earlier adjustments overpaid 8.26, which will count toward later ones.
+
+      Employee  Wages due  Payroll paid  Adjusted  Overpaid  Owed
+      Ann          900.00        900.00     90.00     30.00  0.00
+      Bo             0.00          0.00      0.00      0.00  0.00
+      Total        900.00        900.00     90.00     30.00  0.00
+
+      Ann: earlier back pay overpaid 30.00, which will count toward later back pay.
+
+      Nothing is owed.
+
+      """
+  })
+}
+
 test "a bonus is still spread over earlier weeks, and their hours aren't missing" with scenarios {
   with_files(three_weeks(bonuses: "Ann,January,2026-01-05,2026-01-25,139,\n"), () => {
     explanation = output_of("explain {usual} --from 2026-01-19")
@@ -220,6 +273,42 @@ test "other numbers and missing hours are warned of, even with no included week"
       Warning: Bo's bonus Early covers weeks before or after their hours; are some hours missing?
       To record this
       """)
+  })
+}
+
+test "an approval with --from doesn't silence the warning that earlier weeks are repriced"
+    with scenarios {
+  with_files(example, () => {
+    lower = "pay --threshold 35 --extra 0.5"
+    _ = output_of(approval_of(usual))
+    _ = output_of(approval_of("{lower} --from 2026-01-19"))
+    expect output_of("preview {lower}") == """
+      Hours beyond 35 earn an extra 0.5 of the regular rate. Workweeks start on monday.
+
+      Employee  Premium due  Payroll paid  Adjusted  Overpaid    Owed
+      Ann            379.56        150.00    103.04      0.00  126.52
+      Bo              81.00         40.00      0.00      0.00   41.00
+      Total          460.56        190.00    103.04      0.00  167.52
+
+      Warning: Ann's week of 2026-01-05 was last approved with --threshold 40 --extra 0.5; this run reprices it
+      Warning: Ann has no row in payments.csv for 1 of the weeks owed, starting with 2026-01-12; is a payment missing?
+      To record this, run approve with the same options and --code 49b76e51e1
+
+      """
+
+    expect output_of("preview {lower} --from 2026-01-12") == """
+      Hours beyond 35 earn an extra 0.5 of the regular rate. Workweeks start on monday.
+      Only the weeks from 2026-01-12 on are included.
+
+      Employee  Premium due  Payroll paid  Adjusted  Overpaid   Owed
+      Ann            192.78         50.00     78.52      0.00  64.26
+      Bo               0.00          0.00      0.00      0.00   0.00
+      Total          192.78         50.00     78.52      0.00  64.26
+
+      Warning: Ann has no row in payments.csv for 1 of the weeks owed, starting with 2026-01-12; is a payment missing?
+      To record this, run approve with the same options and --code daa5221180
+
+      """
   })
 }
 
