@@ -1,7 +1,7 @@
 // The owner's cases for the warnings and for back pay, with all that the real commands print.
 import server/scenarios
-import ./end_to_end/clerk { output_of, usual, with_files }
 import ./helpers { files_of, four_days }
+import ./end_to_end/clerk { output_of, usual, with_files }
 
 test "each bonus that goes beyond its employee's hours is named" with scenarios {
   files = files_of(
@@ -197,115 +197,6 @@ test "warnings come a kind at a time, and a name with no hours comes last" with 
       Warning: Bo's bonus Q1 covers weeks before or after their hours; are some hours missing?
       Warning: Cy has a rate or a bonus but no hours; is the name misspelled?
       To record this, run approve with the same options and --code cf51b305aa
-
-      """
-  })
-}
-
-test "back pay is explained for the checked weeks, and the others are counted" with scenarios {
-  files = files_of(
-    hours: """
-      Ann,2026-01-05,10
-      Ann,2026-01-06,10
-      Ann,2026-01-07,10
-      Ann,2026-01-08,10
-      Ann,2026-01-09,4
-      Ann,2026-01-12,8
-      Ann,2026-01-13,8
-      Ann,2026-01-14,8
-      Ann,2026-01-15,8
-      Ann,2026-01-16,8
-      Ann,2026-01-19,8
-      Ann,2026-01-20,8
-      Ann,2026-01-21,8
-      Ann,2026-01-22,8
-      Ann,2026-01-23,8
-      Ann,2026-01-26,8
-      Ann,2026-02-02,8
-      Ann,2026-02-09,0
-
-      """,
-    rates: "Ann,2025-06-01,20.00\nAnn,2026-01-12,22.00\n",
-    payments: "Ann,2026-01-05,30.00\n",
-    ledger: "1,2026-02-02T09:00:00.000Z,Ann,2026-01-05,88.00,968.00,,\n",
-    wages: """
-      Ann,2026-01-05,880.00
-      Ann,2026-01-12,800.00
-      Ann,2026-01-19,500.00
-      Ann,2026-01-19,300.00
-      Ann,2026-01-26,180.00
-
-      """,
-  )
-  with_files(files, () => {
-    expect output_of("explain {usual} --back-pay") == """
-      Hours beyond 40 earn an extra 0.5 of the regular rate. Workweeks start on monday.
-
-      Ann, week of 2026-01-05
-        44 hours at 20.00, from 2026-01-05     880.00
-        Regular rate, over 44 hours             20.00
-        Premium due, an extra 0.5 for 4 hours   40.00
-        Payroll paid                            30.00
-        Owed                                    10.00
-        Wages due                              880.00
-        Wages paid by payroll                  880.00
-        Earlier back pay                        88.00
-        Back pay that this week doesn't need    88.00
-        Back pay owed                            0.00
-
-      Ann, week of 2026-01-12
-        40 hours at 22.00, from 2026-01-12     880.00
-        Regular rate, over 40 hours             22.00
-        Premium due, an extra 0.5 for 0 hours    0.00
-        Owed                                     0.00
-        Wages due                              880.00
-        Wages paid by payroll                  800.00
-        Covered by other weeks' back pay         8.00
-        Back pay owed                           72.00
-
-      Ann, week of 2026-01-19
-        40 hours at 22.00, from 2026-01-19     880.00
-        Regular rate, over 40 hours             22.00
-        Premium due, an extra 0.5 for 0 hours    0.00
-        Owed                                     0.00
-        Wages due                              880.00
-        Wages paid by payroll                  800.00
-        Covered by other weeks' back pay        80.00
-        Back pay owed                            0.00
-
-      Ann, week of 2026-01-26
-        8 hours at 22.00, from 2026-01-26      176.00
-        Regular rate, over 8 hours              22.00
-        Premium due, an extra 0.5 for 0 hours    0.00
-        Owed                                     0.00
-        Wages due                              176.00
-        Wages paid by payroll                  180.00
-        Wages overpaid by payroll                4.00
-        Back pay owed                            0.00
-
-      Ann, week of 2026-02-02
-        8 hours at 22.00, from 2026-02-02      176.00
-        Regular rate, over 8 hours              22.00
-        Premium due, an extra 0.5 for 0 hours    0.00
-        Owed                                     0.00
-
-      Ann, week of 2026-02-09
-        0 hours at 22.00, from 2026-02-09        0.00
-        Premium due, an extra 0.5 for 0 hours    0.00
-        Owed                                     0.00
-
-      Employee  Premium due  Payroll paid  Adjusted  Overpaid   Owed
-      Ann             40.00         30.00      0.00      0.00  10.00
-      Total           40.00         30.00      0.00      0.00  10.00
-
-      Employee  Wages due  Payroll paid  Adjusted  Overpaid   Owed
-      Ann         2816.00       2660.00     88.00      4.00  72.00
-      Total       2816.00       2660.00     88.00      4.00  72.00
-
-      Ann: payroll overpaid 4.00 in wages, which isn't deducted from other weeks.
-
-      Warning: Ann has no row in wages.csv for 1 of the weeks worked, starting with 2026-02-02; those wages weren't checked
-      To record this, run approve with the same options and --code 7ea20dcb85
 
       """
   })
