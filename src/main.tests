@@ -259,68 +259,6 @@ test "a ledger that's missing or emptied isn't taken for a new one" with scenari
   })
 }
 
-test "a warning comes just before the approval's code" with scenarios {
-  with_files(example, () => {
-    revise_bonus("2026-01-01", "2026-03-31", "500")
-    lines = run_command("preview {usual}").stdout.lines().map(line => Text(line))
-    expect lines[lines.size - 2].starts_with("Warning: Ann's bonus January covers weeks")
-  })
-}
-
-// Previews the slip, and approves it all the same.
-fn check_slip(options: Str, expected: [Str], owed: Str) {
-  lines = run_command("preview {options}").stdout.lines().map(line => Text(line))
-  expect lines.filter(line => line.starts_with("Warning: "))
-    == expected.map(text => "Warning: {text}")
-
-  ran = run_command(approval_of(options))
-  expect (ran.exit_code, ran.stderr) == (0, "")
-  expect ran.stdout.lines()[1..].map(line => line.words().list().join(" "))
-    == ["", "Employee To pay", "Ann {owed}", "Total {owed}"]
-}
-
-test "a new threshold is warned of, and can still be approved" with scenarios {
-  with_files(example, () => {
-    _ = run_command(approval_of(usual))
-    check_slip(
-      "pay --threshold 35 --extra 0.5 --employee Ann",
-      [
-        "Ann was last approved with --threshold 40 --extra 0.5; this run reprices every past week",
-        "Ann has no row in payments.csv for 1 of the weeks owed, starting with 2026-01-12; is a payment missing?",
-      ],
-      owed: "190.78",
-    )
-  })
-}
-
-test "lost payments are warned of, and can still be approved" with scenarios {
-  with_files(example, () => {
-    write_file("pay/payments.csv", "employee,week,premium\n")
-    check_slip(
-      "{usual} --employee Ann",
-      [
-        "Ann has no row in payments.csv for 2 of the weeks owed, starting with 2026-01-05; is a payment missing?",
-      ],
-      owed: "188.78",
-    )
-  })
-}
-
-test "lost hours are warned of, even beside a colleague's, and can still be approved"
-    with scenarios {
-  with_files(example, () => {
-    rows = example.hours.lines().map(row => Text(row))
-    first_week = rows.filter(row => not row.starts_with("Ann") or row < "Ann,2026-01-12")
-    write_file("pay/hours.csv", "{first_week.join("\n")}\nBo,2026-01-23,8\n")
-    write_file("pay/payments.csv", "employee,week,premium\nAnn,2026-01-05,100\nBo,2026-01-05,40\n")
-    check_slip(
-      usual,
-      ["Ann's bonus January covers weeks before or after their hours; are some hours missing?"],
-      owed: "56.00",
-    )
-  })
-}
-
 test "an odd name in a spreadsheet's ledger passes the checks before saving" with scenarios {
   name = each(`"Lee, Ann"`, `" Ann ""Jo"" "`, "=1+1", "'Ann", "#7", "\u{a0}Zoë\u{a0}")
   with_files(example, () => {

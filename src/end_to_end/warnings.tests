@@ -1,43 +1,8 @@
-// The owner's cases for the warnings and for back pay, with all that the real commands print.
-import server/scenarios
-import ./helpers { files_of, four_days }
-import ./end_to_end/clerk { output_of, usual, with_files }
-
-test "each bonus that goes beyond its employee's hours is named" with scenarios {
-  files = files_of(
-    hours: four_days("Ann", "2026-01-12", 12)
-      + "Bo,2026-01-09,0\n"
-      + four_days("Bo", "2026-01-19", 12)
-      + four_days("Cy", "2026-01-05", 8)
-      + four_days("Cy", "2026-01-26", 8),
-    rates: "Ann,2025-01-01,20.00\nBo,2025-01-01,18.00\nCy,2025-01-01,10.00\n",
-    bonuses: """
-      Ann,Safety,2026-01-12,2026-01-19,48.00,hours
-      Ann,January,2026-01-11,2026-01-18,96.00,weeks
-      Ann,Exact,2026-01-12,2026-01-18,24.00,hours
-      Ann,Cancelled,2026-01-05,2026-01-25,0.00,hours
-      Bo,January,2026-01-05,2026-01-25,96.00,hours
-
-      """,
-    payments: "Ann,2026-01-12,80.00\nBo,2026-01-19,72.00\n",
-  )
-  with_files(files, () => {
-    expect output_of("preview {usual}") == """
-      Hours beyond 40 earn an extra 0.5 of the regular rate. Workweeks start on monday.
-
-      Employee  Premium due  Payroll paid  Adjusted  Overpaid   Owed
-      Ann             94.00         80.00      0.00      0.00  14.00
-      Bo              80.00         72.00      0.00      0.00   8.00
-      Cy               0.00          0.00      0.00      0.00   0.00
-      Total          174.00        152.00      0.00      0.00  22.00
-
-      Warning: Ann's bonus Safety covers weeks before or after their hours; are some hours missing?
-      Warning: Ann's bonus January covers weeks before or after their hours; are some hours missing?
-      To record this, run approve with the same options and --code 544fa97325
-
-      """
-  })
-}
+// The warnings as a clerk sees them, and that none stops an approval. ../warnings.tests has the
+// edge cases of each rule, and from.tests has what --from does to them.
+import server/scenarios { run_command, write_file }
+import ../helpers { files_of, four_days }
+import ./clerk { approval_of, example, output_of, revise_bonus, usual, with_files }
 
 test "a run with other numbers than an employee's latest approval says so" with scenarios {
   files = files_of(
@@ -136,6 +101,42 @@ test "the weeks that are owed and have no payment are counted" with scenarios {
 
       Warning: Ann has no row in payments.csv for 3 of the weeks owed, starting with 2026-01-26; is a payment missing?
       To record this, run approve with the same options and --code aa5d21679f
+
+      """
+  })
+}
+
+test "each bonus that goes beyond its employee's hours is named" with scenarios {
+  files = files_of(
+    hours: four_days("Ann", "2026-01-12", 12)
+      + "Bo,2026-01-09,0\n"
+      + four_days("Bo", "2026-01-19", 12)
+      + four_days("Cy", "2026-01-05", 8)
+      + four_days("Cy", "2026-01-26", 8),
+    rates: "Ann,2025-01-01,20.00\nBo,2025-01-01,18.00\nCy,2025-01-01,10.00\n",
+    bonuses: """
+      Ann,Safety,2026-01-12,2026-01-19,48.00,hours
+      Ann,January,2026-01-11,2026-01-18,96.00,weeks
+      Ann,Exact,2026-01-12,2026-01-18,24.00,hours
+      Ann,Cancelled,2026-01-05,2026-01-25,0.00,hours
+      Bo,January,2026-01-05,2026-01-25,96.00,hours
+
+      """,
+    payments: "Ann,2026-01-12,80.00\nBo,2026-01-19,72.00\n",
+  )
+  with_files(files, () => {
+    expect output_of("preview {usual}") == """
+      Hours beyond 40 earn an extra 0.5 of the regular rate. Workweeks start on monday.
+
+      Employee  Premium due  Payroll paid  Adjusted  Overpaid   Owed
+      Ann             94.00         80.00      0.00      0.00  14.00
+      Bo              80.00         72.00      0.00      0.00   8.00
+      Cy               0.00          0.00      0.00      0.00   0.00
+      Total          174.00        152.00      0.00      0.00  22.00
+
+      Warning: Ann's bonus Safety covers weeks before or after their hours; are some hours missing?
+      Warning: Ann's bonus January covers weeks before or after their hours; are some hours missing?
+      To record this, run approve with the same options and --code 544fa97325
 
       """
   })
@@ -278,5 +279,67 @@ test "unchecked wages come before a name with no hours, and the rest concern the
       To record this, run approve with the same options and --code 3850e75550
 
       """
+  })
+}
+
+test "a warning comes just before the approval's code" with scenarios {
+  with_files(example, () => {
+    revise_bonus("2026-01-01", "2026-03-31", "500")
+    lines = run_command("preview {usual}").stdout.lines().map(line => Text(line))
+    expect lines[lines.size - 2].starts_with("Warning: Ann's bonus January covers weeks")
+  })
+}
+
+// Previews the slip, and approves it all the same.
+fn check_slip(options: Str, expected: [Str], owed: Str) {
+  lines = run_command("preview {options}").stdout.lines().map(line => Text(line))
+  expect lines.filter(line => line.starts_with("Warning: "))
+    == expected.map(text => "Warning: {text}")
+
+  ran = run_command(approval_of(options))
+  expect (ran.exit_code, ran.stderr) == (0, "")
+  expect ran.stdout.lines()[1..].map(line => line.words().list().join(" "))
+    == ["", "Employee To pay", "Ann {owed}", "Total {owed}"]
+}
+
+test "a new threshold is warned of, and can still be approved" with scenarios {
+  with_files(example, () => {
+    _ = run_command(approval_of(usual))
+    check_slip(
+      "pay --threshold 35 --extra 0.5 --employee Ann",
+      [
+        "Ann was last approved with --threshold 40 --extra 0.5; this run reprices every past week",
+        "Ann has no row in payments.csv for 1 of the weeks owed, starting with 2026-01-12; is a payment missing?",
+      ],
+      owed: "190.78",
+    )
+  })
+}
+
+test "lost payments are warned of, and can still be approved" with scenarios {
+  with_files(example, () => {
+    write_file("pay/payments.csv", "employee,week,premium\n")
+    check_slip(
+      "{usual} --employee Ann",
+      [
+        "Ann has no row in payments.csv for 2 of the weeks owed, starting with 2026-01-05; is a payment missing?",
+      ],
+      owed: "188.78",
+    )
+  })
+}
+
+test "lost hours are warned of, even beside a colleague's, and can still be approved"
+    with scenarios {
+  with_files(example, () => {
+    rows = example.hours.lines().map(row => Text(row))
+    first_week = rows.filter(row => not row.starts_with("Ann") or row < "Ann,2026-01-12")
+    write_file("pay/hours.csv", "{first_week.join("\n")}\nBo,2026-01-23,8\n")
+    write_file("pay/payments.csv", "employee,week,premium\nAnn,2026-01-05,100\nBo,2026-01-05,40\n")
+    check_slip(
+      usual,
+      ["Ann's bonus January covers weeks before or after their hours; are some hours missing?"],
+      owed: "56.00",
+    )
   })
 }
