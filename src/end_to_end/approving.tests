@@ -1,8 +1,10 @@
 // What an approval records, and that nothing is paid twice.
 import server/scenarios { CommandResult, run_command, write_file }
+import ../helpers { files_of }
+import ../records { Files }
 import ./clerk {
-  approval_of, both_owed, contents_of, example, nothing_recorded, recorded, refused, revise_bonus,
-  usual, with_files, wrong_code,
+  approval_of, both_owed, contents_of, example, nothing_recorded, output_of, recorded, refused,
+  revise_bonus, usual, with_files, wrong_code,
 }
 
 test "an approval is recorded once, however often it's run" with scenarios {
@@ -65,6 +67,59 @@ test "an adjustment too large for the ledger is refused" with scenarios {
       "ledger.csv: Ann is owed over a billion for the week of 2026-01-05, which is too much to record",
     )
     expect recorded().is_empty()
+  })
+}
+
+test "an approval follows the columns and line endings of a spreadsheet's ledger" with scenarios {
+  lee = `"Lee, Bo"`
+  days = [
+    (12, "12"),
+    (12, "13"),
+    (12, "14"),
+    (12, "15"),
+    (11, "05"),
+    (11, "06"),
+    (11, "07"),
+    (11, "08"),
+  ]
+  rows = days.map(((hours, day)) => "{hours},2026-01-{day},,{lee}\r\n")
+  files = Files {
+    ..files_of(
+      rates: "{lee},2025-06-01,18.00\n{lee},2026-01-12,19.50\n",
+      payments: "{lee},2026-01-05,46.00\n{lee},2026-01-05,-7.00\n{lee},2026-01-12,72.00\n",
+    ),
+    hours: "\u{feff}Hours, Date ,Note,Employee\r\n{rows.join("")},,,\r\n",
+    ledger: "Employee,Week,Amount,Note,approval,approved_at,due,threshold,extra\r\n",
+  }
+
+  with_files(files, () => {
+    command = "approve {usual} --code 9466cf9c67"
+    expect output_of(command) == """
+      Recorded approval 1 in ledger.csv.
+
+      Employee  To pay
+      Lee, Bo     6.00
+      Total       6.00
+
+      """
+
+    expect output_of(command) == nothing_recorded
+    expect output_of("preview {usual}") == """
+      Hours beyond 40 earn an extra 0.5 of the regular rate. Workweeks start on monday.
+
+      Employee  Premium due  Payroll paid  Adjusted  Overpaid  Owed
+      Lee, Bo        114.00        111.00      6.00      3.00  0.00
+      Total          114.00        111.00      6.00      3.00  0.00
+
+      Lee, Bo: payroll overpaid 3.00, which isn't deducted from other weeks.
+
+      Nothing is owed.
+
+      """
+
+    saved = contents_of("ledger.csv")
+    approved_at = saved.split(',').first_where(cell => cell.ends_with("Z")) else "a time in UTC"
+    expect saved == "{files.ledger}{lee},2026-01-12,6.00,,1,{approved_at},78.00,40.0000,0.5000\r\n"
   })
 }
 

@@ -6,9 +6,9 @@ import ./clerk { approval_of, both_owed, example, recorded, refused, usual, with
 
 test "whatever fails, an approval is recorded whole or not at all" with scenarios {
   options = both_owed + each("", " --back-pay")
-  with_files(example, () => check_all_or_nothing(approval_of(options), reads: [
-    "explain {options}",
-  ]))
+  with_files(example, () => {
+    check_all_or_nothing(approval_of(options), reads: ["explain {options}"])
+  })
 }
 
 test "an approval whose reader has gone says that it still counts" with scenarios {

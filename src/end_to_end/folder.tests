@@ -1,10 +1,14 @@
 // The folder's files: creating them, and refusing those that are missing or wrong.
 import server/scenarios { read_file, remove_file, run_command, write_file }
+import ../helpers { files_of, four_days }
 import ../records { Files }
 import ./clerk {
   approval_of, approve_both, approve_premium, contents_of, example, output_of, recorded, refused,
   revise_bonus, usual, with_back_pay, with_files, write_ledger,
 }
+
+const missing_ledger =
+  "ledger.csv is missing; restore it, or run init if nothing has ever been approved"
 
 test "init makes a folder that owes nothing, and overwrites no file" with scenarios {
   with_files(example, () => {
@@ -17,6 +21,22 @@ test "init makes a folder that owes nothing, and overwrites no file" with scenar
     _ = run_command(approval_of(usual))
     expect run_command("init pay").stdout.count("Kept") == 6
     expect recorded().size == 2
+  })
+}
+
+test "init adds the files that a folder lacks, and says which it kept" with scenarios {
+  with_files(files_of(four_days("Ann", "2026-01-05", 11), "Ann,2025-06-01,20.00\n"), () => {
+    remove_file("pay/ledger.csv")
+    expect run_command("preview {usual}") == refused(1, missing_ledger)
+    expect output_of("init pay") == """
+      Kept hours.csv
+      Kept rates.csv
+      Kept bonuses.csv
+      Kept payments.csv
+      Created wages.csv
+      Created ledger.csv
+
+      """
   })
 }
 
@@ -34,10 +54,7 @@ test "a ledger that's missing or emptied isn't taken for a new one" with scenari
   with_files(Files { ..example, wages: none }, () => {
     remove_file("pay/ledger.csv")
     command = each("preview {usual}", approve_premium)
-    expect run_command(command) == refused(
-      1,
-      "ledger.csv is missing; restore it, or run init if nothing has ever been approved",
-    )
+    expect run_command(command) == refused(1, missing_ledger)
 
     write_file("pay/ledger.csv", "")
     expect run_command(command) == refused(1, "ledger.csv: the header has no column named approval")
