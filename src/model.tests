@@ -46,7 +46,17 @@ type Steps = List<Step> where it.size <= 20
 
 data Rules { threshold: Threshold, percent: Percent }
 data ModelBonus { from: Int = 0, to: Int = 0, cents: Int = 0, by_week: Bool = false }
-data Payment { week: Int, cents: Int }
+
+table Kind | file: Str {
+  premium  | "payments.csv"
+  wages    | "wages.csv"
+}
+
+// A row of its kind's file.
+data Payment { kind: Kind, week: Int, cents: Int }
+
+// A row of the ledger, and the numbers of the run that approved it.
+data Adjustment { kind: Kind, week: Int, cents: Int, rules: Rules }
 
 // One employee's records. Day 0 is Wednesday 2026-01-07, which starts a workweek. They start with
 // long days and a bonus over all of the weeks, so that most corrections change what's owed.
@@ -57,16 +67,12 @@ data Worker {
   quarters: [Int?; day_count] = [37; day_count],
   raises: [Int?; day_count] = [none; day_count],
   bonuses: [ModelBonus; 2] = [ModelBonus { from: 2, to: 24, cents: 50_003 }, ModelBonus {}],
-  payments: List<Payment> = [],
-  adjusted: [Int; week_count] = [0; week_count],
-  approved_with: Rules? = none,
-  week_approved_with: [Rules?; week_count] = [none; week_count],
-  wages: List<Payment> = [
-    Payment { week: 0, cents: 120_000 },
-    Payment { week: 1, cents: 0 },
-    Payment { week: 2, cents: 110_000 },
+  payments: List<Payment> = [
+    Payment { kind: :wages, week: 0, cents: 120_000 },
+    Payment { kind: :wages, week: 1, cents: 0 },
+    Payment { kind: :wages, week: 2, cents: 110_000 },
   ],
-  back_paid: [Int; week_count] = [0; week_count],
+  adjustments: List<Adjustment> = [],  // In the order in which they were approved.
 }
 
 fn Worker.days_in(self, week: Int) -> List<Int> {
@@ -81,8 +87,24 @@ fn Worker.rate(self, day: Int) -> Int {
   rate
 }
 
-fn Worker.payroll(self, week: Int) -> Int {
-  @payments.filter(payment => payment.week == week).sum(payment => payment.cents)
+fn Worker.payments_for(self, kind: Kind, week: Int) -> List<Payment> {
+  @payments.filter(each => each.kind == kind and each.week == week)
+}
+
+fn Worker.adjustments_for(self, kind: Kind, week: Int) -> List<Adjustment> {
+  @adjustments.filter(each => each.kind == kind and each.week == week)
+}
+
+fn Worker.payroll(self, kind: Kind, week: Int) -> Int {
+  @payments_for(kind, week).sum(each => each.cents)
+}
+
+fn Worker.adjusted(self, kind: Kind, week: Int) -> Int {
+  @adjustments_for(kind, week).sum(each => each.cents)
+}
+
+fn Worker.all_paid(self, kind: Kind, week: Int) -> Int {
+  @payroll(kind, week) + @adjusted(kind, week)
 }
 
 fn Worker.weights(self, bonus: ModelBonus) -> List<Int> {
@@ -111,33 +133,14 @@ fn Worker.earned(self, week: Int) -> Int {
     + 4 * @bonuses.sum(bonus => @share(bonus, week))
 }
 
-fn Worker.due(self, week: Int, rules: Rules) -> Int {
+fn Worker.premium_due(self, week: Int, rules: Rules) -> Int {
   worked = @worked(@days_in(week))
   if worked <= rules.threshold { return 0 }
   (2 * @earned(week) * (worked - rules.threshold) * rules.percent + 400 * worked) / (800 * worked)
 }
 
-fn Worker.unpaid(self, rules: Rules) -> List<Int> {
-  all_weeks.map(week => max(@due(week, rules) - @payroll(week), 0))
-}
-
-fn Worker.owed(self, rules: Rules) -> List<Int> {
-  unpaid = @unpaid(rules)
-  var left = unpaid.sum() - @adjusted.sum(), owed = List<Int>()
-  for week in all_weeks {
-    owed.push(max(min(unpaid[week] - @adjusted[week], left), 0))
-    left -= owed[week]
-  }
-
-  owed
-}
-
 fn Worker.is_checked(self, week: Int) -> Bool {
-  not @days_in(week).is_empty() and @wages.any(paid => paid.week == week)
-}
-
-fn Worker.wages_paid(self, week: Int) -> Int {
-  @wages.filter(paid => paid.week == week).sum(paid => paid.cents)
+  not @days_in(week).is_empty() and not @payments_for(:wages, week).is_empty()
 }
 
 fn Worker.wages_due(self, week: Int) -> Int {
@@ -145,19 +148,50 @@ fn Worker.wages_due(self, week: Int) -> Int {
   (@days_in(week).sum(day => @worked([day]) * @rate(day)) + 2) / 4
 }
 
-fn Worker.unpaid_wages(self) -> List<Int> {
-  all_weeks.map(week => max(@wages_due(week) - @wages_paid(week), 0))
+// One employee's premium or wages, in cents for each week.
+data Book { due: List<Int>, payroll: List<Int>, adjusted: List<Int> }
+
+fn Worker.book(self, kind: Kind, rules: Rules) -> Book {
+  Book {
+    due: all_weeks.map(week => match kind {
+      :premium => @premium_due(week, rules)
+      :wages => @wages_due(week)
+    }),
+    payroll: all_weeks.map(week => @payroll(kind, week)),
+    adjusted: all_weeks.map(week => @adjusted(kind, week)),
+  }
 }
 
-fn Worker.back_pay(self) -> List<Int> {
-  unpaid = @unpaid_wages()
-  var left = unpaid.sum() - @back_paid.sum(), owed = List<Int>()
+fn sum_over(weeks: [Int], by_week: [Int]) -> Int { weeks.sum(week => by_week[week]) }
+
+// What payroll left unpaid in these weeks, less their adjustments.
+fn Book.shortfall(self, weeks: [Int]) -> Int {
+  weeks.sum(week => max(@due[week] - @payroll[week], 0) - @adjusted[week])
+}
+
+fn Book.owed(self) -> List<Int> {
+  var left = @shortfall(all_weeks), owed = List<Int>()
   for week in all_weeks {
-    owed.push(max(min(unpaid[week] - @back_paid[week], left), 0))
+    owed.push(max(min(@shortfall([week]), left), 0))
     left -= owed[week]
   }
 
   owed
+}
+
+// All that the employee lacks, less what the weeks that are left out have first call on.
+fn Book.still_owed(self, included: [Int]) -> Int {
+  earlier = all_weeks.filter(week => not included.has(week))
+  max(@shortfall(all_weeks) - earlier.sum(week => max(@shortfall([week]), 0)), 0)
+}
+
+fn Book.payroll_overpaid(self, weeks: [Int]) -> Int {
+  weeks.sum(week => max(@payroll[week] - @due[week], 0))
+}
+
+// The smaller of the included weeks' figure and that of a run without --from.
+fn Book.ledger_overpaid(self, included: [Int]) -> Int {
+  max(min(-@shortfall(included), -@shortfall(all_weeks)), 0)
 }
 
 type Model {
@@ -176,40 +210,41 @@ fn is_chosen(worker: Worker, only: Person?) -> Bool { only is none or only?.titl
 
 fn Model.included(self) -> List<Int> { all_weeks.filter(week => week >= (@from else 0) / 7) }
 
-fn sum_over(weeks: [Int], by_week: [Int]) -> Int { weeks.sum(week => by_week[week]) }
-
-fn Model.to_pay(self, worker: Worker) -> Int {
-  sum_over(@included(), worker.owed(@rules))
-    + if @uses_back_pay { sum_over(@included(), worker.back_pay()) } else { 0 }
+// The kinds of pay that a command deals with.
+fn Model.kinds(self) -> List<Kind> {
+  if @uses_back_pay { [:premium, :wages] } else { [:premium] }
 }
+
+fn Model.to_pay(self, worker: Worker, kind: Kind) -> Int {
+  sum_over(@included(), worker.book(kind, @rules).owed())
+}
+
+fn Model.is_owed(self, worker: Worker) -> Bool { @kinds().any(kind => @to_pay(worker, kind) > 0) }
 
 // The file that a command has to complain of, or none if it has to accept the records.
 fn Model.file_at_fault(self, only: Person?) -> Str? {
-  if @workers.any(
-    w => w.payments.any(paid => paid.cents != 0 and w.days_in(paid.week).is_empty())
-  ) {
-    return "payments.csv"
-  }
-
-  if @uses_back_pay
-      and @workers.any(
-        w => w.wages.any(paid => paid.cents != 0 and w.days_in(paid.week).is_empty())
-      ) {
-    return "wages.csv"
+  for kind in @kinds() {
+    for w in @workers {
+      for paid in w.payments {
+        if paid.kind == kind and paid.cents != 0 and w.days_in(paid.week).is_empty() {
+          return kind.file
+        }
+      }
+    }
   }
 
   for w in @workers {
-    for week in all_weeks {
-      has_no_hours = w.adjusted[week] + w.back_paid[week] > 0 and w.days_in(week).is_empty()
-      has_no_wages = @uses_back_pay and w.back_paid[week] > 0 and not w.is_checked(week)
-      if has_no_hours or has_no_wages { return "ledger.csv" }
+    for row in w.adjustments {
+      has_no_wages = @uses_back_pay and row.kind == :wages and not w.is_checked(row.week)
+      if w.days_in(row.week).is_empty() or has_no_wages { return "ledger.csv" }
     }
   }
 
   for w in @workers {
     for week in all_weeks {
-      if w.payroll(week) + w.adjusted[week] < 0 { return "payments.csv" }
-      if @uses_back_pay and w.wages_paid(week) + w.back_paid[week] < 0 { return "wages.csv" }
+      for kind in @kinds() {
+        if w.all_paid(kind, week) < 0 { return kind.file }
+      }
     }
   }
 
@@ -223,26 +258,21 @@ fn Model.file_at_fault(self, only: Person?) -> Str? {
 
 fn Model.approve(edit self, only: Person?) {
   (rows_before, included) = (@ledger.size, @included())
-  policy = "{hundredths(@rules.threshold * 25)}00,{hundredths(@rules.percent)}00"
-  for edit worker in @workers {
-    if not is_chosen(worker, only) { continue }
-    for week, amount in worker.owed(@rules) {
-      if amount == 0 or not included.has(week) { continue }
-      worker.adjusted[week] += amount
-      worker.approved_with = @rules
-      worker.week_approved_with[week] = @rules
-      money = "{hundredths(amount)},{hundredths(worker.due(week, @rules))}"
-      @ledger.push("{@approvals + 1},{worker.name},{date_of(7 * week)},{money},{policy}")
+  for kind in @kinds() {
+    policy = match kind {
+      :premium => "{hundredths(@rules.threshold * 25)}00,{hundredths(@rules.percent)}00"
+      :wages => ","
     }
-  }
 
-  for edit worker in @workers {
-    if not @uses_back_pay or not is_chosen(worker, only) { continue }
-    for week, amount in worker.back_pay() {
-      if amount == 0 or not included.has(week) { continue }
-      worker.back_paid[week] += amount
-      money = "{hundredths(amount)},{hundredths(worker.wages_due(week))}"
-      @ledger.push("{@approvals + 1},{worker.name},{date_of(7 * week)},{money},,")
+    for edit worker in @workers {
+      if not is_chosen(worker, only) { continue }
+      book = worker.book(kind, @rules)
+      for week, cents in book.owed() {
+        if cents == 0 or not included.has(week) { continue }
+        worker.adjustments.push(Adjustment { kind, week, cents, rules: @rules })
+        money = "{hundredths(cents)},{hundredths(book.due[week])}"
+        @ledger.push("{@approvals + 1},{worker.name},{date_of(7 * week)},{money},{policy}")
+      }
     }
   }
 
@@ -259,19 +289,20 @@ fn Worker.correct(edit self, correction: Correction) {
     :bonus(slot, a, b, cents, by_week) => {
       @bonuses[slot] = ModelBonus { from: min(a, b), to: max(a, b), cents, by_week }
     }
-    :pay(week, cents) => @payments.push(Payment { week, cents })
-    :recover(week, cents) => @payments.push(Payment { week, cents: -cents })
-    :recover_part(week, percent) => {
-      @payments.push(Payment { week, cents: -(@payroll(week) + @adjusted[week]) * percent / 100 })
-    }
-    :pay_wages(week, cents) => @wages.push(Payment { week, cents })
+    :pay(week, cents) => @pay(:premium, week, cents)
+    :recover(week, cents) => @pay(:premium, week, -cents)
+    :recover_part(week, percent) => @pay(:premium, week, -@all_paid(:premium, week) * percent / 100)
+    :pay_wages(week, cents) => @pay(:wages, week, cents)
     :recover_wages(week, percent, extra_cent) => {
-      cents = (@wages_paid(week) + @back_paid[week]) * percent / 100
-        + if extra_cent { 1 } else { 0 }
-      @wages.push(Payment { week, cents: -cents })
+      cents = @all_paid(:wages, week) * percent / 100 + if extra_cent { 1 } else { 0 }
+      @pay(:wages, week, -cents)
     }
-    :forget_wages(week) => @wages.retain(paid => paid.week != week)
+    :forget_wages(week) => @payments.retain(paid => paid.kind != :wages or paid.week != week)
   }
+}
+
+fn Worker.pay(edit self, kind: Kind, week: Int, cents: Int) {
+  @payments.push(Payment { kind, week, cents })
 }
 
 fn date_of(day: Int) -> Date { date("2026-01-07").plus_days(day) else panic("it's in 2026") }
@@ -304,11 +335,8 @@ fn Model.write_files(self) {
     }
 
     for paid in worker.payments {
-      payments.add("{worker.name},{date_of(7 * paid.week)},{hundredths(paid.cents)}\n")
-    }
-
-    for paid in worker.wages {
-      wages.add("{worker.name},{date_of(7 * paid.week)},{hundredths(paid.cents)}\n")
+      edit rows = if paid.kind == :wages { wages } else { payments }
+      rows.add("{worker.name},{date_of(7 * paid.week)},{hundredths(paid.cents)}\n")
     }
   }
 
@@ -339,84 +367,35 @@ fn ledger_without_times() -> List<Text> {
 // What the clerk should read. Each of these functions returns lines as `lines_of` does, and
 // `weeks` are the included ones.
 
-fn Worker.payroll_overpaid(self, rules: Rules, weeks: [Int]) -> Int {
-  weeks.sum(week => max(@payroll(week) - @due(week, rules), 0))
-}
-
-fn Worker.ledger_overpaid(self, rules: Rules, weeks: [Int]) -> Int {
-  overadjusted(@unpaid(rules), @adjusted, weeks)
-}
-
-// The smaller of the included weeks' figure and that of a run without --from.
-fn overadjusted(unpaid: [Int], adjusted: [Int], weeks: [Int]) -> Int {
-  max(min(sum_over(weeks, adjusted) - sum_over(weeks, unpaid), adjusted.sum() - unpaid.sum()), 0)
-}
-
-// All that the employee lacks, less what the weeks that are left out have first call on.
-fn still_owed(unpaid: [Int], adjusted: [Int], weeks: [Int]) -> Int {
-  earlier = all_weeks.filter(week => not weeks.has(week))
-  max(unpaid.sum() - adjusted.sum() - earlier.sum(week => max(unpaid[week] - adjusted[week], 0)), 0)
-}
-
-fn summary_row(title: Str, workers: [Worker], rules: Rules, weeks: [Int]) -> Text {
+fn summary_row(title: Str, books: [Book], weeks: [Int]) -> Text {
   figures = [
-    workers.sum(w => weeks.sum(week => w.due(week, rules))),
-    workers.sum(w => weeks.sum(week => w.payroll(week))),
-    workers.sum(w => sum_over(weeks, w.adjusted)),
-    workers.sum(w => w.payroll_overpaid(rules, weeks) + w.ledger_overpaid(rules, weeks)),
-    workers.sum(w => still_owed(w.unpaid(rules), w.adjusted, weeks)),
+    books.sum(book => sum_over(weeks, book.due)),
+    books.sum(book => sum_over(weeks, book.payroll)),
+    books.sum(book => sum_over(weeks, book.adjusted)),
+    books.sum(book => book.payroll_overpaid(weeks) + book.ledger_overpaid(weeks)),
+    books.sum(book => book.still_owed(weeks)),
   ]
   "{title} {figures.map(hundredths).join(" ")}"
 }
 
-fn summary(workers: [Worker], rules: Rules, weeks: [Int]) -> List<Text> {
-  var lines: List<Text> = ["Employee Premium due Payroll paid Adjusted Overpaid Owed"]
-  for worker in workers { lines.push(summary_row(worker.name, [worker], rules, weeks)) }
-  lines.push(summary_row("Total", workers, rules, weeks))
-  for worker in workers {
-    for (who, cents, effect) in [
-      ("payroll", worker.payroll_overpaid(rules, weeks), "isn't deducted from other weeks"),
-      ("earlier adjustments", worker.ledger_overpaid(rules, weeks), "will count toward later ones"),
-    ] {
-      if cents == 0 { continue }
-      lines.push("{worker.name}: {who} overpaid {hundredths(cents)}, which {effect}.")
-    }
+fn summary(workers: [Worker], kind: Kind, rules: Rules, weeks: [Int]) -> List<Text> {
+  (due, in_what, earlier, later) = match kind {
+    :premium => ("Premium due", "", "earlier adjustments", "later ones")
+    :wages => ("Wages due", " in wages", "earlier back pay", "later back pay")
   }
 
-  lines
-}
-
-fn Worker.wages_overpaid(self, weeks: [Int]) -> Int {
-  weeks.sum(week => max(@wages_paid(week) - @wages_due(week), 0))
-}
-
-fn Worker.back_pay_overpaid(self, weeks: [Int]) -> Int {
-  overadjusted(@unpaid_wages(), @back_paid, weeks)
-}
-
-fn wages_row(title: Str, workers: [Worker], weeks: [Int]) -> Text {
-  figures = [
-    workers.sum(w => weeks.sum(week => w.wages_due(week))),
-    workers.sum(w => weeks.sum(week => w.wages_paid(week))),
-    workers.sum(w => sum_over(weeks, w.back_paid)),
-    workers.sum(w => w.wages_overpaid(weeks) + w.back_pay_overpaid(weeks)),
-    workers.sum(w => still_owed(w.unpaid_wages(), w.back_paid, weeks)),
-  ]
-  "{title} {figures.map(hundredths).join(" ")}"
-}
-
-fn wages_summary(workers: [Worker], weeks: [Int]) -> List<Text> {
-  var lines: List<Text> = ["Employee Wages due Payroll paid Adjusted Overpaid Owed"]
-  for worker in workers { lines.push(wages_row(worker.name, [worker], weeks)) }
-  lines.push(wages_row("Total", workers, weeks))
-  for worker in workers {
+  books = workers.map(worker => worker.book(kind, rules))
+  var lines: List<Text> = ["Employee {due} Payroll paid Adjusted Overpaid Owed"]
+  for at, worker in workers { lines.push(summary_row(worker.name, [books[at]], weeks)) }
+  lines.push(summary_row("Total", books, weeks))
+  for at, worker in workers {
     for (who, cents, effect) in [
-      ("payroll", worker.wages_overpaid(weeks), " in wages, which isn't deducted from other weeks"),
       (
-        "earlier back pay",
-        worker.back_pay_overpaid(weeks),
-        ", which will count toward later back pay",
+        "payroll",
+        books[at].payroll_overpaid(weeks),
+        "{in_what}, which isn't deducted from other weeks",
       ),
+      (earlier, books[at].ledger_overpaid(weeks), ", which will count toward {later}"),
     ] {
       if cents != 0 {
         lines.push("{worker.name}: {who} overpaid {hundredths(cents)}{effect}.")
@@ -450,45 +429,56 @@ fn Worker.explain_earnings(self, week: Int) -> List<Text> {
   lines
 }
 
-fn Worker.explain_week(self, week: Int, rules: Rules) -> List<Text> {
-  if @days_in(week).is_empty() { return [] }
-
-  var lines: List<Text> = ["{@name}, week of {date_of(7 * week)}"]
-  lines.append(@explain_earnings(week))
-
-  (due, unpaid, owed) = (@due(week, rules), @unpaid(rules)[week], @owed(rules)[week])
+fn Worker.explain_pay(self, kind: Kind, week: Int, rules: Rules) -> List<Text> {
+  book = @book(kind, rules)
+  (shortfall, owed) = (book.shortfall([week]), book.owed()[week])
   beyond = hours_text(max(@worked(@days_in(week)) - rules.threshold, 0))
-  lines.push("Premium due, an extra {shortest(rules.percent)} for {beyond} {hundredths(due)}")
-  for (label, cents) in [
-    ("Payroll paid", @payroll(week)),
-    ("Overpaid by payroll", max(@payroll(week) - due, 0)),
-    ("Earlier adjustments paid", @adjusted[week]),
-    ("Adjustments that this week doesn't need", max(@adjusted[week] - unpaid, 0)),
-    ("Covered by other weeks' adjustments", max(unpaid - @adjusted[week] - owed, 0)),
-  ] {
-    if cents != 0 { lines.push("{label} {hundredths(cents)}") }
+  premium_due = "Premium due, an extra {shortest(rules.percent)} for {beyond}"
+
+  // Each row has the premium's label, the wages' label, the figure, and whether 0 is shown.
+  rows: [(Str, Str, Int, Bool); 7] = [
+    (premium_due, "Wages due", book.due[week], true),
+    ("Payroll paid", "Wages paid by payroll", book.payroll[week], false),
+    ("Overpaid by payroll", "Wages overpaid by payroll", book.payroll_overpaid([week]), false),
+    ("Earlier adjustments paid", "Earlier back pay", book.adjusted[week], false),
+    (
+      "Adjustments that this week doesn't need",
+      "Back pay that this week doesn't need",
+      max(-shortfall, 0),
+      false,
+    ),
+    (
+      "Covered by other weeks' adjustments",
+      "Covered by other weeks' back pay",
+      max(shortfall - owed, 0),
+      false,
+    ),
+    ("Owed", "Back pay owed", owed, true),
+  ]
+
+  var lines = List<Text>()
+  for (for_premium, for_wages, cents, shows_zero) in rows {
+    label = if kind == :wages { for_wages } else { for_premium }
+    if cents != 0 or shows_zero { lines.push("{label} {hundredths(cents)}") }
   }
 
-  lines.push("Owed {hundredths(owed)}")
   lines
 }
 
-fn Worker.explain_wages(self, week: Int) -> List<Text> {
-  if not @is_checked(week) { return [] }
-
-  (due, unpaid, owed) = (@wages_due(week), @unpaid_wages()[week], @back_pay()[week])
-  var lines: List<Text> = ["Wages due {hundredths(due)}"]
-  for (label, cents) in [
-    ("Wages paid by payroll", @wages_paid(week)),
-    ("Wages overpaid by payroll", max(@wages_paid(week) - due, 0)),
-    ("Earlier back pay", @back_paid[week]),
-    ("Back pay that this week doesn't need", max(@back_paid[week] - unpaid, 0)),
-    ("Covered by other weeks' back pay", max(unpaid - @back_paid[week] - owed, 0)),
-  ] {
-    if cents != 0 { lines.push("{label} {hundredths(cents)}") }
+fn Model.explanation(self, workers: [Worker]) -> List<Text> {
+  var lines = List<Text>()
+  for worker in workers {
+    for week in @included() {
+      if worker.days_in(week).is_empty() { continue }
+      lines.push("{worker.name}, week of {date_of(7 * week)}")
+      lines.append(worker.explain_earnings(week))
+      for kind in @kinds() {
+        if kind == :wages and not worker.is_checked(week) { continue }
+        lines.append(worker.explain_pay(kind, week, @rules))
+      }
+    }
   }
 
-  lines.push("Back pay owed {hundredths(owed)}")
   lines
 }
 
@@ -497,13 +487,15 @@ fn Rules.options(self) -> Text {
 }
 
 fn Worker.other_numbers(self, rules: Rules, included: [Int]) -> List<Text> {
-  if @approved_with is some(was) and was != rules {
+  if @adjustments.last_where(each => each.kind == :premium)?.rules is some(was) and was != rules {
     return ["{@name} was last approved with {was.options()}; this run reprices every past week"]
   }
 
-  owed = @owed(rules)
+  owed = @book(:premium, rules).owed()
   for week in included {
-    if owed[week] > 0 and @week_approved_with[week] is some(was) and was != rules {
+    if owed[week] > 0
+        and @adjustments_for(:premium, week).last()?.rules is some(was)
+        and was != rules {
       which = "{@name}'s week of {date_of(7 * week)}"
       return ["{which} was last approved with {was.options()}; this run reprices it"]
     }
@@ -513,8 +505,8 @@ fn Worker.other_numbers(self, rules: Rules, included: [Int]) -> List<Text> {
 }
 
 fn Worker.no_payment(self, rules: Rules, included: [Int]) -> List<Text> {
-  owed = @owed(rules)
-  weeks = included.filter(week => owed[week] > 0 and @payments.all(paid => paid.week != week))
+  owed = @book(:premium, rules).owed()
+  weeks = included.filter(week => owed[week] > 0 and @payments_for(:premium, week).is_empty())
   if weeks.is_empty() { return [] }
   which = "{weeks.size} of the weeks owed, starting with {date_of(7 * weeks[0])}"
   ["{@name} has no row in payments.csv for {which}; is a payment missing?"]
@@ -567,26 +559,24 @@ fn Model.report(self, weeks: [Text], workers: [Worker], code: Str) -> List<Text>
     heading.push("Only the weeks from {date_of(day - day % 7)} on are included.")
   }
 
-  next_step = if workers.any(worker => @to_pay(worker) > 0) {
+  next_step = if workers.any(worker => @is_owed(worker)) {
     "To record this, run approve with the same options and --code {code}"
   } else {
     "Nothing is owed."
   }
 
-  wages: List<Text> = if @uses_back_pay { wages_summary(workers, @included()) } else { [] }
-  heading + weeks + summary(workers, @rules, @included()) + wages + @warnings(workers) + [next_step]
+  tables = @kinds().flat_map(kind => summary(workers, kind, @rules, @included()))
+  heading + weeks + tables + @warnings(workers) + [next_step]
 }
 
 fn Model.receipt_row(self, title: Str, workers: [Worker]) -> Text {
-  premium = workers.sum(worker => sum_over(@included(), worker.owed(@rules)))
-  if not @uses_back_pay { return "{title} {hundredths(premium)}" }
-
-  back_pay = workers.sum(worker => sum_over(@included(), worker.back_pay()))
-  "{title} {[premium, back_pay, premium + back_pay].map(hundredths).join(" ")}"
+  var figures = @kinds().map(kind => workers.sum(worker => @to_pay(worker, kind)))
+  if @uses_back_pay { figures.push(figures.sum()) }
+  "{title} {figures.map(hundredths).join(" ")}"
 }
 
 fn Model.receipt(self, workers: [Worker]) -> List<Text> {
-  paid = workers.filter(worker => @to_pay(worker) > 0)
+  paid = workers.filter(worker => @is_owed(worker))
   if paid.is_empty() {
     return [
       "Nothing is owed, so nothing was recorded.",
@@ -626,16 +616,8 @@ fn Model.check_approval(edit self, only: Person?) {
     expect explanation == preview and approval == preview
   } else {
     chosen = @workers.filter(worker => is_chosen(worker, only))
-    var weeks = List<Text>()
-    for worker in chosen {
-      for week in @included() {
-        weeks.append(worker.explain_week(week, @rules))
-        if @uses_back_pay { weeks.append(worker.explain_wages(week)) }
-      }
-    }
-
     expect lines_of(preview) == @report([], chosen, code)
-    expect lines_of(explanation) == @report(weeks, chosen, code)
+    expect lines_of(explanation) == @report(@explanation(chosen), chosen, code)
     expect lines_of(approval) == @receipt(chosen)
     @approve(only)
   }
@@ -674,13 +656,7 @@ fn check_history(
 // Goes back to earlier records, but keeps the ledger.
 fn Model.restore(edit self, earlier: [Worker]) {
   for at, was in earlier {
-    @workers[at] = Worker {
-      ..was,
-      adjusted: @workers[at].adjusted,
-      approved_with: @workers[at].approved_with,
-      week_approved_with: @workers[at].week_approved_with,
-      back_paid: @workers[at].back_paid,
-    }
+    @workers[at] = Worker { ..was, adjustments: @workers[at].adjustments }
   }
 }
 
