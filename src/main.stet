@@ -212,41 +212,52 @@ fn approve(folder: Path, options: Options, code: Str) -> Text {
   // Without this, a missing folder or ledger would be reported as a save that failed.
   _ = read_files(folder, options)
 
-  var output = ""
+  // The update waits for any other approval, so that two can't both pay what's owed, and then
+  // saves what its closure returns.
+  var receipt = ""
   now = Clock.now()
-  path = path_of(folder, :ledger)
-
-  // What's owed is worked out during the update, so that two approvals can't both pay it. The files
-  // are read there too, since they may be corrected while this one waits for its turn.
-  io.update(path, saved => {
+  io.update(path_of(folder, :ledger), saved => {
     claim if succeeds { saved is some(had) and result.starts_with(had) }
-
-    // It goes by files that it read in its own turn, and that it found unchanged after its work.
-    claim before record_owed(files: used) { last read_files returned found and found == used }
     claim if succeeds {
-      after record_owed returned _ { read_files returned _ }
+      last take_turn returned outcome and result == outcome.ledger.bytes
     }
 
-    claim if succeeds {
-      every read_files returned first {
-        every read_files returned again { again == first }
-      }
+    outcome = take_turn(folder, options, code, now, saved) catch io.Error(cause) {
+      fail FailedRead { cause }
     }
 
-    var files = read_files(folder, options) catch io.Error(cause) { fail FailedRead { cause } }
-    if saved != files.ledger.bytes { fail records_changed }
-
-    old_ledger = copy files.ledger
-    output = record_owed(edit files, options, code, now)
-    new_ledger = replace(edit files.ledger, old_ledger)
-    if not are_unchanged(files, folder, options) { fail records_changed }
-
-    new_ledger.into_bytes()
+    receipt = outcome.receipt
+    (take outcome.ledger).into_bytes()
   }) catch io.Error(cause) {
     fail DoubtfulSave { cause }
   }
 
-  output
+  receipt
+}
+
+// All that an approval does between its wait and its save. It reads the files now, since they may
+// have been corrected during the wait. `saved` is the ledger that the save will replace.
+fn take_turn(folder: Path, options: Options, code: Str, now: Moment, saved: [u8]?) -> Outcome {
+  claim if succeeds { saved is some(had) and result.ledger.bytes.starts_with(had) }
+
+  // It goes by files that it read in its own turn, and that it found unchanged after its work.
+  claim before record_owed(files: used) { last read_files returned found and found == used }
+  claim if succeeds {
+    after record_owed returned _ { read_files returned _ }
+  }
+
+  claim if succeeds {
+    every read_files returned first {
+      every read_files returned again { again == first }
+    }
+  }
+
+  files = read_files(folder, options)
+  if saved != files.ledger.bytes { fail records_changed }
+  outcome = record_owed(files, options, code, now)
+  if not are_unchanged(files, folder, options) { fail records_changed }
+
+  outcome
 }
 
 const records_changed = Refusal {
@@ -257,45 +268,52 @@ const records_changed = Refusal {
 fn are_unchanged(files: Files, folder: Path, options: Options) -> Bool {
   current = read_files(folder, options) catch e {
     match e {
-      io.Error(cause) if cause.reason is not :missing | :not_utf8 | :changed => fail FailedRead {
-        cause,
-      }
-      else => return false
+      io.Error(cause) if cause.reason is not :missing | :not_utf8 | :changed => fail cause
+      else => return false  // A file is gone, garbled or still being written.
     }
   }
 
   current == files
 }
 
-// Adds what's owed to `files.ledger`, and returns what to tell the clerk.
-fn record_owed(edit files: Files, options: Options, code: Str, now: Moment) -> Text {
-  claim files.ledger.starts_with(old files.ledger)
+// The whole ledger that an approval has to save, and what to tell the clerk once it's saved.
+data Outcome { ledger: Text, receipt: Text }
+
+// Adds what's owed to the end of the ledger's text. It saves nothing.
+fn record_owed(files: Files, options: Options, code: Str, now: Moment) -> Outcome {
+  claim if succeeds { result.ledger.starts_with(files.ledger) }
 
   // The ledger gains just what these records owe, and then they owe nothing more. Both of these
   // rest on the checks at the end.
-  spec had = sheet.rows_in<ledger.Entry>(old files.ledger)
+  spec had = sheet.rows_in<ledger.Entry>(files.ledger)
   claim if succeeds {
-    had.is_prefix_of(sheet.rows_in<ledger.Entry>(files.ledger))
+    had.is_prefix_of(sheet.rows_in<ledger.Entry>(result.ledger))
       and approval.are_recorded(
-        pending(old files, options),
-        sheet.rows_in<ledger.Entry>(files.ledger)[had.size..],
+        pending(files, options),
+        sheet.rows_in<ledger.Entry>(result.ledger)[had.size..],
       )
   }
 
-  claim if succeeds { pending(files, options).is_empty() }
   claim if succeeds {
-    every entry in sheet.rows_in<ledger.Entry>(files.ledger)[had.size..] {
+    pending(Files { ..files, ledger: result.ledger }, options).is_empty()
+  }
+
+  claim if succeeds {
+    every entry in sheet.rows_in<ledger.Entry>(result.ledger)[had.size..] {
       workweek.is_included(entry.week, options.from)
     }
   }
 
-  claim files == Files { ..old files, ledger: files.ledger }
-
   // Nothing is recorded without the code for what's owed now.
-  claim files.ledger == old files.ledger or code == approval.code_for(pending(old files, options))
+  claim if succeeds {
+    result.ledger == files.ledger or code == approval.code_for(pending(files, options))
+  }
 
   adjustments = pending(files, options)
-  if adjustments.is_empty() { return report.nothing_recorded }
+  if adjustments.is_empty() {
+    return Outcome { ledger: files.ledger, receipt: report.nothing_recorded }
+  }
+
   if code != approval.code_for(adjustments) {
     fail Refusal {
       message: "the code doesn't match what's owed now, so nothing was recorded; preview again",
@@ -304,17 +322,18 @@ fn record_owed(edit files: Files, options: Options, code: Str, now: Moment) -> T
 
   number = ledger.next_approval(files.ledger)
   entries = approval.entries_for(adjustments, number, now, options.policy())
-  grown = ledger.with_entries(files.ledger, entries)
-  if not ledger.has_gained_only(files.ledger, grown, entries) {
+  grown = Files { ..files, ledger: ledger.with_entries(files.ledger, entries) }
+  if not ledger.has_gained_only(files.ledger, grown.ledger, entries) {
     panic("the new ledger doesn't hold just what was approved")
   }
 
-  files.ledger = grown
-
   // A ledger that didn't read back as paid would have the next run pay again.
-  if not pending(files, options).is_empty() { panic("the new ledger doesn't settle what's owed") }
+  if not pending(grown, options).is_empty() { panic("the new ledger doesn't settle what's owed") }
 
-  report.receipt(number, adjustments, options.back_pay)
+  Outcome {
+    ledger: take grown.ledger,
+    receipt: report.receipt(number, adjustments, options.back_pay),
+  }
 }
 
 // Returns what to print.
