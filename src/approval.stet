@@ -93,7 +93,32 @@ pub spec fn are_recorded(adjustments: [Pending], entries: [Entry]) -> Bool {
   }
 }
 
-pub fn entries_for(
+// Returns the ledger `before`, with a row for each adjustment at its end.
+pub fn added_to(
+  before: Str,
+  adjustments: [Pending],
+  number: ApprovalNumber,
+  now: Moment,
+  policy: Policy,
+) -> Text {
+  claim if succeeds { result.starts_with(before) }
+
+  spec had = sheet.rows_in<Entry>(before)
+  claim if succeeds {
+    had.is_prefix_of(sheet.rows_in<Entry>(result))
+      and are_recorded(adjustments, sheet.rows_in<Entry>(result)[had.size..])
+  }
+
+  entries = entries_for(adjustments, number, now, policy)
+  after = ledger.with_entries(before, entries)
+  if not ledger.has_gained_only(before, after, entries) {
+    panic("the new ledger doesn't hold just what was approved")
+  }
+
+  after
+}
+
+fn entries_for(
   adjustments: [Pending],
   approval: ApprovalNumber,
   now: Moment,

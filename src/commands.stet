@@ -65,7 +65,7 @@ pub fn record_owed(files: Files, options: Options, code: Str, now: Moment) -> Ou
   claim if succeeds { result.ledger.starts_with(files.ledger) }
 
   // The ledger gains just what these records owe, and then they owe nothing more. Both of these
-  // rest on the checks at the end.
+  // rest on checks that read the new ledger back.
   spec had = sheet.rows_in<ledger.Entry>(files.ledger)
   claim if succeeds {
     had.is_prefix_of(sheet.rows_in<ledger.Entry>(result.ledger))
@@ -102,10 +102,9 @@ pub fn record_owed(files: Files, options: Options, code: Str, now: Moment) -> Ou
   }
 
   number = ledger.next_approval(files.ledger)
-  entries = approval.entries_for(adjustments, number, now, options.policy())
-  grown = Files { ..files, ledger: ledger.with_entries(files.ledger, entries) }
-  if not ledger.has_gained_only(files.ledger, grown.ledger, entries) {
-    panic("the new ledger doesn't hold just what was approved")
+  grown = Files {
+    ..files,
+    ledger: approval.added_to(files.ledger, adjustments, number, now, options.policy()),
   }
 
   // A ledger that didn't read back as paid would have the next run pay again.
