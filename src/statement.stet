@@ -29,8 +29,18 @@ pub fn Line.balance(self, kind: Kind) -> Balance {
   }
 }
 
-// What the ledger has paid that no week needs.
-pub data Spare { premium: Money, wages: Money }
+pub data MoneyByKind { premium: Money, wages: Money }
+
+fn by_kind(figure: fn(Kind) -> Money) -> MoneyByKind {
+  MoneyByKind { premium: figure(:premium), wages: figure(:wages) }
+}
+
+fn MoneyByKind.of(self, kind: Kind) -> Money {
+  match kind {
+    :premium => @premium
+    :wages => @wages
+  }
+}
 
 pub data Statement {
   employee: Text,
@@ -38,7 +48,7 @@ pub data Statement {
   week_starts: List<Date>,  // Of every week in which the employee has a row of hours.
   bonuses: List<Bonus>,
   latest_approval: Approval?,
-  spare: Spare,
+  ledger_overpaid_by_kind: MoneyByKind,
 }
 
 // It's this employee's statement, and any back pay in it is for one of their checked weeks.
@@ -236,55 +246,65 @@ pub fn recalculate(employee: Employee, policy: Policy) -> Statement {
   }
 
   shares = shares_by_week(employee)
-  accounts = List.filled_by(shares.size, at => {
-    week = employee.weeks[at]
-    due = overtime.premium(week.days, total_of(shares[at]), policy)
-    Account { due, payroll_paid: week.premium.by_payroll, adjusted: week.premium.by_ledger }
-  })
-
-  owed = settle.owed(accounts)
-  wage_accounts = employee.weeks.map(week => wage_account(week))
-  back_pay = settle.owed(wage_accounts)
+  for_premium = balances(:premium, employee.weeks, shares, policy)
+  for_wages = balances(:wages, employee.weeks, shares, policy)
   lines = List.filled_by(shares.size, at => Line {
     week: employee.weeks[at],
     shares: shares[at],
-    premium: Balance { account: accounts[at], owed: owed[at] },
-    wages: Balance { account: wage_accounts[at], owed: back_pay[at] },
+    premium: for_premium[at],
+    wages: for_wages[at],
   })
 
-  proof figures_balance(lines, :premium)
-  proof figures_balance(lines, :wages)
-  prove lines.sum(line => line.premium.owed.units) == owed.sum(amount => amount.units)
-  prove lines.sum(line => line.wages.owed.units) == back_pay.sum(amount => amount.units)
+  proof figures_balance(lines, :premium, for_premium)
+  proof figures_balance(lines, :wages, for_wages)
   Statement {
     employee: employee.name,
     lines,
     week_starts: employee.weeks.map(week => week.start),
     bonuses: employee.bonuses,
     latest_approval: employee.latest_approval,
-    spare: Spare { premium: spare_in(lines, :premium), wages: spare_in(lines, :wages) },
+    ledger_overpaid_by_kind: by_kind(kind => ledger_overpaid_in(lines, kind)),
   }
 }
 
+// Settles one kind of pay over all of an employee's weeks, and returns each week's balance.
+fn balances(kind: Kind, weeks: [Week], shares: [List<Share>], policy: Policy) -> List<Balance> {
+  claim result.sum(each => each.owed.units)
+    == max(settle.outstanding(result.map(each => each.account)), 0)
+
+  accounts = List.filled_by(weeks.size, at => account_of(kind, weeks[at], shares[at], policy))
+  owed = settle.owed(accounts)
+  List.filled_by(weeks.size, at => Balance { account: accounts[at], owed: owed[at] })
+}
+
+fn account_of(kind: Kind, week: Week, shares: [Share], policy: Policy) -> Account {
+  due = match kind {
+    :premium => overtime.premium(week.days, total_of(shares), policy)
+    :wages if week.is_checked() => wages.due(week.days)
+    :wages => return Account { due: 0, payroll_paid: 0, adjusted: 0 }
+  }
+
+  paid = week.paid(kind)
+  Account { due, payroll_paid: paid.by_payroll, adjusted: paid.by_ledger }
+}
+
 // What the ledger has paid for these weeks beyond what they need together.
-fn spare_in(lines: [Line], kind: Kind) -> Money {
+fn ledger_overpaid_in(lines: [Line], kind: Kind) -> Money {
   claim result.units == ledger_excess(lines, kind)
 
   settle.ledger_overpaid(lines.map(line => line.balance(kind).account))
-}
-
-fn wage_account(week: Week) -> Account {
-  if not week.is_checked() { return Account { due: 0, payroll_paid: 0, adjusted: 0 } }
-
-  paid = week.wages
-  Account { due: wages.due(week.days), payroll_paid: paid.by_payroll, adjusted: paid.by_ledger }
 }
 
 // Leaves out the weeks before the one that holds `from`. The rest keep what they were owed when all
 // of the weeks were settled together, or an earlier week's spare adjustment would be paid again.
 pub fn Statement.limited_to(take self, from: Date?) -> Statement {
   claim result.lines == (old @lines).filter(line => workweek.is_included(line.week.start, from))
-  claim result == Statement { ..old self, lines: result.lines, spare: result.spare }
+  claim result == Statement {
+    ..old self,
+    lines: result.lines,
+    ledger_overpaid_by_kind: result.ledger_overpaid_by_kind,
+  }
+
   claim every kind: Kind {
     result.ledger_overpaid(kind).units
       == if from is none {
@@ -311,8 +331,8 @@ pub fn Statement.limited_to(take self, from: Date?) -> Statement {
     @lines.retain(line => time.days_between(line.week.start, day) < 7)
 
     // What the included weeks don't need may be covering an earlier one.
-    @spare.premium = min(@spare.premium, spare_in(@lines, :premium))
-    @spare.wages = min(@spare.wages, spare_in(@lines, :wages))
+    @ledger_overpaid_by_kind =
+      by_kind(kind => min(@ledger_overpaid(kind), ledger_overpaid_in(@lines, kind)))
   }
 
   self
@@ -330,12 +350,8 @@ pub fn Statement.payroll_overpaid(self, kind: Kind) -> Money {
   @lines.sum(line => line.balance(kind).account.payroll_overpaid())
 }
 
-pub fn Statement.ledger_overpaid(self, kind: Kind) -> Money {
-  match kind {
-    :premium => @spare.premium
-    :wages => @spare.wages
-  }
-}
+// What the ledger has paid that no week needs.
+pub fn Statement.ledger_overpaid(self, kind: Kind) -> Money { @ledger_overpaid_by_kind.of(kind) }
 
 spec fn ledger_excess(lines: [Line], kind: Kind) -> Int {
   max(-settle.outstanding(lines.map(line => line.balance(kind).account)), 0)
@@ -351,9 +367,16 @@ spec fn surplus(lines: [Line], kind: Kind) -> Int {
   })
 }
 
-proof fn figures_balance(lines: [Line], kind: Kind) {
-  claim surplus(lines, kind) + settle.outstanding(lines.map(line => line.balance(kind).account))
+// The figures of one kind add up over the lines as they do over its balances, and payroll's
+// overpayments make up the difference between what has been paid and what's outstanding.
+proof fn figures_balance(lines: [Line], kind: Kind, own: [Balance]) {
+  require own == lines.map(line => line.balance(kind))
+
+  spec outstanding = settle.outstanding(lines.map(line => line.balance(kind).account))
+  claim outstanding == settle.outstanding(own.map(each => each.account))
+  claim lines.sum(line => line.balance(kind).owed.units) == own.sum(each => each.owed.units)
+  claim surplus(lines, kind) + outstanding
     == lines.sum(line => payroll_excess(line.balance(kind).account))
 
-  if lines.size > 0 { figures_balance(lines[1..], kind) }
+  if lines.size > 0 { figures_balance(lines[1..], kind, own[1..]) }
 }
