@@ -1,8 +1,10 @@
 // Shows the arithmetic behind a statement, week by week.
 import unicode
 import ./overtime { Earnings, Policy }
-import ./statement { Balance, Line, Statement }
+import ./settle { Kind }
+import ./statement { Line, Statement }
 import ./units { Hours }
+import ./wording { labels_for }
 
 type Row = List<Text>
 
@@ -11,7 +13,7 @@ pub fn explain(statement: Statement, policy: Policy) -> Text {
   for line in statement.lines {
     rows.push(["{statement.employee}, week of {line.week.start}"])
     rows.append(earning_rows(line) + premium_rows(line, policy))
-    rows.append(payment_rows(line.premium, premium_labels) + wage_rows(line))
+    rows.append(payment_rows(line, :premium) + wage_rows(line))
     rows.push([])
   }
 
@@ -41,38 +43,19 @@ fn premium_rows(line: Line, policy: Policy) -> List<Row> {
   }
 
   beyond = hours_text(overtime.overtime_hours(days, policy))
-  extra = policy.extra.text().without_trailing_zeros()
-  rows.push(row("Premium due, an extra {extra} for {beyond}", line.premium.account.due.text()))
+  label = "{labels_for(:premium).due}, an extra {wording.extra(policy)} for {beyond}"
+  rows.push(row(label, line.premium.account.due.text()))
   rows
 }
 
 fn wage_rows(line: Line) -> List<Row> {
   if not line.week.is_checked() { return [] }
-  [row("Wages due", line.wages.account.due.text())] + payment_rows(line.wages, wage_labels)
+  [row(labels_for(:wages).due, line.wages.account.due.text())] + payment_rows(line, :wages)
 }
 
-// What one kind of pay calls the figures of a balance.
-data Labels { paid: Str, overpaid: Str, adjusted: Str, spare: Str, covered: Str, owed: Str }
-
-const premium_labels = Labels {
-  paid: "Payroll paid",
-  overpaid: "Overpaid by payroll",
-  adjusted: "Earlier adjustments paid",
-  spare: "Adjustments that this week doesn't need",
-  covered: "Covered by other weeks' adjustments",
-  owed: "Owed",
-}
-
-const wage_labels = Labels {
-  paid: "Wages paid by payroll",
-  overpaid: "Wages overpaid by payroll",
-  adjusted: "Earlier back pay",
-  spare: "Back pay that this week doesn't need",
-  covered: "Covered by other weeks' back pay",
-  owed: "Back pay owed",
-}
-
-fn payment_rows(balance: Balance, labels: Labels) -> List<Row> {
+fn payment_rows(line: Line, kind: Kind) -> List<Row> {
+  labels = labels_for(kind)
+  balance = line.balance(kind)
   account = balance.account
   var rows = List<Row>()
   for (label, amount) in [

@@ -6,11 +6,11 @@ import ./overtime { Policy }
 import ./settle { Account, Kind }
 import ./statement { Statement }
 import ./units { Money }
+import ./wording { labels_for }
 import ./workweek { Weekday }
 
 pub fn heading(policy: Policy, first_day: Weekday) -> Text {
-  threshold = policy.threshold.text().without_trailing_zeros()
-  extra = policy.extra.text().without_trailing_zeros()
+  (threshold, extra) = (wording.threshold(policy), wording.extra(policy))
   "Hours beyond {threshold} earn an extra {extra} of the regular rate. Workweeks start on {first_day.name}.\n"
 }
 
@@ -23,7 +23,7 @@ pub fn included_weeks(from: Date, first_day: Weekday) -> Text {
 // A row for each employee, and then a sentence for each overpayment.
 pub fn summary(statements: [Statement], kind: Kind) -> Text {
   var rows: List<List<Text>> = [
-    ["Employee", due_title(kind), "Payroll paid", "Adjusted", "Overpaid", "Owed"],
+    ["Employee", labels_for(kind).due, "Payroll paid", "Adjusted", "Overpaid", "Owed"],
   ]
   for at, statement in statements {
     rows.push(totals_row(statement.employee, statements[at..at + 1], kind))
@@ -34,11 +34,6 @@ pub fn summary(statements: [Statement], kind: Kind) -> Text {
   table = unicode.format_table(rows, [:left, :right, :right, :right, :right, :right])
   notes = statements.map(statement => overpayments(statement, kind)).join("")
   if notes.is_empty() { table } else { "{table}\n{notes}" }
-}
-
-table due_title(kind: Kind) -> Str {
-  :premium => "Premium due"
-  :wages   => "Wages due"
 }
 
 fn totals_row(title: Str, statements: [Statement], kind: Kind) -> List<Text> {
@@ -57,24 +52,18 @@ fn account_total(statements: [Statement], kind: Kind, column: fn(Account) -> Mon
 }
 
 fn overpayments(statement: Statement, kind: Kind) -> Text {
-  (in_what, earlier, later) = match kind {
-    :premium => ("", "adjustments", "ones")
-    :wages => (" in wages", "back pay", "back pay")
-  }
+  labels = labels_for(kind)
+  (by_payroll, by_ledger) = (statement.payroll_overpaid(kind), statement.ledger_overpaid(kind))
 
   var notes = ""
-  if statement.payroll_overpaid(kind) > 0 {
-    notes.add(
-      "{statement.employee}: payroll overpaid {statement.payroll_overpaid(kind)}{in_what}, "
-    )
+  if by_payroll > 0 {
+    notes.add("{statement.employee}: payroll overpaid {by_payroll}{labels.overpaid_in}, ")
     notes.add("which isn't deducted from other weeks.\n")
   }
 
-  if statement.ledger_overpaid(kind) > 0 {
-    notes.add(
-      "{statement.employee}: earlier {earlier} overpaid {statement.ledger_overpaid(kind)}, "
-    )
-    notes.add("which will count toward later {later}.\n")
+  if by_ledger > 0 {
+    notes.add("{statement.employee}: {labels.earlier} overpaid {by_ledger}, ")
+    notes.add("which will count toward {labels.later}.\n")
   }
 
   notes
@@ -94,25 +83,28 @@ pub const nothing_recorded = """
 
 // What to pay each employee, now that these adjustments are in the ledger.
 pub fn receipt(number: Int, adjustments: [Pending], by_kind: Bool) -> Text {
-  var rows: List<List<Text>> = [
-    if by_kind { ["Employee", "Premium", "Back pay", "To pay"] } else { ["Employee", "To pay"] },
-  ]
+  kinds: [Kind] = if by_kind { Kind.all } else { [] }
+  titles = kinds.map(kind => Text(labels_for(kind).to_pay))
+  var rows: List<List<Text>> = [["Employee"] + titles + ["To pay"]]
 
   // An employee's back pay isn't next to their premium until they're sorted.
   by_name = adjustments.sorted_by(each => each.employee[..])
   for own in by_name.chunks_by(each => each.employee[..]) {
-    rows.push(receipt_row(own[0].employee, own, by_kind))
+    rows.push(receipt_row(own[0].employee, own, kinds))
   }
 
-  rows.push(receipt_row("Total", adjustments, by_kind))
+  rows.push(receipt_row("Total", adjustments, kinds))
   table = unicode.format_table(rows, [:left, :right, :right, :right])
   "Recorded approval {number} in ledger.csv.\n\n{table}"
 }
 
-fn receipt_row(title: Str, adjustments: [Pending], by_kind: Bool) -> List<Text> {
-  total = adjustments.sum(each => each.amount)
-  if not by_kind { return [title, "{total}"] }
+// It has a column for each of `kinds`, and then the total.
+fn receipt_row(title: Str, adjustments: [Pending], kinds: [Kind]) -> List<Text> {
+  var row: List<Text> = [title]
+  for kind in kinds {
+    row.push("{adjustments.sum(each => if each.kind == kind { each.amount } else { 0 })}")
+  }
 
-  back_pay = adjustments.sum(each => if each.kind == :wages { each.amount } else { 0 })
-  [title, "{total - back_pay}", "{back_pay}", "{total}"]
+  row.push("{adjustments.sum(each => each.amount)}")
+  row
 }

@@ -4,6 +4,7 @@ import ./bonus { Bonus }
 import ./overtime { Policy }
 import ./records { Approval, Employee }
 import ./statement { Line, Statement }
+import ./wording
 
 spec fn is_repriced(statement: Statement, policy: Policy) -> Bool {
   has_other_numbers(statement.latest_approval, policy) or any line in statement.lines {
@@ -103,9 +104,7 @@ fn other_options(approval: Approval?, policy: Policy) -> Text? {
   approved = try approval?.policy
   if approved == policy { return none }
 
-  threshold = approved.threshold.text().without_trailing_zeros()
-  extra = approved.extra.text().without_trailing_zeros()
-  "--threshold {threshold} --extra {extra}"
+  "--threshold {wording.threshold(approved)} --extra {wording.extra(approved)}"
 }
 
 fn no_payment(statement: Statement) -> Text? {
