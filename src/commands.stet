@@ -39,10 +39,9 @@ pub data Refusal { message: Text }
 // What `preview` prints, or with `by_week`, what `explain` does.
 pub fn preview(files: Files, options: Options, by_week: Bool) -> Text {
   employees = records.read(files, options.week_start)
-  odd_names = warnings.names_without_hours(employees)
   statements = chosen_statements(employees, options)
-  unchecked: List<Text> = if options.back_pay { warnings.unchecked_wages(statements) } else { [] }
-  doubts = warnings.likely_slips(statements, options.policy()) + unchecked + odd_names
+  slips = warnings.likely_slips(statements, employees, options.policy(), options.back_pay)
+  _ = take employees  // This frees their weeks before a long explanation is built.
 
   var output = report.heading(options.policy(), options.week_start)
   if options.from is some(day) { output.add(report.included_weeks(day, options.week_start)) }
@@ -53,7 +52,7 @@ pub fn preview(files: Files, options: Options, by_week: Bool) -> Text {
 
   output.add("{report.summary(statements, :premium)}\n")
   if options.back_pay { output.add("{report.summary(statements, :wages)}\n") }
-  for doubt in doubts { output.add("Warning: {doubt}\n") }
+  for warning in slips { output.add("Warning: {warning}\n") }
   output + report.next_step(approval.pending(statements))
 }
 
@@ -149,10 +148,10 @@ fn pending(files: Files, options: Options) -> List<Pending> {
   approval.pending(chosen_statements(employees, options))
 }
 
-fn chosen_statements(take employees: List<Employee>, options: Options) -> List<Statement> {
+fn chosen_statements(employees: [Employee], options: Options) -> List<Statement> {
   // Each employee that the clerk asked for is recalculated once, with the clerk's two numbers.
   spec policy = Policy { threshold: options.threshold, extra: options.extra }
-  spec chosen = (old employees).filter(
+  spec chosen = employees.filter(
     each => options.employees.is_empty() or options.employees.any(name => name.text == each.name)
   )
   claim if succeeds {
@@ -163,7 +162,7 @@ fn chosen_statements(take employees: List<Employee>, options: Options) -> List<S
 
   claim if succeeds {
     every each in result {
-      any employee in old employees { each.owes_only_checked_weeks(employee) }
+      any employee in employees { each.owes_only_checked_weeks(employee) }
     }
   }
 
@@ -180,11 +179,10 @@ fn chosen_statements(take employees: List<Employee>, options: Options) -> List<S
     }
   }
 
-  employees.retain(
-    employee => options.employees.is_empty()
-      or options.employees.any(name => name.text == employee.name)
-  )
-  employees.map(
-    employee => statement.recalculate(employee, options.policy()).limited_to(options.from)
-  )
+  employees.filter_map(employee => {
+    is_chosen =
+      options.employees.is_empty() or options.employees.any(name => name.text == employee.name)
+    if not is_chosen { return none }
+    statement.recalculate(employee, options.policy()).limited_to(options.from)
+  })
 }

@@ -87,8 +87,7 @@ fn approve(folder: Path, options: Options, code: Str) -> Text {
   claim before io.update(path: updated) { updated == path_of(folder, :ledger) }
 
   // So no warning can stop an approval, or change it.
-  claim warnings.likely_slips never called and warnings.names_without_hours never called
-  claim warnings.unchecked_wages never called
+  claim warnings.likely_slips never called
 
   // Without this, a missing folder or ledger would be reported as a save that failed.
   _ = read_files(folder, options)

@@ -337,7 +337,7 @@ fn Drafts.add_payroll(edit self, kind: Kind, employee: Str, start: Date, amount:
   paid.has_payroll_row = true
 }
 
-table payroll_sheet(kind: Kind) -> Sheet {
+pub table payroll_sheet(kind: Kind) -> Sheet {
   :premium => :payments
   :wages   => :wages
 }

@@ -3,6 +3,7 @@ import time { Date }
 import ./bonus { Bonus }
 import ./overtime { Policy }
 import ./records { Approval, Employee }
+import ./settle { Kind }
 import ./statement { Line, Statement }
 import ./wording
 
@@ -17,8 +18,16 @@ spec fn has_other_numbers(approval: Approval?, policy: Policy) -> Bool {
     and (latest.policy.threshold != policy.threshold or latest.policy.extra != policy.extra)
 }
 
-spec fn lacks_payment(line: Line) -> Bool {
-  line.premium.owed > 0 and not line.week.premium.has_payroll_row
+// The week is owed premium with no row in payments.csv, or was worked with none in wages.csv.
+spec fn lacks_row(line: Line, kind: Kind) -> Bool {
+  match kind {
+    :premium => line.premium.owed > 0 and not line.week.premium.has_payroll_row
+    :wages => not line.week.wages.has_payroll_row and line.week.days.any(day => day.hours > 0)
+  }
+}
+
+spec fn lacks_rows(statement: Statement, kind: Kind) -> Bool {
+  statement.lines.any(line => lacks_row(line, kind))
 }
 
 // No week starts by the bonus's first day, or none ends on or after its last.
@@ -28,13 +37,21 @@ spec fn outruns(earned: Bonus, week_starts: [Date]) -> Bool {
       and week_starts.any(start => time.epoch_day(start) + 6 >= time.epoch_day(earned.to)))
 }
 
-// The slips that would overpay these employees, a kind at a time.
-pub fn likely_slips(statements: [Statement], policy: Policy) -> List<Text> {
+// Every warning, in the order in which they're printed. `statements` are for the employees that the
+// command includes, and `everyone` is all that the files name.
+pub fn likely_slips(
+  statements: [Statement],
+  everyone: [Employee],
+  policy: Policy,
+  back_pay: Bool,
+) -> List<Text> {
   // There's a warning for each slip, and no other.
   claim result.size
     == statements.count(each => is_repriced(each, policy))
-      + statements.count(each => each.lines.any(line => lacks_payment(line)))
+      + statements.count(each => lacks_rows(each, :premium))
       + statements.sum(each => each.bonuses.count(earned => outruns(earned, each.week_starts)))
+      + (if back_pay { statements.count(each => lacks_rows(each, :wages)) } else { 0 })
+      + everyone.count(employee => employee.weeks.is_empty())
 
   // A preview with no warning offers no money for a week that payroll hasn't reported on, or at
   // numbers that the employee's last approval, or the week's own, didn't use.
@@ -52,32 +69,27 @@ pub fn likely_slips(statements: [Statement], policy: Policy) -> List<Text> {
   // Looking for them can't stop a preview.
   claim never panics
 
-  statements.filter_map(each => other_numbers(each, policy))
-    + statements.filter_map(no_payment)
-    + statements.flat_map(missing_hours)
-}
-
-spec fn is_unchecked(line: Line) -> Bool {
-  not line.week.wages.has_payroll_row and line.week.days.any(day => day.hours > 0)
-}
-
-// The employees who may be owed wages that a run with --back-pay doesn't show.
-pub fn unchecked_wages(statements: [Statement]) -> List<Text> {
-  claim result.size == statements.count(each => each.lines.any(line => is_unchecked(line)))
-  claim never panics
-
-  statements.filter_map(no_wages)
-}
-
-pub fn names_without_hours(employees: [Employee]) -> List<Text> {
-  var found = List<Text>()
-  for employee in employees {
-    if employee.weeks.is_empty() {
-      found.push("{employee.name} has a rate or a bonus but no hours; is the name misspelled?")
-    }
+  repriced = statements.filter_map(each => other_numbers(each, policy))
+  no_payments = statements.filter_map(each => missing_rows(each, :premium))
+  beyond_hours = statements.flat_map(missing_hours)
+  no_wages: List<Text> = if back_pay {
+    statements.filter_map(each => missing_rows(each, :wages))
+  } else {
+    []
   }
 
-  found
+  misspelled = everyone.filter_map(no_hours)
+
+  prove repriced.size == statements.count(each => is_repriced(each, policy))
+  prove no_payments.size == statements.count(each => lacks_rows(each, :premium))
+  prove beyond_hours.size
+    == statements.sum(each => each.bonuses.count(earned => outruns(earned, each.week_starts)))
+  prove if back_pay {
+    no_wages.size == statements.count(each => lacks_rows(each, :wages))
+  }
+
+  prove misspelled.size == everyone.count(employee => employee.weeks.is_empty())
+  repriced + no_payments + beyond_hours + no_wages + misspelled
 }
 
 fn other_numbers(statement: Statement, policy: Policy) -> Text? {
@@ -107,39 +119,31 @@ fn other_options(approval: Approval?, policy: Policy) -> Text? {
   "--threshold {wording.threshold(approved)} --extra {wording.extra(approved)}"
 }
 
-fn no_payment(statement: Statement) -> Text? {
-  claim (result is not none) == statement.lines.any(line => lacks_payment(line))
+// Without its row, a premium that payroll did pay would be paid again, and wages go unchecked.
+fn missing_rows(statement: Statement, kind: Kind) -> Text? {
+  claim (result is not none) == lacks_rows(statement, kind)
 
-  weeks = owed_without_payment_row(statement.lines)
+  weeks = weeks_without_row(statement.lines, kind)
   earliest = try weeks.min()
-  "{statement.employee} has no row in payments.csv for {weeks.size} of the weeks owed, starting with {earliest}; is a payment missing?"
+  (which, doubt) = match kind {
+    :premium => ("owed", "is a payment missing?")
+    :wages => ("worked", "those wages weren't checked")
+  }
+
+  file = records.payroll_sheet(kind).file
+  "{statement.employee} has no row in {file} for {weeks.size} of the weeks {which}, starting with {earliest}; {doubt}"
 }
 
-// If payroll did pay for these weeks, an approval would pay that again.
-fn owed_without_payment_row(lines: [Line]) -> List<Date> {
-  claim result == lines.filter(line => lacks_payment(line)).map(line => line.week.start)
-
-  lines.filter_map(line => if line.premium.owed > 0 and not line.week.premium.has_payroll_row {
-    line.week.start
-  } else {
-    none
-  })
-}
-
-fn no_wages(statement: Statement) -> Text? {
-  claim (result is not none) == statement.lines.any(line => is_unchecked(line))
-
-  weeks = worked_without_wages_row(statement.lines)
-  earliest = try weeks.min()
-  "{statement.employee} has no row in wages.csv for {weeks.size} of the weeks worked, starting with {earliest}; those wages weren't checked"
-}
-
-fn worked_without_wages_row(lines: [Line]) -> List<Date> {
-  claim result == lines.filter(line => is_unchecked(line)).map(line => line.week.start)
+fn weeks_without_row(lines: [Line], kind: Kind) -> List<Date> {
+  claim result == lines.filter(line => lacks_row(line, kind)).map(line => line.week.start)
 
   lines.filter_map(line => {
-    was_worked = line.week.days.any(day => day.hours > 0)
-    if was_worked and not line.week.is_checked() { line.week.start } else { none }
+    needs_row = match kind {
+      :premium => line.premium.owed > 0
+      :wages => line.week.days.any(day => day.hours > 0)
+    }
+
+    if needs_row and not line.week.paid(kind).has_payroll_row { line.week.start } else { none }
   })
 }
 
@@ -172,4 +176,11 @@ fn is_beyond_hours(earned: Bonus, week_starts: [Date]) -> Bool {
   starts_before = week_starts.all(start => earned.from < start)
   ends_after = week_starts.all(start => time.days_between(start, earned.to) >= 7)
   earned.amount > 0 and (starts_before or ends_after)
+}
+
+fn no_hours(employee: Employee) -> Text? {
+  claim (result is not none) == employee.weeks.is_empty()
+
+  if not employee.weeks.is_empty() { return none }
+  "{employee.name} has a rate or a bonus but no hours; is the name misspelled?"
 }

@@ -1,18 +1,21 @@
 import ./helpers { files_of, usual_policy }
+import ./records { Files }
 
 const rates = "Ann,0001-01-01,20\nBo,0001-01-01,20\n"
 
+fn warnings_for(files: Files, everyone: [Employee] = []) -> List<Text> {
+  statements = records.read(files, :monday).map(each => statement.recalculate(each, usual_policy))
+  likely_slips(statements, everyone, usual_policy, back_pay: false)
+}
+
+// This leaves out the names that have no hours, as Bo's often does.
 fn slips(hours: Str, bonuses: Str = "", payments: Str = "", ledger: Str = "") -> List<Text> {
-  employees = records.read(files_of(hours, rates, bonuses, payments, ledger), :monday)
-  likely_slips(
-    employees.map(employee => statement.recalculate(employee, usual_policy)),
-    usual_policy,
-  )
+  warnings_for(files_of(hours, rates, bonuses, payments, ledger))
 }
 
 test "a name with no hours may be misspelled" {
   files = files_of("Ann,2026-01-06,8\n", "Ann,2026-01-01,20\nann,2026-01-06,22\n")
-  expect names_without_hours(records.read(files, :monday))
+  expect warnings_for(files, everyone: records.read(files, :monday))
     == ["ann has a rate or a bonus but no hours; is the name misspelled?"]
 }
 
@@ -116,7 +119,7 @@ test "the weeks that were worked and have no wages are counted" {
   )
   statements =
     records.read(files, :monday).map(employee => statement.recalculate(employee, usual_policy))
-  expect unchecked_wages(statements) == [
+  expect statements.filter_map(each => missing_rows(each, :wages)) == [
     "Ann has no row in wages.csv for 2 of the weeks worked, starting with 2026-01-12; those wages weren't checked",
   ]
 }
