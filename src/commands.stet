@@ -126,7 +126,7 @@ fn pending(files: Files, options: Options) -> List<Pending> {
   claim if succeeds {
     every each in result {
       each.kind == :premium
-        or records.has_wages_for(records.rows_in(files).wages, each.employee, each.week)
+        or records.has_row_for(records.rows_in(files).wages, each.employee, each.week)
     }
   }
 
@@ -141,7 +141,7 @@ fn pending(files: Files, options: Options) -> List<Pending> {
   spec wages = records.rows_in(files).wages
   prove every employee in employees {
     every week in employee.weeks {
-      if week.is_checked() { records.has_wages_for(wages, employee.name, week.start) }
+      if week.is_checked() { records.has_row_for(wages, employee.name, week.start) }
     }
   }
 

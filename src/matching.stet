@@ -5,9 +5,35 @@ pub spec data Rows {
   rates: List<RateRow> = [],
   hours: List<HoursRow> = [],
   bonuses: List<BonusRow> = [],
-  payments: List<PaymentRow> = [],
-  wages: List<WagesRow> = [],
+  payments: List<PayrollRow> = [],
+  wages: List<PayrollRow> = [],
   ledger: List<ledger.Entry> = [],
+}
+
+// A row of payments.csv or of wages.csv, which differ only in the name of a column.
+pub spec data PayrollRow { employee: Text, week: Date, cents: Int }
+
+spec fn from_payments(rows: [PaymentRow]) -> [PayrollRow] {
+  rows.map(row => PayrollRow {
+    employee: row.employee.text,
+    week: row.week,
+    cents: row.premium.units,
+  })
+}
+
+spec fn from_wages(rows: [WagesRow]) -> [PayrollRow] {
+  rows.map(row => PayrollRow {
+    employee: row.employee.text,
+    week: row.week,
+    cents: row.wages.units,
+  })
+}
+
+spec fn Rows.with_payroll(self, kind: Kind, row: PayrollRow) -> Rows {
+  match kind {
+    :premium => Rows { ..self, payments: @payments + [row] }
+    :wages => Rows { ..self, wages: @wages + [row] }
+  }
 }
 
 spec fn Rows.lack_payroll(self) -> Bool { @payments.is_empty() and @wages.is_empty() }
@@ -17,8 +43,8 @@ pub spec fn rows_in(files: Files) -> Rows {
     rates: sheet.rows_in<RateRow>(files.rates),
     hours: sheet.rows_in<HoursRow>(files.hours),
     bonuses: sheet.rows_in<BonusRow>(files.bonuses),
-    payments: sheet.rows_in<PaymentRow>(files.payments),
-    wages: if files.wages is some(text) { sheet.rows_in<WagesRow>(text) } else { [] },
+    payments: from_payments(sheet.rows_in<PaymentRow>(files.payments)),
+    wages: if files.wages is some(text) { from_wages(sheet.rows_in<WagesRow>(text)) } else { [] },
     ledger: sheet.rows_in<ledger.Entry>(files.ledger),
   }
 }
@@ -56,9 +82,9 @@ pub spec fn repeat_no_adjustment(rows: [ledger.Entry]) -> Bool {
 }
 
 // Each week that has had back pay has a row of wages.
-pub spec fn cover_all_back_pay(wages: [WagesRow], entries: [ledger.Entry]) -> Bool {
+pub spec fn cover_all_back_pay(wages: [PayrollRow], entries: [ledger.Entry]) -> Bool {
   every entry in entries {
-    entry.kind() != :wages or has_wages_for(wages, entry.employee.text, entry.week)
+    entry.kind() != :wages or has_row_for(wages, entry.employee.text, entry.week)
   }
 }
 
@@ -103,14 +129,17 @@ spec fn has_nothing(rows: Rows, name: Str, first_day: Weekday) -> Bool {
 // The week has each of this employee's rows that belongs in it, once, and nothing else.
 spec fn Week.matches(self, rows: Rows, name: Str, first_day: Weekday) -> Bool {
   @has_days(rows.hours, rows.rates, name, first_day)
-    and @premium.by_payroll.units == payroll_cents(rows.payments, name, @start)
-    and @premium.has_payroll_row
-      == (not @days.is_empty() and names_week(rows.payments, name, @start))
+    and @payroll_paid(@premium, rows.payments, name)
+    and @payroll_paid(@wages, rows.wages, name)
     and @premium.by_ledger.units == ledger_cents(rows.ledger, :premium, name, @start)
-    and @wages.by_payroll.units == wages_cents(rows.wages, name, @start)
-    and @wages.has_payroll_row == (not @days.is_empty() and has_wages_for(rows.wages, name, @start))
     and @wages.by_ledger.units == ledger_cents(rows.ledger, :wages, name, @start)
     and is_latest(@latest_approval, rows.ledger, name, @start)
+}
+
+// `paid` has all that these rows of payroll's give the week.
+spec fn Week.payroll_paid(self, paid: Paid, rows: [PayrollRow], name: Str) -> Bool {
+  paid.by_payroll.units == payroll_cents(rows, name, @start)
+    and paid.has_payroll_row == (not @days.is_empty() and has_row_for(rows, name, @start))
 }
 
 // Each day carries the rate that applies to its own date, so a raise reaches no earlier hours.
@@ -135,24 +164,12 @@ spec fn bonuses_of(rows: [BonusRow], name: Str) -> [Bonus] {
   })
 }
 
-spec fn payroll_cents(rows: [PaymentRow], name: Str, start: Date) -> Int {
-  rows.sum(row => if row.employee.text == name and row.week == start {
-    row.premium.units
-  } else {
-    0
-  })
+spec fn payroll_cents(rows: [PayrollRow], name: Str, start: Date) -> Int {
+  rows.sum(row => if row.employee == name and row.week == start { row.cents } else { 0 })
 }
 
-spec fn names_week(rows: [PaymentRow], name: Str, start: Date) -> Bool {
-  any row in rows { row.employee.text == name and row.week == start }
-}
-
-spec fn wages_cents(rows: [WagesRow], name: Str, start: Date) -> Int {
-  rows.sum(row => if row.employee.text == name and row.week == start { row.wages.units } else { 0 })
-}
-
-pub spec fn has_wages_for(rows: [WagesRow], name: Str, start: Date) -> Bool {
-  any row in rows { row.employee.text == name and row.week == start }
+pub spec fn has_row_for(rows: [PayrollRow], name: Str, start: Date) -> Bool {
+  any row in rows { row.employee == name and row.week == start }
 }
 
 // It's from the employee's premium row with the highest approval number, and the later on a tie.

@@ -162,21 +162,26 @@ fn gather(files: Files, first_day: Weekday) -> Drafts {
 
   var payments = sheet.reader_of<PaymentRow>(:payments, files.payments)
   while payments.next() is some(row) {
-    invariant payments.all() == rows.payments
+    invariant from_payments(payments.all()) == rows.payments
     invariant payments.is_rest_readable() == sheet.is_readable<PaymentRow>(files.payments)
-    invariant drafts.matches(Rows { ..rows, payments: payments.seen, wages: [], ledger: [] })
+    invariant drafts.matches(Rows {
+      ..rows,
+      payments: from_payments(payments.seen),
+      wages: [],
+      ledger: [],
+    })
 
-    drafts.add_payment(row, payments.line())
+    drafts.add_payroll(:premium, row.employee.text, row.week, row.premium, payments.line())
   }
 
   if files.wages is some(text) {
     var wages = sheet.reader_of<WagesRow>(:wages, text)
     while wages.next() is some(row) {
-      invariant wages.all() == rows.wages
+      invariant from_wages(wages.all()) == rows.wages
       invariant wages.is_rest_readable() == sheet.is_readable<WagesRow>(text)
-      invariant drafts.matches(Rows { ..rows, wages: wages.seen, ledger: [] })
+      invariant drafts.matches(Rows { ..rows, wages: from_wages(wages.seen), ledger: [] })
 
-      drafts.add_wages(row, wages.line())
+      drafts.add_payroll(:wages, row.employee.text, row.week, row.wages, wages.line())
     }
   }
 
@@ -308,33 +313,23 @@ fn Drafts.add_bonus(edit self, row: BonusRow, line: Int) {
   })
 }
 
-fn Drafts.add_payment(edit self, row: PaymentRow, line: Int) {
-  claim every rows: Rows {
-    if succeeds and (old self).matches(rows) {
-      @matches(Rows { ..rows, payments: rows.payments + [row] })
-    }
-  }
-
-  @add_payroll(:premium, row.employee.text, row.week, row.premium, line)
-}
-
-fn Drafts.add_wages(edit self, row: WagesRow, line: Int) {
-  claim every rows: Rows {
-    if succeeds and (old self).matches(rows) {
-      @matches(Rows { ..rows, wages: rows.wages + [row] })
-    }
-  }
-
-  @add_payroll(:wages, row.employee.text, row.week, row.wages, line)
-}
-
+// Adds a row of payments.csv or of wages.csv.
 fn Drafts.add_payroll(edit self, kind: Kind, employee: Str, start: Date, amount: Money, line: Int) {
+  spec row = PayrollRow { employee, week: start, cents: amount.units }
+  claim every rows: Rows {
+    if succeeds and (old self).matches(rows) { @matches(rows.with_payroll(kind, row)) }
+  }
+
   // A row of 0 loses no money if it matches no week.
-  if amount == 0 and @week_of(employee, start) is none { return }
+  if amount == 0 and @week_of(employee, start) is none {
+    proof @ignores_payroll(kind, row)
+    return
+  }
 
   edit paid = @paid_week(employee, start, payroll_sheet(kind), line).paid(kind)
   paid.by_payroll += amount
   paid.has_payroll_row = true
+  proof @gains_payroll(old self, kind, row)
 }
 
 pub table payroll_sheet(kind: Kind) -> Sheet {

@@ -99,6 +99,76 @@ proof fn Drafts.gains_day(
   }
 }
 
+// The other weeks aren't affected by a row of payroll's for this one.
+proof fn Drafts.gains_payroll(self, was: Drafts, kind: Kind, row: PayrollRow) {
+  spec before = was.draft(row.employee).week(row.week)
+  spec week = @draft(row.employee).week(row.week)
+
+  require was.draft(row.employee).weeks.has(row.week)
+  require @has_replaced(was, row.employee, row.week, week),
+    @has_weeks_of(was, row.employee, row.week)
+  require week == Week { ..before, premium: week.premium, wages: week.wages }
+  require every each: Kind {
+    if each == kind {
+      week.paid(each).by_payroll.units == before.paid(each).by_payroll.units + row.cents
+        and week.paid(each).has_payroll_row
+        and week.paid(each).by_ledger == before.paid(each).by_ledger
+    } else {
+      week.paid(each) == before.paid(each)
+    }
+  }
+
+  claim every rows: Rows {
+    if was.matches(rows) { @matches(rows.with_payroll(kind, row)) }
+  } by {
+    spec more = rows.with_payroll(kind, row)
+    prove before.start == row.week
+      and before.days.size > 0
+      and before.matches(rows, row.employee, @first_day)
+    prove week.matches(more, row.employee, @first_day) by { cases kind }
+    prove every name: Text {
+      every start: Date { @draft(name).week(start).matches(more, name, @first_day) }
+    } by {
+      spec other = was.draft(name).week(start)
+      prove other.start == start and other.matches(rows, name, @first_day)
+      if name != row.employee or start != row.week {
+        other.is_unaffected_by_payroll(rows, kind, row, name, @first_day)
+      }
+    }
+  }
+}
+
+proof fn Drafts.ignores_payroll(self, kind: Kind, row: PayrollRow) {
+  require row.cents == 0, not @draft(row.employee).weeks.has(row.week)
+
+  claim every rows: Rows {
+    if @matches(rows) { @matches(rows.with_payroll(kind, row)) }
+  } by {
+    spec more = rows.with_payroll(kind, row)
+    prove every name: Text {
+      every start: Date { @draft(name).week(start).matches(more, name, @first_day) }
+    } by {
+      spec week = @draft(name).week(start)
+      prove week.start == start and week.matches(rows, name, @first_day)
+      week.is_unaffected_by_payroll(rows, kind, row, name, @first_day)
+    }
+  }
+}
+
+proof fn Week.is_unaffected_by_payroll(
+  self,
+  rows: Rows,
+  kind: Kind,
+  row: PayrollRow,
+  name: Str,
+  first_day: Weekday,
+) {
+  require @matches(rows, name, first_day)
+  require row.employee != name or row.week != @start or (row.cents == 0 and @days.is_empty())
+
+  claim @matches(rows.with_payroll(kind, row), name, first_day)
+}
+
 spec fn Drafts.has_matching_weeks(self, rows: Rows) -> Bool {
   every name: Text { @draft(name).has_matching_weeks(rows, name, @first_day) }
 }
@@ -120,7 +190,32 @@ proof fn Drafts.gains_adjustment(self, was: Drafts, rows: Rows, row: ledger.Entr
         == before.paid(kind).by_ledger.units + if kind == row.kind() { row.amount.units } else { 0 }
   }
 
-  claim @has_matching_weeks(Rows { ..rows, ledger: rows.ledger + [row] })
+  spec more = Rows { ..rows, ledger: rows.ledger + [row] }
+  claim @has_matching_weeks(more)
+
+  prove before.start == row.week and before.matches(rows, row.employee.text, @first_day)
+  prove week.matches(more, row.employee.text, @first_day)
+  prove every name: Text {
+    every start: Date { @draft(name).week(start).matches(more, name, @first_day) }
+  } by {
+    spec other = was.draft(name).week(start)
+    prove other.start == start and other.matches(rows, name, @first_day)
+    if name != row.employee.text or start != row.week {
+      other.is_unaffected_by_entry(rows, row, name, @first_day)
+    }
+  }
+}
+
+proof fn Week.is_unaffected_by_entry(
+  self,
+  rows: Rows,
+  row: ledger.Entry,
+  name: Str,
+  first_day: Weekday,
+) {
+  require @matches(rows, name, first_day), row.employee.text != name or row.week != @start
+
+  claim @matches(Rows { ..rows, ledger: rows.ledger + [row] }, name, first_day)
 }
 
 // An earlier row for this day would have put the day in its week.
