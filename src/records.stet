@@ -251,12 +251,6 @@ fn Drafts.add_hours(edit self, row: HoursRow, line: Int) {
     fail Problem { sheet: :hours, line, message }
   }
 
-  prove every rows: Rows {
-    if (old self).matches(rows) { is_new_day(row, rows.hours) }
-  } by {
-    (old self).lacks_day(rows, row, start)
-  }
-
   rate = rates.rate_on(draft.rates, row.date) else fail Problem {
     sheet: :hours,
     line,
@@ -264,26 +258,7 @@ fn Drafts.add_hours(edit self, row: HoursRow, line: Int) {
   }
 
   week.days.push(RatedDay { date: row.date, hours: row.hours, rate })
-
-  spec now = @draft(row.employee.text).week(start)
-  spec day = RatedDay { date: row.date, hours: row.hours, rate }
-  spec before = (old self).draft(row.employee.text)
-  prove @has_replaced(old self, row.employee.text, start, now)
-
-  // The week has gained just this day, at its own rate.
-  prove now.days == before.week(start).days + [day]
-    and now.start == before.week(start).start
-    and rates.applies(rate, before.rates, row.date)
-
-  // No other week has been made.
-  prove @has_weeks_of(old self, row.employee.text, start)
-  prove every rows: Rows {
-    if (old self).matches(rows) and rows.lack_payroll() {
-      @matches(Rows { ..rows, hours: rows.hours + [row] })
-    }
-  } by {
-    @gains_day(old self, rows, row, day, start, now)
-  }
+  proof @gains_day(old self, row, start, rate)
 }
 
 fn Drafts.add_bonus(edit self, row: BonusRow, line: Int) {
@@ -362,61 +337,20 @@ fn Drafts.add_adjustment(edit self, row: ledger.Entry, line: Int) {
   week.paid(row.kind()).by_ledger += row.amount
   week.latest_approval = later_approval(week.latest_approval, row)
 
-  // Only that week has changed, and it has gained just this row.
-  spec paid = self
-  spec now = @draft(row.employee.text).week(row.week)
-  spec before = (old self).draft(row.employee.text).week(row.week)
-  prove @has_replaced(old self, row.employee.text, row.week, now)
-  prove every rows: Rows {
-    if (old self).matches(rows) {
-      is_latest(now.latest_approval, rows.ledger + [row], row.employee.text, row.week)
-    }
-  } by {
-    prove before.start == row.week and before.matches(rows, row.employee.text, @first_day)
-  }
-
-  prove every rows: Rows {
-    if (old self).matches(rows) {
-      @has_matching_weeks(Rows { ..rows, ledger: rows.ledger + [row] })
-    }
-  } by {
-    @gains_adjustment(old self, rows, row, now)
-  }
-
   edit draft = @by_name.get(row.employee.text) else panic("the employee has that week")
   draft.latest_approval = later_approval(draft.latest_approval, row)
-
-  // No week has changed since.
-  prove every name: Text { identical(@draft(name).weeks, paid.draft(name).weeks) }
-  prove every rows: Rows {
-    if (old self).matches(rows) {
-      @has_matching_weeks(Rows { ..rows, ledger: rows.ledger + [row] })
-    }
-  }
-
-  // Only this employee can have a new latest approval.
-  prove every rows: Rows {
-    every name: Text {
-      if (old self).matches(rows) {
-        is_latest(@draft(name).latest_approval, rows.ledger + [row], name, none)
-      }
-    }
-  } by {
-    prove is_latest((old self).draft(name).latest_approval, rows.ledger, name, none)
-  }
+  proof @gains_adjustment(old self, row)
 }
 
 // A spreadsheet may have sorted the ledger, so the last row needn't be the latest.
 fn later_approval(known: Approval?, row: ledger.Entry) -> Approval? {
+  // It serves both for the employee's latest approval, and for that of the row's week.
   claim every rows: Rows {
-    if is_latest(known, rows.ledger, row.employee.text, none) {
-      is_latest(result, rows.ledger + [row], row.employee.text, none)
-    }
-  }
-
-  claim every rows: Rows {
-    if is_latest(known, rows.ledger, row.employee.text, row.week) {
-      is_latest(result, rows.ledger + [row], row.employee.text, row.week)
+    every week: Date? {
+      if (week is none or week == row.week)
+          and is_latest(known, rows.ledger, row.employee.text, week) {
+        is_latest(result, rows.ledger + [row], row.employee.text, week)
+      }
     }
   }
 

@@ -26,26 +26,28 @@ spec fn Draft.has_matching_weeks(self, rows: Rows, name: Str, first_day: Weekday
   }
 }
 
-// The only change since `was` is that this week of this employee's is now `week`.
-spec fn Drafts.has_replaced(self, was: Drafts, employee: Str, start: Date, week: Week) -> Bool {
+// Since `was`, just this week of this employee's has been made or changed, and their latest
+// approval has become `latest`.
+spec fn Drafts.has_changed_only(
+  self,
+  was: Drafts,
+  employee: Str,
+  start: Date,
+  latest: Approval?,
+) -> Bool {
   @first_day == was.first_day and every name: Text {
     @draft(name).rates == was.draft(name).rates
       and @draft(name).bonuses == was.draft(name).bonuses
-      and @draft(name).latest_approval == was.draft(name).latest_approval
+      and @draft(name).latest_approval
+        == (if name == employee { latest } else { was.draft(name).latest_approval })
       and every other: Date {
-        @draft(name).week(other)
-          == if name == employee and other == start { week } else { was.draft(name).week(other) }
+        if name == employee and other == start {
+          @draft(name).weeks.has(other)
+        } else {
+          @draft(name).weeks.has(other) == was.draft(name).weeks.has(other)
+            and @draft(name).week(other) == was.draft(name).week(other)
+        }
       }
-  }
-}
-
-// It has the weeks that `was` had, and this one.
-spec fn Drafts.has_weeks_of(self, was: Drafts, employee: Str, start: Date) -> Bool {
-  every name: Text {
-    every other: Date {
-      @draft(name).weeks.has(other)
-        == (was.draft(name).weeks.has(other) or (name == employee and other == start))
-    }
   }
 }
 
@@ -58,55 +60,60 @@ proof fn one_more_day(rows: [HoursRow], row: HoursRow, name: Str, start: Date, f
     }
 }
 
-proof fn Drafts.gains_day(
-  self,
-  was: Drafts,
-  rows: Rows,
-  row: HoursRow,
-  day: RatedDay,
-  start: Date,
-  week: Week,
-) {
-  require @has_weeks_of(was, row.employee.text, start)
-  require was.matches(rows), @has_replaced(was, row.employee.text, start, week)
-  require day.date == row.date, day.hours == row.hours
+// The row's week has gained just its day, at that day's own rate.
+proof fn Drafts.gains_day(self, was: Drafts, row: HoursRow, start: Date, rate: HourlyRate) {
+  spec name = row.employee.text
+  spec before = was.draft(name).week(start)
+  spec week = @draft(name).week(start)
+
+  require @has_changed_only(was, name, start, was.draft(name).latest_approval)
   require workweek.holds(start, row.date, @first_day),
-    rates.applies(day.rate, was.draft(row.employee.text).rates, row.date)
+    rates.applies(rate, was.draft(name).rates, row.date)
+  require not before.days.any(day => day.date == row.date)
+  require week == Week { ..before, days: week.days }
+  require week.days == before.days + [RatedDay { date: row.date, hours: row.hours, rate }]
 
-  spec before = was.draft(row.employee.text).week(start)
-
-  require week.start == start, week.days == before.days + [day]
-  require rows.lack_payroll(), week.premium == before.premium, week.wages == before.wages
-  require week.latest_approval == before.latest_approval
-
-  spec more = Rows { ..rows, hours: rows.hours + [row] }
-  claim @matches(more)
-
-  prove week.matches(more, row.employee.text, @first_day) by {
-    prove before.matches(rows, row.employee.text, @first_day)
-    one_more_day(rows.hours, row, row.employee.text, start, @first_day)
-    prove week.days.map(each => (each.date, each.hours))
-      == before.days.map(each => (each.date, each.hours)) + [(row.date, row.hours)]
+  claim every rows: Rows {
+    if was.matches(rows) { is_new_day(row, rows.hours) }
+  } by {
+    was.lacks_day(rows, row, start)
   }
 
-  prove every name: Text {
-    every other: Date { @draft(name).week(other).matches(more, name, @first_day) }
+  claim every rows: Rows {
+    if was.matches(rows) and rows.lack_payroll() {
+      @matches(Rows { ..rows, hours: rows.hours + [row] })
+    }
   } by {
-    // The other weeks still match, since the new row belongs in none of them.
-    if workweek.holds(other, row.date, @first_day) {
-      workweek.weeks_never_overlap(start, other, row.date, @first_day)
+    spec more = Rows { ..rows, hours: rows.hours + [row] }
+    prove before.start == start and before.matches(rows, name, @first_day)
+    prove week.matches(more, name, @first_day) by {
+      one_more_day(rows.hours, row, name, start, @first_day)
+      prove week.days.map(each => (each.date, each.hours))
+        == before.days.map(each => (each.date, each.hours)) + [(row.date, row.hours)]
+    }
+
+    prove every anyone: Text {
+      every other: Date { @draft(anyone).week(other).matches(more, anyone, @first_day) }
+    } by {
+      spec had = was.draft(anyone).week(other)
+      prove had.start == other and had.matches(rows, anyone, @first_day)
+      one_more_day(rows.hours, row, anyone, other, @first_day)
+
+      // The other weeks still match, since the new row belongs in none of them.
+      if workweek.holds(other, row.date, @first_day) {
+        workweek.weeks_never_overlap(start, other, row.date, @first_day)
+      }
     }
   }
 }
 
-// The other weeks aren't affected by a row of payroll's for this one.
+// The row's week has gained just its amount, in this kind of pay.
 proof fn Drafts.gains_payroll(self, was: Drafts, kind: Kind, row: PayrollRow) {
   spec before = was.draft(row.employee).week(row.week)
   spec week = @draft(row.employee).week(row.week)
 
   require was.draft(row.employee).weeks.has(row.week)
-  require @has_replaced(was, row.employee, row.week, week),
-    @has_weeks_of(was, row.employee, row.week)
+  require @has_changed_only(was, row.employee, row.week, was.draft(row.employee).latest_approval)
   require week == Week { ..before, premium: week.premium, wages: week.wages }
   require every each: Kind {
     if each == kind {
@@ -138,6 +145,7 @@ proof fn Drafts.gains_payroll(self, was: Drafts, kind: Kind, row: PayrollRow) {
   }
 }
 
+// A row of 0 for a week that isn't there needs no change.
 proof fn Drafts.ignores_payroll(self, kind: Kind, row: PayrollRow) {
   require row.cents == 0, not @draft(row.employee).weeks.has(row.week)
 
@@ -169,20 +177,22 @@ proof fn Week.is_unaffected_by_payroll(
   claim @matches(rows.with_payroll(kind, row), name, first_day)
 }
 
-spec fn Drafts.has_matching_weeks(self, rows: Rows) -> Bool {
-  every name: Text { @draft(name).has_matching_weeks(rows, name, @first_day) }
-}
+// The row's week has gained just its amount, and it may be the latest approval of that week and of
+// its employee.
+proof fn Drafts.gains_adjustment(self, was: Drafts, row: ledger.Entry) {
+  spec name = row.employee.text
+  spec before = was.draft(name).week(row.week)
+  spec week = @draft(name).week(row.week)
 
-proof fn Drafts.gains_adjustment(self, was: Drafts, rows: Rows, row: ledger.Entry, week: Week) {
-  require was.matches(rows), @has_replaced(was, row.employee.text, row.week, week)
-
-  require @has_weeks_of(was, row.employee.text, row.week),
-    was.draft(row.employee.text).weeks.has(row.week)
-
-  spec before = was.draft(row.employee.text).week(row.week)
-
+  require was.draft(name).weeks.has(row.week)
+  require @has_changed_only(
+    was,
+    name,
+    row.week,
+    later_approval(was.draft(name).latest_approval, row),
+  )
   require week.start == before.start, week.days == before.days
-  require is_latest(week.latest_approval, rows.ledger + [row], row.employee.text, row.week)
+  require week.latest_approval == later_approval(before.latest_approval, row)
   require every kind: Kind {
     week.paid(kind).by_payroll == before.paid(kind).by_payroll
       and week.paid(kind).has_payroll_row == before.paid(kind).has_payroll_row
@@ -190,18 +200,27 @@ proof fn Drafts.gains_adjustment(self, was: Drafts, rows: Rows, row: ledger.Entr
         == before.paid(kind).by_ledger.units + if kind == row.kind() { row.amount.units } else { 0 }
   }
 
-  spec more = Rows { ..rows, ledger: rows.ledger + [row] }
-  claim @has_matching_weeks(more)
-
-  prove before.start == row.week and before.matches(rows, row.employee.text, @first_day)
-  prove week.matches(more, row.employee.text, @first_day)
-  prove every name: Text {
-    every start: Date { @draft(name).week(start).matches(more, name, @first_day) }
+  claim every rows: Rows {
+    if was.matches(rows) { @matches(Rows { ..rows, ledger: rows.ledger + [row] }) }
   } by {
-    spec other = was.draft(name).week(start)
-    prove other.start == start and other.matches(rows, name, @first_day)
-    if name != row.employee.text or start != row.week {
-      other.is_unaffected_by_entry(rows, row, name, @first_day)
+    spec more = Rows { ..rows, ledger: rows.ledger + [row] }
+    prove before.start == row.week and before.matches(rows, name, @first_day)
+    prove is_latest(week.latest_approval, more.ledger, name, row.week)
+    prove week.matches(more, name, @first_day)
+    prove every anyone: Text {
+      every start: Date { @draft(anyone).week(start).matches(more, anyone, @first_day) }
+    } by {
+      spec had = was.draft(anyone).week(start)
+      prove had.start == start and had.matches(rows, anyone, @first_day)
+      if anyone != name or start != row.week {
+        had.is_unaffected_by_entry(rows, row, anyone, @first_day)
+      }
+    }
+
+    prove every anyone: Text {
+      is_latest(@draft(anyone).latest_approval, more.ledger, anyone, none)
+    } by {
+      prove is_latest(was.draft(anyone).latest_approval, rows.ledger, anyone, none)
     }
   }
 }
