@@ -194,12 +194,7 @@ fn gather(files: Files, first_day: Weekday) -> Drafts {
     invariant repeat_no_adjustment(entries.seen)
     invariant every entry in entries.seen { keys.has(entry.key()) }
 
-    if not keys.add(row.key()) {
-      message =
-        "{row.employee} already has this adjustment for {row.week} in approval {row.approval}"
-      fail Problem { sheet: :ledger, line: entries.line(), message }
-    }
-
+    refuse_repeat(edit keys, row, entries.line())
     if files.wages is not none { drafts.refuse_unchecked(row, entries.line()) }
     drafts.add_adjustment(row, entries.line())
   }
@@ -310,6 +305,15 @@ fn Drafts.add_payroll(edit self, kind: Kind, employee: Str, start: Date, amount:
 pub table payroll_sheet(kind: Kind) -> Sheet {
   :premium => :payments
   :wages   => :wages
+}
+
+// A row that was pasted again would count as paid twice, and leave its employee short. The keys of
+// the rows so far are kept outside the drafts, so that their memory is freed before `finish`.
+fn refuse_repeat(edit keys: Set<ledger.EntryKey>, row: ledger.Entry, line: Int) {
+  if keys.add(row.key()) { return }
+
+  message = "{row.employee} already has this adjustment for {row.week} in approval {row.approval}"
+  fail Problem { sheet: :ledger, line, message }
 }
 
 // Back pay for a week that isn't checked would go uncounted, and another week could be paid it
