@@ -10,9 +10,9 @@ import ./units { Amount, Money, WeekHours }
 pub type Adjustment = Amount where it > 0, "must be above 0"
 pub type ApprovalNumber = Int where it > 0, "must be above 0"
 
-// `due`, `threshold` and `extra` are there for an audit: the week's whole premium at the time, and
-// the numbers that it was worked out with. A preview warns if it has other numbers. A row of back
-// pay has neither number, and its `due` is the week's wages.
+// `threshold` and `extra` decide a row's kind. A row of premium has the two numbers that it was
+// worked out with, and a preview warns if its own differ. A row of back pay has neither. `due` is
+// only there for an audit, and is the week's whole premium or wages at the time.
 pub data Entry {
   approval: ApprovalNumber,
   approved_at: Text,

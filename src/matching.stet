@@ -36,6 +36,8 @@ spec fn Rows.with_payroll(self, kind: Kind, row: PayrollRow) -> Rows {
   }
 }
 
+// Hours have to be read before payroll's rows. A row of 0 is for no week if its week has no hours
+// yet, and a day that came later would make that week without marking it as having a row.
 spec fn Rows.lack_payroll(self) -> Bool { @payments.is_empty() and @wages.is_empty() }
 
 pub spec fn rows_in(files: Files) -> Rows {

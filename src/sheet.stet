@@ -1,6 +1,9 @@
 // Reads the rows of the clerk's CSV files, and says which line is at fault when it can't.
 import csv
 
+// `money_columns` repeats the names of the fields that hold money in each file's row type, which is
+// in records.stet or ledger.stet, so change the two together. They're needed as text because a cell
+// has lost its number of places once it's a Decimal.
 pub table Sheet | file: Str      | money_columns: [Str] {
   hours         | "hours.csv"    | []
   rates         | "rates.csv"    | []
@@ -109,6 +112,8 @@ fn refuse_extra_places(sheet: Sheet, reader: csv.Reader) {
 
 const exponent_marks = ascii_set("eE")
 
+// The CSV library also reads a Decimal that has an exponent, as a spreadsheet may write it. That
+// moves the point, so 1.5e-1 has two places and 1000e-3 has three.
 fn decimal_places(number: Str) -> Int {
   end = number.find_in(exponent_marks) else number.size
   places = (number[..end].cut('.').1 else "").size
