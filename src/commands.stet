@@ -37,11 +37,8 @@ fn Options.policy(self) -> Policy { Policy { threshold: @threshold, extra: @extr
 pub data Refusal { message: Text }
 
 // What `preview` prints, or with `by_week`, what `explain` does.
-pub fn preview(files: Files, options: Options, by_week: Bool) -> Text {
-  employees = records.read(files, options.week_start)
-  statements = chosen_statements(employees, options)
-  slips = warnings.likely_slips(statements, employees, options.policy(), options.back_pay)
-  _ = take employees  // This frees their weeks before a long explanation is built.
+pub fn preview(take files: Files, options: Options, by_week: Bool) -> Text {
+  (statements, slips) = statements_and_slips(files, options)
 
   var output = report.heading(options.policy(), options.week_start)
   if options.from is some(day) { output.add(report.included_weeks(day, options.week_start)) }
@@ -54,6 +51,14 @@ pub fn preview(files: Files, options: Options, by_week: Bool) -> Text {
   if options.back_pay { output.add("{report.summary(statements, :wages)}\n") }
   for warning in slips { output.add("Warning: {warning}\n") }
   output + report.next_step(approval.pending(statements))
+}
+
+// It takes the files, so that they and the employees are freed before an explanation is built.
+fn statements_and_slips(take files: Files, options: Options) -> (List<Statement>, List<Text>) {
+  employees = records.read(files, options.week_start)
+  statements = chosen_statements(employees, options)
+  slips = warnings.likely_slips(statements, employees, options.policy(), options.back_pay)
+  (statements, slips)
 }
 
 // The whole ledger that an approval has to save, and what to tell the clerk once it's saved.
