@@ -149,6 +149,17 @@ week that has had back pay. There are three slips that the program can't notice:
 - **Adjustments copied into payments.csv, or back pay into wages.csv.** They already count as paid,
   so they then count twice, and later overtime or back pay is short by that much.
 
+## Limits
+
+- A payment that's pasted twice counts twice, and so does a bonus that's entered under two names.
+- A raise with a mistyped year gets no warning. An unquoted `1,000.00` can be read as 1.00 if the
+  file's header ends in a spare column.
+- If payroll paid a bonus's overtime and the bonus then moves, that overtime is offered again, and the
+  first payment is reported as overpaid.
+- With `--from`, only `explain` says when an earlier week's adjustment covers an included week.
+- A file can't be a link to somewhere outside the folder. A copy of the folder has a ledger of its own,
+  so approving in both pays twice.
+
 ## How it works out what's owed
 
 - **Regular rate:** each day's hours at that day's rate, plus the week's shares of bonuses, divided
