@@ -1,8 +1,9 @@
 # overtime
 
-A payroll command that recalculates past overtime after backdated raises and bonuses. It previews
-what each employee is still owed, explains it week by week, and records approved adjustments in a
-ledger.
+When a raise is backdated or a bonus arrives late, the overtime that payroll has already paid may be
+too low. `overtime` is a terminal command that a payroll clerk runs on a folder of CSV files, to find
+out by how much. It previews what each employee is still owed, explains it week by week, and records
+the adjustments that the clerk approves in a ledger, so that later runs count them as paid.
 
 It deals with the overtime **premium**, which is the extra fraction of the regular rate (the "half"
 in "time and a half"), and with `--back-pay`, the ordinary **wages** too. The bonuses themselves and
@@ -10,12 +11,15 @@ taxes are left to payroll.
 
 ## Running it
 
+From the top of this project, build the program and copy the example's files. In them, Ann has had a
+backdated raise and a bonus.
+
     stet build && cp tmp/main tmp/overtime && PATH=$PWD/tmp:$PATH
-    cp -R example tmp/pay
+    rm -rf tmp/pay && cp -R example tmp/pay
+
+Preview what's owed if each hour beyond 40 in a week earns an extra half of the regular rate.
 
     overtime preview tmp/pay --threshold 40 --extra 0.5
-    overtime explain tmp/pay --threshold 40 --extra 0.5 --employee Ann
-    overtime approve tmp/pay --threshold 40 --extra 0.5 --code 99a056c504
 
 The preview prints:
 
@@ -29,6 +33,23 @@ The preview prints:
     Bo: payroll overpaid 4.00, which isn't deducted from other weeks.
 
     To record this, run approve with the same options and --code 99a056c504
+
+`explain` shows the arithmetic for each week. When the figures look right, run `approve` with the
+preview's code.
+
+    overtime explain tmp/pay --threshold 40 --extra 0.5 --employee Ann
+    overtime approve tmp/pay --threshold 40 --extra 0.5 --code 99a056c504
+
+The approval adds its rows to ledger.csv, and prints what to pay:
+
+    Recorded approval 1 in ledger.csv.
+
+    Employee  To pay
+    Ann        38.78
+    Total      38.78
+
+Another preview now says that nothing is owed. To start on your own records, run `overtime init FOLDER`
+and fill in [the files](#the-files) that it creates.
 
 `approve` records nothing if what's owed has changed since the preview that printed the code.
 `--week-start sunday` moves the workweek, and `--employee NAME`, which can be repeated, limits a
@@ -49,7 +70,7 @@ by then, its rows in ledger.csv say what to pay.
 A backdated raise owes ordinary wages too. With `--back-pay`, each command also checks the weeks that
 have a row in wages.csv, and one code and one approval cover both kinds of pay.
 
-    cp -R example tmp/both
+    rm -rf tmp/both && cp -R example tmp/both
 
     overtime preview tmp/both --threshold 40 --extra 0.5 --back-pay
     overtime explain tmp/both --threshold 40 --extra 0.5 --back-pay --employee Ann
@@ -83,7 +104,7 @@ folder, `init` adds wages.csv and keeps the other files.
 `--from DATE` limits a command to the whole workweek that holds that date, and all later ones. It works
 with the other options.
 
-    cp -R example tmp/recent
+    rm -rf tmp/recent && cp -R example tmp/recent
 
     overtime preview tmp/recent --threshold 40 --extra 0.5 --from 2026-01-14
     overtime explain tmp/recent --threshold 40 --extra 0.5 --from 2026-01-14
@@ -133,12 +154,12 @@ most two decimal places and no thousands separator, so `1.000` is refused.
 
 | File | Columns | |
 |-|-|-|
-| hours.csv | employee, date, hours | One row for each day worked. |
-| rates.csv | employee, effective, rate | An hourly rate, from that date on. A raise is a new row. |
+| hours.csv | employee, date, hours | Each day that was worked has one row. |
+| rates.csv | employee, effective, rate | The hourly rate applies from that date on. A raise is a new row. |
 | bonuses.csv | employee, bonus, from, to, amount, method | `bonus` is its name, and `from` and `to` are the first and last days that earned it. To revise one, change its row. |
-| payments.csv | employee, week, premium | The premium alone that payroll paid. `week` is the workweek's first date. Rows add up, and a negative one is money that was recovered. |
-| wages.csv | employee, week, wages | The straight-time pay that payroll paid for all of the week's hours, without premium or bonuses. It follows the rules of payments.csv. |
-| ledger.csv | | Written by `approve`. Each row's `amount` is money to pay. A row whose `threshold` and `extra` are blank is back pay. A second row with the same approval number, employee, week and kind is refused, whatever its amount. |
+| payments.csv | employee, week, premium | `premium` is the premium alone that payroll paid. `week` is the workweek's first date. Rows add up, and a negative one is money that was recovered. |
+| wages.csv | employee, week, wages | `wages` is the straight-time pay that payroll paid for all of the week's hours, without premium or bonuses. It follows the rules of payments.csv. |
+| ledger.csv | | `approve` writes it. Each row's `amount` is money to pay. A row whose `threshold` and `extra` are blank is back pay. A second row with the same approval number, employee, week and kind is refused, whatever its amount. |
 
 Keep the hours of every week that a payment, an adjustment or a bonus covers, and the wages of every
 week that has had back pay. There are three slips that the program can't notice:
@@ -162,20 +183,21 @@ week that has had back pay. There are three slips that the program can't notice:
 
 ## How it works out what's owed
 
-- **Regular rate:** each day's hours at that day's rate, plus the week's shares of bonuses, divided
-  by the week's hours.
-- **Premium:** the regular rate × `--extra` × the hours beyond `--threshold`. It's rounded once for
-  each week, to the nearest cent, and a half cent goes up.
-- **Bonuses:** the method `hours`, or a blank, spreads one in proportion to the hours worked in its
+- A week's **regular rate** is each day's hours at that day's rate, plus the week's shares of bonuses,
+  divided by the week's hours.
+- Its **premium** is the regular rate × `--extra` × the hours beyond `--threshold`. It's rounded once
+  for each week, to the nearest cent, and a half cent goes up.
+- A **bonus** whose method is `hours`, or blank, is spread in proportion to the hours worked in its
   period. `weeks` spreads it equally over the weeks with any work in that period. Odd cents go to the
   weeks that lost most by rounding down, and then to the earlier ones.
-- **Owed:** what payroll left unpaid in each week, less all of the employee's earlier adjustments.
+- An employee is **owed** what payroll left unpaid in each week, less all of their earlier adjustments.
   With `--from`, it's the included weeks' part of that.
 - **Overpayments** are reported and never taken back. What payroll overpaid doesn't reduce another
-  week. An adjustment that its own week no longer needs does, so moving a bonus doesn't pay it twice.
-- **Wages due:** each day's hours at that day's rate, without bonuses, rounded once for each week as
-  the premium is. They're owed and overpaid by the two rules above, but apart from the premium, so
-  neither ever counts toward the other.
+  week. An adjustment that its own week no longer needs does, so moving a bonus doesn't pay that
+  adjustment twice.
+- A week's **wages due** are each day's hours at that day's rate, without bonuses, rounded once as the
+  premium is. They're owed and overpaid by the two rules above, but apart from the premium, so neither
+  ever counts toward the other.
 
 ## What's proved and what's tested
 
@@ -223,8 +245,8 @@ them into one cell.
   without the code for what's owed now, and the ledger that it saves starts with all of the old one.
   It works from files that it read after any wait, and only saves if it has read them all again after
   that work, and found them the same.
-- **Warnings.** For the chosen employees, the right number of the first four warnings in the table
-  above is found, and finding them can't crash. `approve` never looks for them.
+- **Warnings.** The number of warnings that's found is the number of slips of the five kinds in the
+  table above, and finding them can't crash. `approve` never looks for them.
 - **Files.** `preview` and `explain` write no file, `init` replaces none, and `approve` only updates
   the ledger, at most once.
 
@@ -235,22 +257,23 @@ and so may wages without `--back-pay`.
 
 **Only tested:**
 
-- Reading the files, and turning their text into rows, names, dates and numbers. That includes
-  refusing money with a third decimal place.
-- That each command hands its files and options to the proved code, and saves the ledger it made.
-- That good records are accepted, and the other refusals in NOTES.md, such as of a repeated rate date.
-- That the premium's figures are the same with and without `--back-pay`. The proofs keep wages out of
-  them, but leave open which weeks get a bonus's odd cents.
-- Which weeks get a bonus's odd cents.
-- All that is printed. That includes adding up the figures for the tables and the receipt, the regular
+- The files are read, and their text is turned into the right rows, names, dates and numbers. Money
+  with a third decimal place is refused.
+- Each command hands its files and options to the proved code, and an approval saves the ledger that
+  this code made.
+- Good records are accepted, and the other refusals in NOTES.md are made, such as that of a repeated
+  rate date.
+- The premium's figures are the same with and without `--back-pay`. The proofs keep wages out of them,
+  but leave open which weeks get a bonus's odd cents.
+- A bonus's odd cents go to the weeks that are described above.
+- All that is printed is right. That includes the totals in the tables and the receipt, the regular
   rate that `explain` shows, and the warnings' words, figures and order.
-- Finding the names that have no hours, for the last warning.
-- That the approval code changes when what's owed does.
-- That an approval, with both its kinds, is saved whole or not at all. The tests run two at once, and
-  try kills, power cuts and disk failures during one.
-- What an approval says when its records change. The tests correct, remove or garble each file before
+- The approval code changes when what's owed does.
+- An approval, with both its kinds, is saved whole or not at all. The tests run two at once, and try
+  kills, power cuts and disk failures during one.
+- An approval says so when its records change. The tests correct, remove or garble each file before
   each of its file operations.
- if an approval was recorded and its receipt wasn't printed.
+- The clerk is sent to the ledger if an approval was recorded and its receipt wasn't printed.
 
 A plain model follows random histories of two employees, with days and weeks off, raises, revised
 bonuses, wages, recoveries, new thresholds and fractions, `--employee`, and `--back-pay` and `--from` on
