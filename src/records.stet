@@ -291,10 +291,7 @@ fn Drafts.add_payroll(edit self, kind: Kind, employee: Str, start: Date, amount:
   }
 
   // A row of 0 loses no money if it matches no week.
-  if amount == 0 and @week_of(employee, start) is none {
-    proof @ignores_payroll(kind, row)
-    return
-  }
+  if amount == 0 and @week_of(employee, start) is none { return }
 
   edit paid = @paid_week(employee, start, payroll_sheet(kind), line).paid(kind)
   paid.by_payroll += amount

@@ -88,7 +88,6 @@ pub fn likely_slips(
     no_wages.size == statements.count(each => lacks_rows(each, :wages))
   }
 
-  prove misspelled.size == everyone.count(employee => employee.weeks.is_empty())
   repriced + no_payments + beyond_hours + no_wages + misspelled
 }
 

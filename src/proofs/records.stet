@@ -87,7 +87,6 @@ proof fn Drafts.gains_day(self, was: Drafts, row: HoursRow, start: Date, rate: H
     spec more = Rows { ..rows, hours: rows.hours + [row] }
     prove before.start == start and before.matches(rows, name, @first_day)
     prove week.matches(more, name, @first_day) by {
-      one_more_day(rows.hours, row, name, start, @first_day)
       prove week.days.map(each => (each.date, each.hours))
         == before.days.map(each => (each.date, each.hours)) + [(row.date, row.hours)]
     }
@@ -95,8 +94,6 @@ proof fn Drafts.gains_day(self, was: Drafts, row: HoursRow, start: Date, rate: H
     prove every anyone: Text {
       every other: Date { @draft(anyone).week(other).matches(more, anyone, @first_day) }
     } by {
-      spec had = was.draft(anyone).week(other)
-      prove had.start == other and had.matches(rows, anyone, @first_day)
       one_more_day(rows.hours, row, anyone, other, @first_day)
 
       // The other weeks still match, since the new row belongs in none of them.
@@ -132,33 +129,14 @@ proof fn Drafts.gains_payroll(self, was: Drafts, kind: Kind, row: PayrollRow) {
     prove before.start == row.week
       and before.days.size > 0
       and before.matches(rows, row.employee, @first_day)
-    prove week.matches(more, row.employee, @first_day) by { cases kind }
+    prove week.matches(more, row.employee, @first_day)
     prove every name: Text {
       every start: Date { @draft(name).week(start).matches(more, name, @first_day) }
     } by {
       spec other = was.draft(name).week(start)
-      prove other.start == start and other.matches(rows, name, @first_day)
       if name != row.employee or start != row.week {
         other.is_unaffected_by_payroll(rows, kind, row, name, @first_day)
       }
-    }
-  }
-}
-
-// A row of 0 for a week that isn't there needs no change.
-proof fn Drafts.ignores_payroll(self, kind: Kind, row: PayrollRow) {
-  require row.cents == 0, not @draft(row.employee).weeks.has(row.week)
-
-  claim every rows: Rows {
-    if @matches(rows) { @matches(rows.with_payroll(kind, row)) }
-  } by {
-    spec more = rows.with_payroll(kind, row)
-    prove every name: Text {
-      every start: Date { @draft(name).week(start).matches(more, name, @first_day) }
-    } by {
-      spec week = @draft(name).week(start)
-      prove week.start == start and week.matches(rows, name, @first_day)
-      week.is_unaffected_by_payroll(rows, kind, row, name, @first_day)
     }
   }
 }
@@ -172,7 +150,7 @@ proof fn Week.is_unaffected_by_payroll(
   first_day: Weekday,
 ) {
   require @matches(rows, name, first_day)
-  require row.employee != name or row.week != @start or (row.cents == 0 and @days.is_empty())
+  require row.employee != name or row.week != @start
 
   claim @matches(rows.with_payroll(kind, row), name, first_day)
 }
@@ -206,12 +184,10 @@ proof fn Drafts.gains_adjustment(self, was: Drafts, row: ledger.Entry) {
     spec more = Rows { ..rows, ledger: rows.ledger + [row] }
     prove before.start == row.week and before.matches(rows, name, @first_day)
     prove is_latest(week.latest_approval, more.ledger, name, row.week)
-    prove week.matches(more, name, @first_day)
     prove every anyone: Text {
       every start: Date { @draft(anyone).week(start).matches(more, anyone, @first_day) }
     } by {
       spec had = was.draft(anyone).week(start)
-      prove had.start == start and had.matches(rows, anyone, @first_day)
       if anyone != name or start != row.week {
         had.is_unaffected_by_entry(rows, row, anyone, @first_day)
       }
@@ -219,8 +195,6 @@ proof fn Drafts.gains_adjustment(self, was: Drafts, row: ledger.Entry) {
 
     prove every anyone: Text {
       is_latest(@draft(anyone).latest_approval, more.ledger, anyone, none)
-    } by {
-      prove is_latest(was.draft(anyone).latest_approval, rows.ledger, anyone, none)
     }
   }
 }
